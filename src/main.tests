@@ -1,0 +1,106 @@
+// These tests run the real main on a simulated network, disk and clock.
+import tasks
+import server/scenarios {
+  checkpoint, close, power_loss, send_sigterm, set_disk_fault, start, write_bytes,
+}
+
+with scenarios
+
+fn with_server(scenario: fn()) {
+  scenarios.run(main, settings: ["--listen", "127.0.0.1:8090"], scenario)
+}
+
+// Sends a request on the named connection, which stays open. Returns the reply without the empty
+// line that ends it, or nothing if no whole reply came.
+fn ask(editor: Str, request: Str) -> Text {
+  reply = write_bytes(editor, "{request}\n", 10s).bytes().utf8_lossy()
+  reply.strip_suffix("\n\n") else ""
+}
+
+const st_anne = "TUNE st-anne St Anne\n././././ ./././\n././././ ./././\nEND"
+
+// ## The connection
+
+test "commands and ids may be in either case, and blank lines are skipped" {
+  with_server(() => {
+    expect ask("ann", "\r\n tune Amen  The  Amen\r\n/.\r\n end\r") == "OK tune amen: 2"
+    expect ask("ann", "Tunes") == "OK 1 tune\n  amen  The Amen  2"
+    expect ask("ann", "HELP").contains("\n  QUIT  ")
+  })
+}
+
+test "the connection closes after QUIT, an unknown command or too much input" {
+  with_server(() => {
+    too_long = "ERR long a line may have 1024 bytes, and an upload 32768"
+    cases: List<(Text, Text)> = [
+      ("QUIT", "OK goodbye"),
+      ("SING", "ERR unknown HELP lists the commands"),
+      ("TUNES" + " ".repeat(1_020), too_long),
+      ("TUNE a A\n" + "\n".repeat(32_768), too_long),
+    ]
+    for (request, last_words) in cases {
+      reply = write_bytes("ann", "{request}\n{st_anne}\n", 10s)
+      expect reply.bytes() == "{last_words}\n\n" and reply.is_closed()
+      close("ann")
+    }
+
+    expect ask("bob", "TUNES") == "OK 0 tunes"
+  })
+}
+
+test "a refused upload gets one reply, and its lines aren't run" {
+  with_server(() => {
+    expect ask("ann", "TUNE a\nQUIT\nEND") == "ERR usage TUNE id name"
+    expect ask("ann", "TUNE a_b A\n/\nEND") == "ERR usage an id is 1 to 40 of a-z, 0-9 and -"
+    expect ask("ann", "TUNE a \u{1b}[2J\n/\nEND")
+      == "ERR usage a title is 1 to 200 bytes of printable text"
+    expect write_bytes("ann", concat(["TUNE a A\n", [u8(0xff)], "\nEND\n"]), 10s).bytes()
+      == "ERR notation the upload isn't UTF-8\n\n"
+    expect ask("ann", "TUNES") == "OK 0 tunes"
+  })
+}
+
+test "an upload that's cut off saves nothing" {
+  with_server(() => {
+    expect ask("ann", "TUNE a A\n././") == ""
+    close("ann")
+    expect ask("bob", "TUNES") == "OK 0 tunes"
+  })
+}
+
+test "a shutdown doesn't wait for an idle editor" {
+  with_server(() => {
+    expect ask("ann", "TUNES") == "OK 0 tunes"
+    since = checkpoint()
+    send_sigterm()
+    expect since.exit_codes() == [0]
+    expect checkpoint().at - since.at < 1000
+  })
+}
+
+// ## Supplying
+
+test "a tune is shared among editors, and survives a power failure" {
+  with_server(() => {
+    expect ask("ann", st_anne) == "OK tune st-anne: 8.6.8.6 (CM)"
+    power_loss()
+    start([])
+    expect ask("bob", "TUNES") == "OK 1 tune\n  st-anne  St Anne  8.6.8.6 (CM)"
+  })
+}
+
+test "a tune that can't be saved isn't listed" {
+  with_server(() => {
+    set_disk_fault(:full)
+    expect ask("ann", st_anne) == "ERR down the change wasn't saved"
+    expect ask("bob", "TUNES") == "OK 0 tunes"
+  })
+}
+
+test "when two editors supply the same id at once, only one gets it" {
+  with_server(() => {
+    replies = simulate(only: [], () => tasks.map(["ann", "bob"], editor => ask(editor, st_anne)))
+    expect replies.sorted()
+      == ["ERR exists there's already a tune st-anne", "OK tune st-anne: 8.6.8.6 (CM)"]
+  })
+}

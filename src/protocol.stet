@@ -1,0 +1,46 @@
+// Parses a request. That's one line, or for an upload, the lines up to one that says END.
+import unicode
+import ./names { Id, parse_id, parse_title }
+import ./replies { refusal }
+import ./tunes { Tune }
+
+pub type Request = add_tune(id: Id, tune: Tune) | list_tunes | help | quit
+
+pub table Command | usage: Str     | purpose: Str {
+  tune            | "TUNE id name" | "supply a tune: its phrases follow, and then END"
+  tunes           | "TUNES"        | "list the tunes"
+  help            | "HELP"         | "list the commands"
+  quit            | "QUIT"         | "close the connection"
+}
+
+pub fn parse_command(line: [u8]) -> Command {
+  word = line.words().first()?.utf8() else ""
+  Command.from_name(word.lower_ascii()) else fail refusal(:unknown, "HELP lists the commands")
+}
+
+pub fn Command.is_upload(self) -> Bool { self is :tune }
+
+pub fn ends_upload(line: [u8]) -> Bool { line.trim().equals_no_case_ascii("END") }
+
+// `line` begins with the command, and `body` has the lines of an upload.
+pub fn parse(command: Command, line: [u8], body: [List<u8>]) -> Request {
+  text = line.utf8() else fail refusal(:usage, "the request isn't UTF-8")
+  words = unicode.words(text)
+  match (command, words[1..]) {
+    (:tune, [id, _, ..]) =>
+      :add_tune(parse_id(id), tunes.parse(parse_title(words[2..]), decode(body)))
+    (:tunes, []) => :list_tunes
+    (:help, []) => :help
+    (:quit, []) => :quit
+    else => fail refusal(:usage, command.usage)
+  }
+}
+
+fn decode(body: [List<u8>]) -> List<Text> {
+  var lines = List<Text>()
+  for line in body {
+    lines.push(line.utf8() else fail refusal(:notation, "the upload isn't UTF-8"))
+  }
+
+  lines
+}

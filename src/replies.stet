@@ -1,0 +1,24 @@
+// What the server says. A reply is a status line, any number of indented lines, and an empty line.
+
+// The word after "ERR", for a program to act on.
+pub type Code =
+  | unknown   // There's no such command.
+  | usage     // The command's arguments are wrong.
+  | notation  // A text or a tune isn't marked correctly.
+  | exists    // The id is taken, or the pairing is in the book already.
+  | full      // The book or the server has no more room.
+  | long      // A line or an upload is too long.
+  | down      // A change couldn't be saved, or might not have been.
+
+// A request that wasn't carried out, with a message for the editor.
+pub data Refusal { code: Code, message: Text }
+
+pub fn refusal(code: Code, message: Str) -> Refusal { Refusal { code, message } }
+
+pub fn Refusal.reply(self) -> Text { "ERR {@code.name} {@message}\n\n" }
+
+pub fn ok(summary: Str, lines: [Text] = []) -> Text {
+  var reply = "OK {summary}\n"
+  for line in lines { reply.add("  {line}\n") }
+  reply + "\n"
+}

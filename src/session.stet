@@ -1,0 +1,47 @@
+// Carries out one editor's requests. A change is confirmed only once it's on disk.
+import error
+import unicode
+import server/rules
+import ./book { Book, database }
+import ./protocol { Command, Request }
+import ./replies { ok, Refusal, refusal }
+
+pub type Session {}
+
+pub fn Session.new() -> Session { Session {} }
+
+// Returns the reply.
+pub fn Session.run(edit self, request: Request) -> Text {
+  match request {
+    :add_tune(id, tune) => {
+      save(book => book.add_tune(id, tune))
+      ok("tune {id}: {tune.meter().label()}")
+    }
+    :list_tunes => list_tunes(database.state())
+    :help => ok("commands", columns(Command.all.map(each => ["{each.usage}", "{each.purpose}"])))
+    :quit => ok("goodbye")
+  }
+}
+
+fn list_tunes(book: Book) -> Text {
+  var rows = List<List<Text>>()
+  for row in book.tunes.all() {
+    tune = row.value()
+    rows.push([row.key(), tune.name, tune.meter().label()])
+  }
+
+  ok(rows.size.with_noun("tune", "tunes"), columns(rows))
+}
+
+fn columns(rows: [List<Text>]) -> List<Text> {
+  unicode.format_table(rows, []).lines().map(line => "{line}")
+}
+
+// Makes the change and waits until it's on disk. If it's refused, its edits are discarded.
+fn save(change: pure fn(edit Book) fails Refusal uses nothing) {
+  database.change(rules.no_caller(), (book, _) => change(edit book)) catch error.Error(failure) {
+    Log.line("can't save a change: {failure}")
+    outcome = if failure.had_no_effect() { "wasn't saved" } else { "may not have been saved" }
+    fail refusal(:down, "the change {outcome}")
+  }
+}

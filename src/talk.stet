@@ -1,0 +1,69 @@
+// Handles one connection: it reads each request, and sends the reply.
+import net
+import tasks
+import server/listener
+import ./protocol { Request }
+import ./replies { Refusal, refusal }
+import ./session { Session }
+
+const max_line_size = 1_024
+const max_upload_size = 32_768
+
+pub const options: listener.Options = listener.Options {
+  idle_timeout: 2h,           // A committee can discuss one verse for a long time.
+  request_read_timeout: 30m,  // Someone may be typing a text in by hand.
+  shutdown_timeout: 4s,
+  files_per_connection: 0,
+  memory_per_connection: 4 * max_upload_size,
+  limits: tasks.Limits { cpu: :per_slice(10s), memory: 128 << 20 },
+}
+
+pub fn handle_connection(edit connection: listener.Connection) {
+  var session = Session()
+  loop {
+    connection.mark_idle()  // A shutdown doesn't wait for a connection that is between requests.
+    line = connection.read_line(max_line_size)
+    if line.trim().is_empty() { continue }
+
+    {
+      request = read_request(edit connection, line)
+      connection.send(session.run(request))
+      if request is :quit { return }
+    } catch Refusal(refused) {
+      connection.send(refused.reply())
+
+      // The client may be speaking another protocol, so its later lines mustn't run as commands.
+      if refused.code is :unknown { return }
+    }
+  }
+}
+
+// An upload is read to its end before anything in it is judged, so that the lines of one that's
+// refused aren't taken for commands.
+fn read_request(edit connection: listener.Connection, line: [u8]) -> Request {
+  command = protocol.parse_command(line)
+  body = if command.is_upload() { read_upload(edit connection) } else { [] }
+  protocol.parse(command, line, body)
+}
+
+fn read_upload(edit connection: listener.Connection) -> List<List<u8>> {
+  var lines = List<List<u8>>(), size = 0
+  loop {
+    line = connection.read_line(max_line_size)
+    if protocol.ends_upload(line) { return lines }
+    size += line.size + 1
+    if size > max_upload_size { fail listener.EndReason.too_long }
+    lines.push(line)
+  }
+}
+
+pub fn send_goodbye(socket: net.Conn, reason: listener.EndReason) {
+  goodbye = match reason {
+    :full => refusal(:full, "the server is busy")
+    :too_long =>
+      refusal(:long, "a line may have {max_line_size} bytes, and an upload {max_upload_size}")
+    :draining | :idle | :stopped(_) | :closed | :aborted => return
+  }
+
+  _ = Net.write(socket, goodbye.reply())
+}
