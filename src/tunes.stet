@@ -1,7 +1,7 @@
 // A tune, as the beats that words are sung to, and the notation that editors write it in.
 import unicode
 import ./names { Title }
-import ./replies { refusal }
+import ./replies { Refusal, refusal }
 
 pub const max_phrases = 24
 pub const max_beats = 24  // in one phrase
@@ -58,23 +58,61 @@ table customary_name(lengths: Str) -> Text? {
 
 // ## Notation
 
-// Reads phrases such as "./././", which are separated by spaces or line breaks.
+// Reads a tune from these parts, which are separated by spaces or line breaks:
+//
+//     ./././       a phrase, for the next line of the verse
+//     4=./././     a phrase that sings line 4 again
+//     |: and :|    repeat signs, around phrases that are played twice
 pub fn parse(name: Title, lines: [Text]) -> Tune {
-  written = lines.join(" ")
-  var phrases = List<Phrase>()
-  for word in unicode.words(written) {
+  var phrases = List<Phrase>(), line_count = 0
+  for word in play_repeats(unicode.words(lines.join(" "))) {
     if phrases.size == max_phrases {
-      fail refusal(:notation, "a tune has at most {max_phrases} phrases")
+      fail refusal(:notation, "a tune has at most {max_phrases} phrases, counting its repeats")
     }
 
-    phrases.push(Phrase { line: phrases.size, beats: parse_beats(word, phrases.size + 1) })
+    phrase = parse_phrase(word, line_count) catch Refusal(refused) {
+      fail refusal(:notation, "phrase {phrases.size + 1} {refused.message}")
+    }
+
+    if phrase.line == line_count { line_count += 1 }
+    phrases.push(phrase)
   }
 
   if phrases.is_empty() { fail refusal(:notation, "the tune has no phrases") }
-  Tune { name, line_count: phrases.size, phrases }
+  Tune { name, line_count, phrases }
 }
 
-fn parse_beats(word: Str, phrase_number: Int) -> List<Beat> {
+// Returns the phrases as they're played, without the repeat signs.
+fn play_repeats(words: [Str]) -> List<Text> {
+  unpaired = refusal(:notation, "repeat signs come in pairs around phrases, as in |: ./ ./ :|")
+  var played = List<Text>(), repeat_start: Size? = none
+  for word in words {
+    match (word, repeat_start) {
+      ("|:", none) => repeat_start = played.size
+      (":|", some(start)) if start < played.size => {
+        played.append(copy played[start..])
+        repeat_start = none
+      }
+      ("|:" | ":|", _) => fail unpaired
+      else => played.push(word)
+    }
+  }
+
+  if repeat_start is not none { fail unpaired }
+  played
+}
+
+fn parse_phrase(word: Str, lines_sung: Size) -> Phrase {
+  (before, after) = word.cut('=')
+  beats = after else return Phrase { line: lines_sung, beats: parse_beats(word) }
+  if before.parse_digits(10) is some(number) and 1 <= number <= lines_sung {
+    return Phrase { line: number - 1, beats: parse_beats(beats) }
+  }
+
+  fail refusal(:notation, "can only repeat a line that has been sung")
+}
+
+fn parse_beats(word: Str) -> List<Beat> {
   beats: List<Beat> = word.bytes.filter_map(c => match c {
     '/' => Beat.strong
     '.' => Beat.weak
@@ -82,7 +120,7 @@ fn parse_beats(word: Str, phrase_number: Int) -> List<Beat> {
   })
 
   if beats.size != word.size or not (1 <= beats.size <= max_beats) {
-    fail refusal(:notation, "phrase {phrase_number} isn't 1 to {max_beats} beats, each / or .")
+    fail refusal(:notation, "isn't 1 to {max_beats} beats, each / or .")
   }
 
   beats

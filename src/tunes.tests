@@ -1,5 +1,3 @@
-import ./replies { Refusal }
-
 fn tune(written: Str) -> Tune { parse("Tune", ["{written}"]) }
 
 fn problem(written: Str) -> Text {
@@ -28,5 +26,36 @@ test "a tune that isn't beats, or is too long, is refused" {
   expect problem("/".repeat(24)) == "none"
   expect problem("/".repeat(25)) == "phrase 1 isn't 1 to 24 beats, each / or ."
   expect problem("/ ".repeat(24)) == "none"
-  expect problem("/ ".repeat(25)) == "a tune has at most 24 phrases"
+  expect problem("/ ".repeat(25)) == "a tune has at most 24 phrases, counting its repeats"
+}
+
+test "music between repeat signs is played twice, for new words" {
+  expect tune("|: /./. /./ :| // |: . :|") == tune("/./. /./ /./. /./ // . .")
+  expect tune("|: /. / :|").meter().label() == "2.1.2.1"
+  expect problem("|: " + "/ ".repeat(12) + ":|") == "none"
+  expect problem("/ |: " + "/ ".repeat(12) + ":|")
+    == "a tune has at most 24 phrases, counting its repeats"
+}
+
+test "repeat signs have to be paired" {
+  expect problem(each("|: /", "/ :|", "/ |: :|", "|: / |: / :| :|"))
+    == "repeat signs come in pairs around phrases, as in |: ./ ./ :|"
+}
+
+test "a phrase may sing a line again, which adds no line to the meter" {
+  repeating = tune("./ /./ 1=/./ . 3=/")
+  expect repeating.phrases.map(phrase => phrase.line) == [0, 1, 0, 2, 2]
+  expect repeating.line_count == 3
+  expect repeating.meter().label() == "2.3.1 with repeat"
+}
+
+test "only a line that has been sung can be repeated" {
+  expect problem(each("/ 2=/", "/ 0=/", "/ =/", "/ -1=/", "/ 99999999999999999999=/"))
+    == "phrase 2 can only repeat a line that has been sung"
+  expect problem("/ 1=") == "phrase 2 isn't 1 to 24 beats, each / or ."
+}
+
+test "any notation is read or refused" (parts: List<u8>) {
+  words = ["|:", ":|", "/", "./", "1=/", "3=..", "=", "é"]
+  _ = problem(parts.map(part => words[Int(part) % words.size]).join(" "))
 }
