@@ -19,6 +19,20 @@ fn ask(editor: Str, request: Str) -> Text {
 
 const st_anne = "TUNE st-anne St Anne\n././././ ./././\n././././ ./././\nEND"
 
+const our_help = """
+  TEXT our-help O God, our help
+  O *God, our *help in *a-ges *past,
+  Our *hope for *years to *come,
+  Our *shel-ter ~from the *storm-y *blast,
+  And ~our e-*ter-nal *home.
+
+  *Un-der the *shad-ow ~of thy *throne
+  Thy *saints have *dwelt se-*cure;
+  Suf-*fi-cient ~is thine *arm a-*lone,
+  And ~our de-*fence is *sure.
+  END
+  """
+
 // ## The connection
 
 test "commands and ids may be in either case, and blank lines are skipped" {
@@ -86,6 +100,18 @@ test "a tune is shared among editors, and survives a power failure" {
     power_loss()
     start([])
     expect ask("bob", "TUNES") == "OK 1 tune\n  st-anne  St Anne  8.6.8.6 (CM)"
+  })
+}
+
+test "a text is saved once, and only if it's marked correctly" {
+  with_server(() => {
+    expect ask("ann", "TEXT our-help Amen\na*men\nEND").starts_with("ERR notation verse 1 line 1: ")
+    expect ask("ann", our_help) == "OK text our-help: 2 verses"
+    expect ask("ann", "TEXT our-help Amen\na-*men\nEND")
+      == "ERR exists there's already a text our-help"
+    power_loss()
+    start([])
+    expect ask("bob", "TEXTS") == "OK 1 text\n  our-help  O God, our help  2 verses"
   })
 }
 

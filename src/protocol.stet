@@ -1,16 +1,25 @@
 // Parses a request. That's one line, or for an upload, the lines up to one that says END.
 import unicode
+import ./hymns { Hymn }
 import ./names { Id, parse_id, parse_title }
 import ./replies { refusal }
 import ./tunes { Tune }
 
-pub type Request = add_tune(id: Id, tune: Tune) | list_tunes | help | quit
+pub type Request =
+  | add_text(id: Id, hymn: Hymn)
+  | add_tune(id: Id, tune: Tune)
+  | list_texts
+  | list_tunes
+  | help
+  | quit
 
-pub table Command | usage: Str     | purpose: Str {
-  tune            | "TUNE id name" | "supply a tune: its phrases follow, and then END"
-  tunes           | "TUNES"        | "list the tunes"
-  help            | "HELP"         | "list the commands"
-  quit            | "QUIT"         | "close the connection"
+pub table Command | usage: Str      | purpose: Str {
+  text            | "TEXT id title" | "supply a text: its verses follow, and then END"
+  tune            | "TUNE id name"  | "supply a tune: its phrases follow, and then END"
+  texts           | "TEXTS"         | "list the texts"
+  tunes           | "TUNES"         | "list the tunes"
+  help            | "HELP"          | "list the commands"
+  quit            | "QUIT"          | "close the connection"
 }
 
 pub fn parse_command(line: [u8]) -> Command {
@@ -18,7 +27,7 @@ pub fn parse_command(line: [u8]) -> Command {
   Command.from_name(word.lower_ascii()) else fail refusal(:unknown, "HELP lists the commands")
 }
 
-pub fn Command.is_upload(self) -> Bool { self is :tune }
+pub fn Command.is_upload(self) -> Bool { self is :text | :tune }
 
 pub fn ends_upload(line: [u8]) -> Bool { line.trim().equals_no_case_ascii("END") }
 
@@ -27,8 +36,11 @@ pub fn parse(command: Command, line: [u8], body: [List<u8>]) -> Request {
   text = line.utf8() else fail refusal(:usage, "the request isn't UTF-8")
   words = unicode.words(text)
   match (command, words[1..]) {
+    (:text, [id, _, ..]) =>
+      :add_text(parse_id(id), hymns.parse(parse_title(words[2..]), decode(body)))
     (:tune, [id, _, ..]) =>
       :add_tune(parse_id(id), tunes.parse(parse_title(words[2..]), decode(body)))
+    (:texts, []) => :list_texts
     (:tunes, []) => :list_tunes
     (:help, []) => :help
     (:quit, []) => :quit

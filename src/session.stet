@@ -3,6 +3,7 @@ import error
 import unicode
 import server/rules
 import ./book { Book, database }
+import ./hymns { Hymn }
 import ./protocol { Command, Request }
 import ./replies { ok, Refusal, refusal }
 
@@ -13,14 +14,29 @@ pub fn Session.new() -> Session { Session {} }
 // Returns the reply.
 pub fn Session.run(edit self, request: Request) -> Text {
   match request {
+    :add_text(id, hymn) => {
+      save(book => book.add_text(id, hymn))
+      ok("text {id}: {count_verses(hymn)}")
+    }
     :add_tune(id, tune) => {
       save(book => book.add_tune(id, tune))
       ok("tune {id}: {tune.meter().label()}")
     }
+    :list_texts => list_texts(database.state())
     :list_tunes => list_tunes(database.state())
     :help => ok("commands", columns(Command.all.map(each => ["{each.usage}", "{each.purpose}"])))
     :quit => ok("goodbye")
   }
+}
+
+fn list_texts(book: Book) -> Text {
+  var rows = List<List<Text>>()
+  for row in book.texts.all() {
+    hymn = row.value()
+    rows.push([row.key(), hymn.title, count_verses(hymn)])
+  }
+
+  ok(rows.size.with_noun("text", "texts"), columns(rows))
 }
 
 fn list_tunes(book: Book) -> Text {
@@ -32,6 +48,8 @@ fn list_tunes(book: Book) -> Text {
 
   ok(rows.size.with_noun("tune", "tunes"), columns(rows))
 }
+
+fn count_verses(hymn: Hymn) -> Text { hymn.verses.size.with_noun("verse", "verses") }
 
 fn columns(rows: [List<Text>]) -> List<Text> {
   unicode.format_table(rows, []).lines().map(line => "{line}")
