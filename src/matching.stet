@@ -1,0 +1,138 @@
+// Whether a tune fits a whole text, how well, and which tunes fit best.
+import ./hymns { Hymn, Line, Verse }
+import ./names { Id }
+import ./tunes { Tune }
+import ./underlay { awkward_count, fewest_awkward, is_setting, line_fits, Setting }
+
+// ## What it means to fit
+
+pub spec fn verse_fits(verse: [Line], tune: Tune) -> Bool {
+  verse.size == tune.line_count
+    and every phrase in tune.phrases { line_fits(verse[phrase.line], phrase.beats) }
+}
+
+pub spec fn fits(hymn: Hymn, tune: Tune) -> Bool {
+  every verse in hymn.verses { verse_fits(verse, tune) }
+}
+
+// A line that's sung twice counts twice.
+pub spec fn awkward_in_verse(verse: [Line], tune: Tune) -> Int {
+  tune.phrases.sum(phrase => {
+    if verse.get(phrase.line) is some(line) { fewest_awkward(line, phrase.beats) } else { 0 }
+  })
+}
+
+pub spec fn awkward_in_hymn(hymn: Hymn, tune: Tune) -> Int {
+  hymn.verses.sum(verse => awkward_in_verse(verse, tune))
+}
+
+// ## One tune
+
+// Says why a text can't be sung to a tune.
+pub data Misfit { reason: Text }
+
+pub data Score { awkward: Int, dropped: Int }
+
+// Returns a setting for each of the tune's phrases.
+pub fn set_verse(verse: Verse, tune: Tune) -> List<Setting> fails Misfit {
+  claim succeeds == verse_fits(verse, tune)
+  claim if succeeds {
+    are_settings(result, verse, tune) and result.size == tune.phrases.size
+  }
+
+  claim if succeeds {
+    result.sum(setting => setting.awkward) == awkward_in_verse(verse, tune)
+  }
+
+  if verse.size != tune.line_count {
+    fail Misfit {
+      reason: "has {verse.size.with_noun("line", "lines")}, and the tune takes {tune.line_count}",
+    }
+  }
+
+  var settings = List<Setting>()
+  for phrase in tune.phrases {
+    line = verse[phrase.line]
+    setting = underlay.set_line(line, phrase.beats) else {
+      beats = phrase.beats.size.with_noun("beat", "beats")
+      fail Misfit { reason: "line {phrase.line + 1} has {count_syllables(line)} for {beats}" }
+    }
+
+    settings.push(setting)
+  }
+
+  settings
+}
+
+pub spec fn are_settings(settings: [Setting], verse: [Line], tune: Tune) -> Bool {
+  every at, setting in settings {
+    tune.phrases.get(at) is some(phrase)
+      and verse.get(phrase.line) is some(line)
+      and is_setting(line, phrase.beats, setting.sung)
+      and setting.awkward == awkward_count(line, phrase.beats, setting.sung)
+  }
+}
+
+fn count_syllables(line: Line) -> Text {
+  required = line.count(syllable => not syllable.is_optional)
+  most = line.size.with_noun("syllable", "syllables")
+  if required == line.size { most } else { "{required} to {most}" }
+}
+
+pub fn score(hymn: Hymn, tune: Tune) -> Score fails Misfit {
+  claim succeeds == fits(hymn, tune)
+  claim if succeeds { result.awkward == awkward_in_hymn(hymn, tune) }
+
+  var awkward = 0, dropped = 0
+  for index, verse in hymn.verses {
+    settings = set_verse(verse, tune) catch misfit {
+      fail Misfit { reason: "verse {index + 1} {misfit.reason}" }
+    }
+
+    awkward += settings.sum(setting => setting.awkward)
+    dropped += tune.phrases.sum(phrase => verse[phrase.line].size - phrase.beats.size)
+  }
+
+  Score { awkward, dropped }
+}
+
+// ## Ranking
+
+pub data Offer { id: Id, tune: Tune, score: Score }
+
+// Returns the tunes that fit, best first. Ties in awkward stresses go to the tune that drops fewer
+// syllables, and any that remain keep their order.
+pub fn rank(hymn: Hymn, supplied: [(Id, Tune)]) -> List<Offer> {
+  // A supplied tune is offered exactly when every verse fits it.
+  claim is_permutation(
+    result.map(offer => (offer.id, offer.tune)),
+    supplied.filter(entry => fits(hymn, entry.1)),
+  )
+  claim every offer in result { offer.score.awkward == awkward_in_hymn(hymn, offer.tune) }
+  claim every at in 1..result.size { result[at - 1].score.awkward <= result[at].score.awkward }
+
+  var offers = List<Offer>()
+  for (id, tune) in supplied {
+    offers.push(Offer { id, tune, score: score(hymn, tune) catch _ { continue } })
+  }
+
+  offers.sort_by(offer => (offer.score.awkward, offer.score.dropped))
+  offers
+}
+
+// No tune that's offered makes a congregation leave out a line, or a syllable that isn't optional.
+pub proof fn nothing_required_goes_unsung(
+  verse: Verse,
+  tune: Tune,
+  settings: [Setting],
+  line: Int,
+  position: Int,
+) {
+  require verse_fits(verse, tune),
+    are_settings(settings, verse, tune),
+    settings.size == tune.phrases.size
+  require 0 <= line < verse.size,
+    0 <= position < verse[line].size,
+    not verse[line][position].is_optional
+  claim any at, phrase in tune.phrases { phrase.line == line and settings[at].sung.has(position) }
+}
