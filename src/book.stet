@@ -25,6 +25,10 @@ pub Book is saved_state.Stored {
 
 // ## Texts
 
+pub fn Book.hymn(self, id: Id) -> Hymn {
+  @texts.get(id) else fail refusal(:missing, "there's no text {id}")
+}
+
 pub fn Book.add_text(edit self, id: Id, hymn: Hymn) {
   if @texts.has(id) { fail refusal(:exists, "there's already a text {id}") }
   if @texts.size() >= max_texts { fail refusal(:full, "there are already {max_texts} texts") }

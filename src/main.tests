@@ -130,3 +130,36 @@ test "when two editors supply the same id at once, only one gets it" {
       == ["ERR exists there's already a tune st-anne", "OK tune st-anne: 8.6.8.6 (CM)"]
   })
 }
+
+// ## Matching
+
+fn supply_samples() {
+  for upload in [
+    our_help,
+    st_anne,
+    "TUNE lilt Lilt\n|: /../././ ./././ :|\nEND",
+    "TUNE old-100th Old Hundredth\n|: ././././ ././././ :|\nEND",
+  ] {
+    expect ask("clerk", upload).starts_with("OK ")
+  }
+}
+
+test "the tunes that fit the selected text are ranked" {
+  with_server(() => {
+    supply_samples()
+    expect ask("ann", "MATCH") == "ERR order SELECT a text first"
+    expect ask("ann", "SELECT our-help") == "OK O God, our help: 2 verses"
+    expect ask("ann", "SELECT amen") == "ERR missing there's no text amen"
+    expect ask("ann", "MATCH") == """
+      OK 2 of 3 tunes for O God, our help
+        st-anne  St Anne  8.6.8.6 (CM)  2 awkward, 0 dropped
+        lilt     Lilt     8.6.8.6 (CM)  6 awkward, 0 dropped
+      """
+    expect ask("ann", "MATCH 1") == """
+      OK 2 of 3 tunes for O God, our help
+        st-anne  St Anne  8.6.8.6 (CM)  2 awkward, 0 dropped
+      """
+    expect ask("ann", "MATCH 0") == "ERR usage expected a whole number, from 1 up"
+    expect ask("bob", "MATCH") == "ERR order SELECT a text first"
+  })
+}

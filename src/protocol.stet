@@ -5,11 +5,15 @@ import ./names { Id, parse_id, parse_title }
 import ./replies { refusal }
 import ./tunes { Tune }
 
+pub type Count = Int where it >= 1
+
 pub type Request =
   | add_text(id: Id, hymn: Hymn)
   | add_tune(id: Id, tune: Tune)
   | list_texts
   | list_tunes
+  | select(text: Id)
+  | rank(limit: Count?)
   | help
   | quit
 
@@ -18,6 +22,8 @@ pub table Command | usage: Str      | purpose: Str {
   tune            | "TUNE id name"  | "supply a tune: its phrases follow, and then END"
   texts           | "TEXTS"         | "list the texts"
   tunes           | "TUNES"         | "list the tunes"
+  select          | "SELECT text"   | "choose the text to work on"
+  match           | "MATCH [count]" | "rank the tunes that fit it, or just the best few"
   help            | "HELP"          | "list the commands"
   quit            | "QUIT"          | "close the connection"
 }
@@ -42,10 +48,18 @@ pub fn parse(command: Command, line: [u8], body: [List<u8>]) -> Request {
       :add_tune(parse_id(id), tunes.parse(parse_title(words[2..]), decode(body)))
     (:texts, []) => :list_texts
     (:tunes, []) => :list_tunes
+    (:select, [id]) => :select(parse_id(id))
+    (:match, []) => :rank(none)
+    (:match, [count]) => :rank(parse_count(count))
     (:help, []) => :help
     (:quit, []) => :quit
     else => fail refusal(:usage, command.usage)
   }
+}
+
+fn parse_count(word: Str) -> Count {
+  if word.parse_digits(10) is some(number) and number >= 1 { return number }
+  fail refusal(:usage, "expected a whole number, from 1 up")
 }
 
 fn decode(body: [List<u8>]) -> List<Text> {

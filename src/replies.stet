@@ -5,6 +5,8 @@ pub type Code =
   | unknown   // There's no such command.
   | usage     // The command's arguments are wrong.
   | notation  // A text or a tune isn't marked correctly.
+  | missing   // There's no such text, tune, verse or pairing.
+  | order     // Another command has to come first.
   | exists    // The id is taken, or the pairing is in the book already.
   | full      // The book or the server has no more room.
   | long      // A line or an upload is too long.

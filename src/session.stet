@@ -1,13 +1,17 @@
 // Carries out one editor's requests. A change is confirmed only once it's on disk.
+import cores
 import error
 import unicode
 import server/rules
 import ./book { Book, database }
 import ./hymns { Hymn }
-import ./protocol { Command, Request }
+import ./matching { Score }
+import ./names { Id }
+import ./protocol { Command, Count, Request }
 import ./replies { ok, Refusal, refusal }
 
-pub type Session {}
+// Only ids are kept, so each request sees what other editors have done since the last.
+pub type Session { text: Id? = none }
 
 pub fn Session.new() -> Session { Session {} }
 
@@ -24,10 +28,32 @@ pub fn Session.run(edit self, request: Request) -> Text {
     }
     :list_texts => list_texts(database.state())
     :list_tunes => list_tunes(database.state())
+    :select(id) => {
+      hymn = database.state().hymn(id)
+      @text = id
+      ok("{hymn.title}: {count_verses(hymn)}")
+    }
+    :rank(limit) => rank(database.state(), @selected_text(), limit)
     :help => ok("commands", columns(Command.all.map(each => ["{each.usage}", "{each.purpose}"])))
     :quit => ok("goodbye")
   }
 }
+
+fn Session.selected_text(self) -> Id { @text else fail refusal(:order, "SELECT a text first") }
+
+fn rank(book: Book, text: Id, limit: Count?) -> Text {
+  hymn = book.hymn(text)
+  supplied = book.tunes.all().to_list()
+  offers = cores.compute(() => matching.rank(hymn, supplied))
+    else fail refusal(:full, "the server is busy")
+  rows: List<List<Text>> = offers.first_items(limit else offers.size).map(offer => {
+    [offer.id, offer.tune.name, offer.tune.meter().label(), describe(offer.score)]
+  })
+
+  ok("{offers.size} of {supplied.size.with_noun("tune", "tunes")} for {hymn.title}", columns(rows))
+}
+
+fn describe(score: Score) -> Text { "{score.awkward} awkward, {score.dropped} dropped" }
 
 fn list_texts(book: Book) -> Text {
   var rows = List<List<Text>>()
