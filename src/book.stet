@@ -37,6 +37,10 @@ pub fn Book.add_text(edit self, id: Id, hymn: Hymn) {
 
 // ## Tunes
 
+pub fn Book.tune(self, id: Id) -> Tune {
+  @tunes.get(id) else fail refusal(:missing, "there's no tune {id}")
+}
+
 pub fn Book.add_tune(edit self, id: Id, tune: Tune) {
   if @tunes.has(id) { fail refusal(:exists, "there's already a tune {id}") }
   if @tunes.size() >= max_tunes { fail refusal(:full, "there are already {max_tunes} tunes") }

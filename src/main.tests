@@ -163,3 +163,50 @@ test "the tunes that fit the selected text are ranked" {
     expect ask("bob", "MATCH") == "ERR order SELECT a text first"
   })
 }
+
+// ## Auditions
+
+test "an audition goes verse by verse, and ends when a text is selected" {
+  with_server(() => {
+    supply_samples()
+    expect ask("ann", "AUDITION st-anne") == "ERR order SELECT a text first"
+    _ = ask("ann", "SELECT our-help")
+    expect ask("ann", "NEXT") == "ERR order AUDITION a tune first"
+    expect ask("ann", "AUDITION st-anne").starts_with("OK verse 1 of 2 to St Anne ")
+    second = ask("ann", "NEXT")
+    expect second == """
+      OK verse 2 of 2 to St Anne (in all verses: 2 awkward, 0 dropped)
+        line 1
+          .    /    .    /      .   /   .    /
+          Un-  der  the  shad-  ow  of  thy  throne
+          !    !
+        line 2
+          .    /       .     /      .    /
+          Thy  saints  have  dwelt  se-  cure;
+        line 3
+          .     /    .      /   .      /    .   /
+          Suf-  fi-  cient  is  thine  arm  a-  lone,
+        line 4
+          .    /    .    /      .   /
+          And  our  de-  fence  is  sure.
+      """
+    expect ask("ann", "NEXT") == "ERR missing our-help has only 2 verses"
+    expect ask("ann", "AUDITION st-anne 2") == second
+    _ = ask("ann", "SELECT our-help")
+    expect ask("ann", "NEXT") == "ERR order AUDITION a tune first"
+  })
+}
+
+test "a tune that fails a later verse isn't auditioned, and the audition under way goes on" {
+  with_server(() => {
+    for upload in ["TEXT t T\na (b)\n\na\nEND", "TUNE one One\n.\nEND", "TUNE two Two\n..\nEND"] {
+      expect ask("ann", upload).starts_with("OK ")
+    }
+
+    _ = ask("ann", "SELECT t")
+    _ = ask("ann", "AUDITION one")
+    expect ask("ann", "AUDITION two") == "ERR misfit verse 2 line 1 has 1 syllable for 2 beats"
+    expect ask("ann", "AUDITION three") == "ERR missing there's no tune three"
+    expect ask("ann", "NEXT").starts_with("OK verse 2 of 2 to One ")
+  })
+}

@@ -14,18 +14,22 @@ pub type Request =
   | list_tunes
   | select(text: Id)
   | rank(limit: Count?)
+  | audition(tune: Id, verse: Count)
+  | next_verse
   | help
   | quit
 
-pub table Command | usage: Str      | purpose: Str {
-  text            | "TEXT id title" | "supply a text: its verses follow, and then END"
-  tune            | "TUNE id name"  | "supply a tune: its phrases follow, and then END"
-  texts           | "TEXTS"         | "list the texts"
-  tunes           | "TUNES"         | "list the tunes"
-  select          | "SELECT text"   | "choose the text to work on"
-  match           | "MATCH [count]" | "rank the tunes that fit it, or just the best few"
-  help            | "HELP"          | "list the commands"
-  quit            | "QUIT"          | "close the connection"
+pub table Command | usage: Str              | purpose: Str {
+  text            | "TEXT id title"         | "supply a text: its verses follow, and then END"
+  tune            | "TUNE id name"          | "supply a tune: its phrases follow, and then END"
+  texts           | "TEXTS"                 | "list the texts"
+  tunes           | "TUNES"                 | "list the tunes"
+  select          | "SELECT text"           | "choose the text to work on"
+  match           | "MATCH [count]"         | "rank the tunes that fit it, or just the best few"
+  audition        | "AUDITION tune [verse]" | "print a verse beneath the tune's beats"
+  next            | "NEXT"                  | "go on to the next verse"
+  help            | "HELP"                  | "list the commands"
+  quit            | "QUIT"                  | "close the connection"
 }
 
 pub fn parse_command(line: [u8]) -> Command {
@@ -51,6 +55,9 @@ pub fn parse(command: Command, line: [u8], body: [List<u8>]) -> Request {
     (:select, [id]) => :select(parse_id(id))
     (:match, []) => :rank(none)
     (:match, [count]) => :rank(parse_count(count))
+    (:audition, [id]) => :audition(parse_id(id), 1)
+    (:audition, [id, verse]) => :audition(parse_id(id), parse_count(verse))
+    (:next, []) => :next_verse
     (:help, []) => :help
     (:quit, []) => :quit
     else => fail refusal(:usage, command.usage)

@@ -7,6 +7,7 @@ pub type Code =
   | notation  // A text or a tune isn't marked correctly.
   | missing   // There's no such text, tune, verse or pairing.
   | order     // Another command has to come first.
+  | misfit    // A verse of the text can't be sung to the tune.
   | exists    // The id is taken, or the pairing is in the book already.
   | full      // The book or the server has no more room.
   | long      // A line or an upload is too long.

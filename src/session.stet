@@ -3,15 +3,18 @@ import cores
 import error
 import unicode
 import server/rules
+import ./audition
 import ./book { Book, database }
 import ./hymns { Hymn }
-import ./matching { Score }
+import ./matching { Misfit, Score }
 import ./names { Id }
 import ./protocol { Command, Count, Request }
 import ./replies { ok, Refusal, refusal }
 
 // Only ids are kept, so each request sees what other editors have done since the last.
-pub type Session { text: Id? = none }
+pub type Session { text: Id? = none, audition: Audition? = none }
+
+data Audition { tune: Id, verse: Count }
 
 pub fn Session.new() -> Session { Session {} }
 
@@ -31,15 +34,46 @@ pub fn Session.run(edit self, request: Request) -> Text {
     :select(id) => {
       hymn = database.state().hymn(id)
       @text = id
+      @audition = none
       ok("{hymn.title}: {count_verses(hymn)}")
     }
     :rank(limit) => rank(database.state(), @selected_text(), limit)
+    :audition(tune, verse) => @go_to(Audition { tune, verse })
+    :next_verse => {
+      current = @current_audition()
+      @go_to(Audition { tune: current.tune, verse: current.verse + 1 })
+    }
     :help => ok("commands", columns(Command.all.map(each => ["{each.usage}", "{each.purpose}"])))
     :quit => ok("goodbye")
   }
 }
 
 fn Session.selected_text(self) -> Id { @text else fail refusal(:order, "SELECT a text first") }
+
+fn Session.current_audition(self) -> Audition {
+  @audition else fail refusal(:order, "AUDITION a tune first")
+}
+
+fn Session.go_to(edit self, place: Audition) -> Text {
+  reply = print_audition(database.state(), @selected_text(), place) catch Misfit(misfit) {
+    fail refusal(:misfit, misfit.reason)
+  }
+
+  @audition = place
+  reply
+}
+
+// A tune that fails any verse isn't auditioned, even for a verse that it fits.
+fn print_audition(book: Book, text: Id, place: Audition) -> Text {
+  (hymn, tune) = (book.hymn(text), book.tune(place.tune))
+  score = matching.score(hymn, tune)
+  verse = hymn.verses.get(place.verse - 1)
+    else fail refusal(:missing, "{text} has only {count_verses(hymn)}")
+  ok(
+    "verse {place.verse} of {hymn.verses.size} to {tune.name} (in all verses: {describe(score)})",
+    audition.print_verse(verse, tune),
+  )
+}
 
 fn rank(book: Book, text: Id, limit: Count?) -> Text {
   hymn = book.hymn(text)

@@ -33,7 +33,8 @@ pub spec fn awkward_count(line: [Syllable], beats: [Beat], sung: [Int]) -> Int {
   range_list(0, sung.size).count(at => clashes(line, beats, sung[at], at))
 }
 
-spec fn clashes(line: [Syllable], beats: [Beat], position: Int, at: Int) -> Bool {
+// Whether the syllable at `position` is awkward on the beat at `at`.
+pub spec fn clashes(line: [Syllable], beats: [Beat], position: Int, at: Int) -> Bool {
   line.get(position) is some(syllable)
     and beats.get(at) is some(beat)
     and ((syllable.stress is :stressed and beat is :weak)
