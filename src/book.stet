@@ -1,32 +1,69 @@
-// What's saved: the texts and tunes that were supplied.
+// What's saved: the texts and tunes that were supplied, and the pairings that were adopted.
 import server/saved_state
 import server/store
 import ./hymns { Hymn }
-import ./names { Id }
+import ./matching { Misfit }
+import ./names { Id, Title }
 import ./replies { refusal }
 import ./tunes { Tune }
 
 // A large hymnal has about a thousand of each.
 const max_texts = 5_000
 const max_tunes = 5_000
+const max_pairings = 10_000
+
+// A pairing's key is its text's id and its tune's, and there's no more to it.
+data Pairing {}
+
+data PairingIndexes { tune: store.Index<Id> }
+
+PairingIndexes is store.Indexes<(Id, Id), Pairing> {
+  fn add_keys(edit self, key: (Id, Id), _pairing: Pairing) { @tune.add(key.1) }
+}
 
 pub type Book {
   pub readonly texts: store.Table<Id, Hymn> = store.Table(max_rows: max_texts),
   pub readonly tunes: store.Table<Id, Tune> = store.Table(max_rows: max_tunes),
+  pairings: store.Table<(Id, Id), Pairing, store.InMemory, PairingIndexes> =
+    store.Table(max_rows: max_pairings),
 }
 
 pub Book is store.Tables
 
 pub const database = saved_state.Database<Book>.new()
 
+pub fn Book.new() -> Book { Book {} }
+
 pub Book is saved_state.Stored {
-  fn rules(_before: Book, _after: Book, edit _tx: saved_state.Tx) {}
+  // This runs after every change, and nothing is saved if a rule is broken.
+  fn rules(before: Book, after: Book, edit tx: saved_state.Tx) {
+    pairings_fit = after.pairings.all_changes(before.pairings, (key, _, pairing) => {
+      pairing is none or after.can_sing(key.0, key.1)
+    })
+
+    tx.guard_rule("every verse of an adopted text fits its tune", pairings_fit)
+
+    texts_stay = after.texts.all_changes(before.texts, (id, previous, _) => {
+      previous is none or after.pairings.count_under(id) == 0
+    })
+
+    tunes_stay = after.tunes.all_changes(before.tunes, (id, previous, _) => {
+      previous is none or after.pairings.count_by(it => it.tune, id) == 0
+    })
+
+    tx.guard_rule("an adopted text or tune isn't changed or removed", texts_stay and tunes_stay)
+  }
 }
 
 // ## Texts
 
 pub fn Book.hymn(self, id: Id) -> Hymn {
   @texts.get(id) else fail refusal(:missing, "there's no text {id}")
+}
+
+// Only for a text that's known to exist, such as one in a pairing. It doesn't copy the verses.
+pub fn Book.title_of(self, id: Id) -> Title {
+  @texts.read(id, hymn => hymn.title) else panic("a pairing's text is never removed")
 }
 
 pub fn Book.add_text(edit self, id: Id, hymn: Hymn) {
@@ -45,4 +82,30 @@ pub fn Book.add_tune(edit self, id: Id, tune: Tune) {
   if @tunes.has(id) { fail refusal(:exists, "there's already a tune {id}") }
   if @tunes.size() >= max_tunes { fail refusal(:full, "there are already {max_tunes} tunes") }
   @tunes.insert(id, tune)
+}
+
+// ## Pairings
+
+pub fn Book.adopt(edit self, text: Id, tune: Id) {
+  _ = matching.score(@hymn(text), @tune(tune)) catch Misfit(misfit) {
+    fail refusal(:misfit, misfit.reason)
+  }
+
+  if @pairings.has((text, tune)) { fail refusal(:exists, "{text} is already sung to {tune}") }
+  if @pairings.size() >= max_pairings {
+    fail refusal(:full, "there are already {max_pairings} pairings")
+  }
+
+  @pairings.insert((text, tune), Pairing {})
+}
+
+fn Book.can_sing(self, text: Id, tune: Id) -> Bool {
+  _ = matching.score(@hymn(text), @tune(tune)) catch _ { return false }
+  true
+}
+
+pub fn Book.pairing_count(self) -> Size { @pairings.size() }
+
+pub fn Book.texts_sung_to(self, tune: Id) -> List<Id> {
+  @pairings.all_with_key(it => it.tune, tune).keys().map(key => key.0)
 }

@@ -210,3 +210,88 @@ test "a tune that fails a later verse isn't auditioned, and the audition under w
     expect ask("ann", "NEXT").starts_with("OK verse 2 of 2 to One ")
   })
 }
+
+// ## The book
+
+const book_of_one =
+  "OK 1 pairing\n  St Anne [st-anne], 8.6.8.6 (CM)\n    O God, our help [our-help]"
+
+test "adopting a pairing puts it in both indexes" {
+  with_server(() => {
+    supply_samples()
+    _ = ask("ann", "SELECT our-help")
+    expect ask("ann", "ADOPT") == "ERR order AUDITION a tune first"
+    _ = ask("ann", "AUDITION st-anne")
+    expect ask("ann", "ADOPT") == "OK our-help is sung to st-anne"
+    expect ask("bob", "INDEX TUNE") == book_of_one
+
+    expect ask("ann", "ADOPT lilt") == "OK our-help is sung to lilt"
+    _ = ask(
+      "bob",
+      "TEXT z-grace Amazing grace\n" + "{"la ".repeat(8)}\n{"la ".repeat(6)}\n".repeat(2) + "END",
+    )
+    _ = ask("bob", "SELECT z-grace")
+    expect ask("bob", "ADOPT st-anne") == "OK z-grace is sung to st-anne"
+    expect ask("bob", "INDEX TUNE") == """
+      OK 3 pairings
+        Lilt [lilt], 8.6.8.6 (CM)
+          O God, our help [our-help]
+        St Anne [st-anne], 8.6.8.6 (CM)
+          Amazing grace [z-grace]
+          O God, our help [our-help]
+      """
+    expect ask("bob", "INDEX METER") == """
+      OK 3 pairings
+        8.6.8.6 (CM)
+          Lilt [lilt]
+            O God, our help [our-help]
+          St Anne [st-anne]
+            Amazing grace [z-grace]
+            O God, our help [our-help]
+      """
+  })
+}
+
+test "a tune that doesn't fit can't be adopted" {
+  with_server(() => {
+    supply_samples()
+    expect ask("ann", "ADOPT st-anne") == "ERR order SELECT a text first"
+    _ = ask("ann", "SELECT our-help")
+    expect ask("ann", "ADOPT old-100th") == "ERR misfit verse 1 line 2 has 6 syllables for 8 beats"
+    expect ask("ann", "ADOPT absent") == "ERR missing there's no tune absent"
+    expect ask("ann", "INDEX METER") == "OK 0 pairings"
+    expect ask("ann", "INDEX") == "ERR usage INDEX TUNE|METER"
+  })
+}
+
+test "when two editors adopt the same pairing at once, it's entered once" {
+  with_server(() => {
+    supply_samples()
+    for editor in ["ann", "bob"] { _ = ask(editor, "SELECT our-help") }
+    replies =
+      simulate(only: [], () => tasks.map(["ann", "bob"], editor => ask(editor, "ADOPT st-anne")))
+    expect replies.sorted()
+      == ["ERR exists our-help is already sung to st-anne", "OK our-help is sung to st-anne"]
+    expect ask("ann", "INDEX TUNE") == book_of_one
+  })
+}
+
+// This runs many times, with a crash, a power failure or a bad disk at each step in turn.
+test "whatever fails, a pairing is in both indexes or neither, and a confirmed one is kept" {
+  with_server(() => {
+    supply_samples()
+    _ = ask("ann", "SELECT our-help")
+    reply = simulate(() => ask("ann", "ADOPT st-anne"))
+    power_loss()
+    start([])
+
+    (by_tune, by_meter) = (ask("bob", "INDEX TUNE"), ask("bob", "INDEX METER"))
+    if by_tune == book_of_one {
+      expect by_meter.ends_with("St Anne [st-anne]\n      O God, our help [our-help]")
+      expect reply != "ERR down the change wasn't saved"
+    } else {
+      expect by_tune == "OK 0 pairings" and by_meter == by_tune
+      expect not reply.starts_with("OK")
+    }
+  })
+}

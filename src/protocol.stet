@@ -16,6 +16,9 @@ pub type Request =
   | rank(limit: Count?)
   | audition(tune: Id, verse: Count)
   | next_verse
+  | adopt(tune: Id?)
+  | index_by_tune
+  | index_by_meter
   | help
   | quit
 
@@ -28,6 +31,8 @@ pub table Command | usage: Str              | purpose: Str {
   match           | "MATCH [count]"         | "rank the tunes that fit it, or just the best few"
   audition        | "AUDITION tune [verse]" | "print a verse beneath the tune's beats"
   next            | "NEXT"                  | "go on to the next verse"
+  adopt           | "ADOPT [tune]"          | "put the text in the book with this tune, or the auditioned one"
+  index           | "INDEX TUNE|METER"      | "print the book's index by tune or by meter"
   help            | "HELP"                  | "list the commands"
   quit            | "QUIT"                  | "close the connection"
 }
@@ -58,6 +63,10 @@ pub fn parse(command: Command, line: [u8], body: [List<u8>]) -> Request {
     (:audition, [id]) => :audition(parse_id(id), 1)
     (:audition, [id, verse]) => :audition(parse_id(id), parse_count(verse))
     (:next, []) => :next_verse
+    (:adopt, []) => :adopt(none)
+    (:adopt, [id]) => :adopt(parse_id(id))
+    (:index, [kind]) if kind.equals_no_case_ascii("TUNE") => :index_by_tune
+    (:index, [kind]) if kind.equals_no_case_ascii("METER") => :index_by_meter
     (:help, []) => :help
     (:quit, []) => :quit
     else => fail refusal(:usage, command.usage)

@@ -6,6 +6,7 @@ import server/rules
 import ./audition
 import ./book { Book, database }
 import ./hymns { Hymn }
+import ./indexes
 import ./matching { Misfit, Score }
 import ./names { Id }
 import ./protocol { Command, Count, Request }
@@ -43,6 +44,13 @@ pub fn Session.run(edit self, request: Request) -> Text {
       current = @current_audition()
       @go_to(Audition { tune: current.tune, verse: current.verse + 1 })
     }
+    :adopt(named) => {
+      (text, tune) = (@selected_text(), named else @current_audition().tune)
+      save(book => book.adopt(text, tune))
+      ok("{text} is sung to {tune}")
+    }
+    :index_by_tune => print_index(database.state(), indexes.by_tune)
+    :index_by_meter => print_index(database.state(), indexes.by_meter)
     :help => ok("commands", columns(Command.all.map(each => ["{each.usage}", "{each.purpose}"])))
     :quit => ok("goodbye")
   }
@@ -88,6 +96,10 @@ fn rank(book: Book, text: Id, limit: Count?) -> Text {
 }
 
 fn describe(score: Score) -> Text { "{score.awkward} awkward, {score.dropped} dropped" }
+
+fn print_index(book: Book, index: fn(Book) -> List<Text>) -> Text {
+  ok(book.pairing_count().with_noun("pairing", "pairings"), index(book))
+}
 
 fn list_texts(book: Book) -> Text {
   var rows = List<List<Text>>()
