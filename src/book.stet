@@ -72,6 +72,15 @@ pub fn Book.add_text(edit self, id: Id, hymn: Hymn) {
   @texts.insert(id, hymn)
 }
 
+pub fn Book.remove_text(edit self, id: Id) {
+  if not @texts.has(id) { fail refusal(:missing, "there's no text {id}") }
+  if @pairings.all().under(id).keys().first() is some((_, tune)) {
+    fail refusal(:adopted, "{id} is sung to {tune}, so WITHDRAW that first")
+  }
+
+  @texts.remove(id)
+}
+
 // ## Tunes
 
 pub fn Book.tune(self, id: Id) -> Tune {
@@ -82,6 +91,15 @@ pub fn Book.add_tune(edit self, id: Id, tune: Tune) {
   if @tunes.has(id) { fail refusal(:exists, "there's already a tune {id}") }
   if @tunes.size() >= max_tunes { fail refusal(:full, "there are already {max_tunes} tunes") }
   @tunes.insert(id, tune)
+}
+
+pub fn Book.remove_tune(edit self, id: Id) {
+  if not @tunes.has(id) { fail refusal(:missing, "there's no tune {id}") }
+  if @texts_sung_to(id).first() is some(text) {
+    fail refusal(:adopted, "{text} is sung to {id}, so WITHDRAW that first")
+  }
+
+  @tunes.remove(id)
 }
 
 // ## Pairings
@@ -97,6 +115,11 @@ pub fn Book.adopt(edit self, text: Id, tune: Id) {
   }
 
   @pairings.insert((text, tune), Pairing {})
+}
+
+pub fn Book.withdraw(edit self, text: Id, tune: Id) {
+  if not @pairings.has((text, tune)) { fail refusal(:missing, "{text} isn't sung to {tune}") }
+  @pairings.remove((text, tune))
 }
 
 fn Book.can_sing(self, text: Id, tune: Id) -> Bool {

@@ -44,3 +44,44 @@ test "meters go by number, and one with a repeat follows the one without" {
     "10", "  Ten [a]",
   ]
 }
+
+type Pick = a | ab | b  // One id begins with another, which a lookup by prefix would confuse.
+type Step = adopt(Pick, Pick) | withdraw(Pick, Pick) | remove_text(Pick) | remove_tune(Pick)
+
+fn Pick.id(self) -> Id { names.parse_id(@name) }
+
+// Returns "text tune" for each text in an index whose tunes are indented by `indent`.
+fn listed_pairings(lines: [Text], indent: Str) -> List<Text> {
+  var found = List<Text>(), tune = ""
+  for line in lines {
+    id = line.split_in(ascii_set("[]")).get(1) else continue
+    if line.starts_with("{indent}  ") { found.push("{id} {tune}") } else { tune = id }
+  }
+
+  found.sorted()
+}
+
+test "both indexes list just the pairings that were adopted and not withdrawn" (steps: List<Step>) {
+  var made = book_of([("a", "A", "./"), ("ab", "AB", "/."), ("b", "B", "/")])
+  var pairings: List<Text> = ["a a", "ab ab", "b b"]
+  for step in steps {
+    {
+      match step {
+        :adopt(text, tune) => {
+          made.adopt(text.id(), tune.id())
+          expect (text is :b) == (tune is :b)
+          pairings.push("{text.name} {tune.name}")
+        }
+        :withdraw(text, tune) => {
+          made.withdraw(text.id(), tune.id())
+          pairings.retain(pairing => pairing != "{text.name} {tune.name}")
+        }
+        :remove_text(text) => made.remove_text(text.id())
+        :remove_tune(tune) => made.remove_tune(tune.id())
+      }
+    } catch _ {}
+
+    expect listed_pairings(by_tune(made), "") == pairings.sorted()
+    expect listed_pairings(by_meter(made), "  ") == pairings.sorted()
+  }
+}

@@ -295,3 +295,59 @@ test "whatever fails, a pairing is in both indexes or neither, and a confirmed o
     }
   })
 }
+
+// ## Corrections
+
+test "a text or a tune can be removed once its pairings are withdrawn" {
+  with_server(() => {
+    supply_samples()
+    for request in ["SELECT our-help", "ADOPT st-anne", "ADOPT lilt"] { _ = ask("ann", request) }
+    expect ask("bob", "REMOVE TUNE lilt")
+      == "ERR adopted our-help is sung to lilt, so WITHDRAW that first"
+    expect ask("bob", "WITHDRAW our-help lilt") == "OK our-help is no longer sung to lilt"
+    expect ask("bob", "WITHDRAW our-help lilt") == "ERR missing our-help isn't sung to lilt"
+    expect ask("bob", "INDEX TUNE") == book_of_one
+    expect ask("bob", "REMOVE TUNE lilt") == "OK removed tune lilt"
+    expect ask("bob", "REMOVE TUNE lilt") == "ERR missing there's no tune lilt"
+
+    expect ask("bob", "REMOVE TEXT our-help")
+      == "ERR adopted our-help is sung to st-anne, so WITHDRAW that first"
+    _ = ask("bob", "WITHDRAW our-help st-anne")
+    expect ask("bob", "REMOVE TEXT our-help") == "OK removed text our-help"
+    expect ask("bob", "REMOVE TEXT our-help") == "ERR missing there's no text our-help"
+    expect ask("bob", "INDEX METER") == "OK 0 pairings"
+    expect ask("ann", "MATCH") == "ERR missing there's no text our-help"
+  })
+}
+
+test "a tune that's replaced during its audition has to fit again" {
+  with_server(() => {
+    supply_samples()
+    for request in ["SELECT our-help", "AUDITION st-anne"] { _ = ask("ann", request) }
+    for request in ["REMOVE TUNE st-anne", "TUNE st-anne St Anne\n./\nEND"] {
+      _ = ask("bob", request)
+    }
+
+    for request in ["NEXT", "ADOPT"] {
+      expect ask("ann", request) == "ERR misfit verse 1 has 4 lines, and the tune takes 1"
+    }
+  })
+}
+
+test "when one editor adopts a tune as another removes it, only one succeeds" {
+  with_server(() => {
+    supply_samples()
+    _ = ask("ann", "SELECT our-help")
+    (adopted, removed) = simulate(only: [], () => {
+      tasks.all(() => ask("ann", "ADOPT st-anne"), () => ask("bob", "REMOVE TUNE st-anne"))
+    })
+
+    if adopted.starts_with("OK ") {
+      expect removed.starts_with("ERR adopted ") and ask("ann", "INDEX TUNE") == book_of_one
+    } else {
+      expect adopted == "ERR missing there's no tune st-anne"
+        and removed == "OK removed tune st-anne"
+      expect ask("ann", "INDEX TUNE") == "OK 0 pairings"
+    }
+  })
+}

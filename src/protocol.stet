@@ -19,6 +19,9 @@ pub type Request =
   | adopt(tune: Id?)
   | index_by_tune
   | index_by_meter
+  | withdraw(text: Id, tune: Id)
+  | remove_text(id: Id)
+  | remove_tune(id: Id)
   | help
   | quit
 
@@ -33,6 +36,8 @@ pub table Command | usage: Str              | purpose: Str {
   next            | "NEXT"                  | "go on to the next verse"
   adopt           | "ADOPT [tune]"          | "put the text in the book with this tune, or the auditioned one"
   index           | "INDEX TUNE|METER"      | "print the book's index by tune or by meter"
+  withdraw        | "WITHDRAW text tune"    | "take a pairing out of the book"
+  remove          | "REMOVE TEXT|TUNE id"   | "remove a text or a tune that's in no pairing"
   help            | "HELP"                  | "list the commands"
   quit            | "QUIT"                  | "close the connection"
 }
@@ -48,8 +53,7 @@ pub fn ends_upload(line: [u8]) -> Bool { line.trim().equals_no_case_ascii("END")
 
 // `line` begins with the command, and `body` has the lines of an upload.
 pub fn parse(command: Command, line: [u8], body: [List<u8>]) -> Request {
-  text = line.utf8() else fail refusal(:usage, "the request isn't UTF-8")
-  words = unicode.words(text)
+  words = unicode.words(line.utf8() else fail refusal(:usage, "the request isn't UTF-8"))
   match (command, words[1..]) {
     (:text, [id, _, ..]) =>
       :add_text(parse_id(id), hymns.parse(parse_title(words[2..]), decode(body)))
@@ -67,6 +71,9 @@ pub fn parse(command: Command, line: [u8], body: [List<u8>]) -> Request {
     (:adopt, [id]) => :adopt(parse_id(id))
     (:index, [kind]) if kind.equals_no_case_ascii("TUNE") => :index_by_tune
     (:index, [kind]) if kind.equals_no_case_ascii("METER") => :index_by_meter
+    (:withdraw, [text, tune]) => :withdraw(parse_id(text), parse_id(tune))
+    (:remove, [kind, id]) if kind.equals_no_case_ascii("TEXT") => :remove_text(parse_id(id))
+    (:remove, [kind, id]) if kind.equals_no_case_ascii("TUNE") => :remove_tune(parse_id(id))
     (:help, []) => :help
     (:quit, []) => :quit
     else => fail refusal(:usage, command.usage)

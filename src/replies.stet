@@ -9,6 +9,7 @@ pub type Code =
   | order     // Another command has to come first.
   | misfit    // A verse of the text can't be sung to the tune.
   | exists    // The id is taken, or the pairing is in the book already.
+  | adopted   // The text or the tune is in a pairing, so it can't be removed.
   | full      // The book or the server has no more room.
   | long      // A line or an upload is too long.
   | down      // A change couldn't be saved, or might not have been.

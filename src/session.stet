@@ -51,6 +51,18 @@ pub fn Session.run(edit self, request: Request) -> Text {
     }
     :index_by_tune => print_index(database.state(), indexes.by_tune)
     :index_by_meter => print_index(database.state(), indexes.by_meter)
+    :withdraw(text, tune) => {
+      save(book => book.withdraw(text, tune))
+      ok("{text} is no longer sung to {tune}")
+    }
+    :remove_text(id) => {
+      save(book => book.remove_text(id))
+      ok("removed text {id}")
+    }
+    :remove_tune(id) => {
+      save(book => book.remove_tune(id))
+      ok("removed tune {id}")
+    }
     :help => ok("commands", columns(Command.all.map(each => ["{each.usage}", "{each.purpose}"])))
     :quit => ok("goodbye")
   }
