@@ -49,6 +49,11 @@ pub fn parse_command(line: [u8]) -> Command {
 
 pub fn Command.is_upload(self) -> Bool { self is :text | :tune }
 
+// Whether the reply, or the work behind it, grows with the size of the book.
+pub fn Request.reads_whole_book(self) -> Bool {
+  self is :list_texts | :list_tunes | :rank(_) | :index_by_tune | :index_by_meter
+}
+
 pub fn ends_upload(line: [u8]) -> Bool { line.trim().equals_no_case_ascii("END") }
 
 // `line` begins with the command, and `body` has the lines of an upload.

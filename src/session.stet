@@ -104,7 +104,10 @@ fn rank(book: Book, text: Id, limit: Count?) -> Text {
     [offer.id, offer.tune.name, offer.tune.meter().label(), describe(offer.score)]
   })
 
-  ok("{offers.size} of {supplied.size.with_noun("tune", "tunes")} for {hymn.title}", columns(rows))
+  ok(
+    "{offers.size.with_commas()} of {supplied.size.with_noun("tune", "tunes")} for {hymn.title}",
+    columns(rows),
+  )
 }
 
 fn describe(score: Score) -> Text { "{score.awkward} awkward, {score.dropped} dropped" }
@@ -115,9 +118,12 @@ fn print_index(book: Book, index: fn(Book) -> List<Text>) -> Text {
 
 fn list_texts(book: Book) -> Text {
   var rows = List<List<Text>>()
-  for row in book.texts.all() {
-    hymn = row.value()
-    rows.push([row.key(), hymn.title, count_verses(hymn)])
+
+  // `read` looks at each text in place, where a row's `value` would copy all of its verses.
+  for id in book.texts.all().keys() {
+    (title, verses) = book.texts.read(id, hymn => (hymn.title, count_verses(hymn)))
+      else panic("the id was just listed")
+    rows.push([id, title, verses])
   }
 
   ok(rows.size.with_noun("text", "texts"), columns(rows))

@@ -9,13 +9,18 @@ import ./session { Session }
 const max_line_size = 1_024
 const max_upload_size = 32_768
 
+// About what it takes to rank or list a full book. Editors take turns when memory is short.
+const whole_book_memory = 48 << 20
+
 pub const options: listener.Options = listener.Options {
   idle_timeout: 2h,           // A committee can discuss one verse for a long time.
   request_read_timeout: 30m,  // Someone may be typing a text in by hand.
   shutdown_timeout: 4s,
   files_per_connection: 0,
   memory_per_connection: 4 * max_upload_size,
-  limits: tasks.Limits { cpu: :per_slice(10s), memory: 128 << 20 },
+
+  // The costliest MATCH that the limits allow takes about 5 s, off the core that serves editors.
+  limits: tasks.Limits { cpu: :per_slice(60s), memory: 128 << 20 },
 }
 
 pub fn handle_connection(edit connection: listener.Connection) {
@@ -27,6 +32,7 @@ pub fn handle_connection(edit connection: listener.Connection) {
 
     {
       request = read_request(edit connection, line)
+      if request.reads_whole_book() { connection.reserve_memory(whole_book_memory) }
       connection.send(session.run(request))
       if request is :quit { return }
     } catch Refusal(refused) {
