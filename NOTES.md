@@ -15,3 +15,22 @@
 4. Tunes are ranked by their awkward stresses across all verses, and an audition flags just those.
 5. Every pairing in the book can be sung, and is in both indexes, which list nothing else.
 6. What the server has confirmed isn't lost, even if the power fails.
+
+## Other rules
+- Tunes with the same awkward count are ranked by fewer dropped syllables, and then by id.
+- An optional syllable is sung whenever the phrase has a beat for it. Between equally good choices,
+  later syllables are dropped.
+- A line that's sung twice is set afresh each time, and counts toward the score each time.
+- A tune that fails any verse can't be auditioned or adopted. A refused AUDITION or SELECT leaves
+  the one under way as it was, and a successful SELECT ends the audition.
+- A text's verses needn't have the same shape, though then no tune may fit. A refrain is written
+  out in each verse.
+- A pairing is indexed under its tune's meter, which counts each line's beats when it's first sung.
+  Meters are in numerical order. Names are alphabetical, ignoring case, accents and punctuation.
+- Commands, ids and END may be in either case. So a line of verse that's just the word "end" needs a
+  mark or punctuation. An id is 1 to 40 of a-z, 0-9 and -, and a title has up to 200 bytes.
+- In a text, `*`, `~`, `-` and parentheses are always marks. Every syllable needs a letter, so verse
+  numbers and punctuation that stands alone are refused.
+- A selection is by id. If another editor replaces the text or the tune, the next request uses the
+  new one, and checks the fit again.
+- A connection is closed after two idle hours, or if a request takes half an hour to arrive.
