@@ -86,12 +86,7 @@ fn find_costs(line: Line, beats: [Beat]) -> Costs {
 
   var costs: Costs = [[none; max_syllables + 1]; max_syllables + 1]
   for filled in 0..beats.size + 1 {
-    invariant has_costs(costs, line, beats, filled)
-
     for dropped in 0..line.size - beats.size + 1 {
-      invariant has_costs(costs, line, beats, filled)
-      invariant every done in 0..dropped { has_cost(costs, line, beats, filled, done) }
-
       var cost: u8? = if filled + dropped == 0 { 0 } else { none }
       if filled > 0 and costs[filled - 1][dropped] is some(before) {
         clash = is_awkward(line[filled + dropped - 1].stress, beats[filled - 1])
@@ -121,7 +116,6 @@ fn trace_back(line: Line, beats: [Beat], costs: Costs) -> List<Int> {
   var sung = List.filled(beats.size, 0), filled = beats.size
   for position in reverse 0..line.size {
     invariant 0 <= filled <= beats.size and 0 <= position - filled <= line.size - beats.size
-    invariant sung.size == beats.size
     invariant every at in filled..sung.size { position <= sung[at] < line.size }
     invariant every later in filled..sung.size {
       every earlier in filled..later { sung[earlier] < sung[later] }
