@@ -39,8 +39,9 @@ fn note_dropped(line: Line, sung: [Int]) -> Text {
 fn lay_out(line: Line, beats: [Beat], sung: [Int]) -> List<Column> {
   proved require underlay.is_setting(line, beats, sung)
   claim result.size == beats.size
+  claim every at, column in result { column.beat == beats[at] }
   claim every at, column in result {
-    column.beat == beats[at] and column.syllable.starts_with(line[sung[at]].spelling)
+    column.syllable == line[sung[at]].spelling or column.syllable == line[sung[at]].spelling + "-"
   }
 
   // The flags are just the stresses that the ranking counts.
