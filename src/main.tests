@@ -211,6 +211,105 @@ test "a tune that fails a later verse isn't auditioned, and the audition under w
   })
 }
 
+// ## Dashes
+
+// Supplies a text of one line and three tunes, and selects the text.
+fn select_line(line: Str) {
+  for (id, beats) in [("eight", "././././"), ("seven", "./././."), ("four", "././")] {
+    expect ask("ann", "TUNE {id} {id}\n{beats}\nEND").starts_with("OK ")
+  }
+
+  expect ask("ann", "TEXT t T\n{line}\nEND") == "OK text t: 1 verse"
+  expect ask("ann", "SELECT t") == "OK T: 1 verse"
+}
+
+test "two words with a dash between them get a beat each" {
+  dash = each("—", "–")
+  space = each("", " ")
+  with_server(() => {
+    select_line("Just *as I *am{dash}{space}with-*out one *plea")
+    expect ask("ann", "MATCH") == "OK 1 of 3 tunes for T\n  eight  eight  8  0 awkward, 0 dropped"
+    expect ask("ann", "AUDITION eight") == """
+      OK verse 1 of 1 to eight (in all verses: 0 awkward, 0 dropped)
+        line 1
+          .     /   .  /    .      /    .    /
+          Just  as  I  am{dash}  with-  out  one  plea
+      """
+    expect ask("ann", "AUDITION seven") == "ERR misfit verse 1 line 1 has 8 syllables for 7 beats"
+  })
+}
+
+test "the word after a dash may be stressed" {
+  with_server(() => {
+    select_line("My *God—*Lord, *hear")
+    expect ask("ann", "AUDITION four") == """
+      OK verse 1 of 1 to four (in all verses: 1 awkward, 0 dropped)
+        line 1
+          .   /     .      /
+          My  God—  Lord,  hear
+                    !
+      """
+  })
+}
+
+test "a dash is dropped with the optional syllable before it" {
+  with_server(() => {
+    select_line("Thy *pow-(er)—“Be *still”")
+    expect ask("ann", "AUDITION four") == """
+      OK verse 1 of 1 to four (in all verses: 0 awkward, 1 dropped)
+        line 1, dropping (er—)
+          .    /    .    /
+          Thy  pow  “Be  still”
+      """
+  })
+}
+
+test "several dashes in a row stay with the word before them" {
+  with_server(() => {
+    select_line("My *God——my *all")
+    expect ask("ann", "AUDITION four") == """
+      OK verse 1 of 1 to four (in all verses: 0 awkward, 0 dropped)
+        line 1
+          .   /      .   /
+          My  God——  my  all
+      """
+  })
+}
+
+test "a dash with a word on only one side is punctuation" {
+  with_server(() => {
+    select_line("—And *o’er the *heav'n—")
+    expect ask("ann", "AUDITION four") == """
+      OK verse 1 of 1 to four (in all verses: 0 awkward, 0 dropped)
+        line 1
+          .     /     .    /
+          —And  o’er  the  heav'n—
+      """
+  })
+}
+
+test "a dash that stands alone is refused" {
+  with_server(() => {
+    expect ask("ann", "TEXT t T\nMy *God — my *all\nEND")
+      == "ERR notation verse 1 line 1: — isn't syllables like la, *la, ~la or (la), joined by -"
+  })
+}
+
+test "the words on both sides of a dash count toward a line's limit" {
+  with_server(() => {
+    expect ask("ann", "TEXT t T\n{"a ".repeat(23)}a—a\nEND")
+      == "ERR notation verse 1 line 1: a line has 1 to 24 syllables"
+    expect ask("ann", "TEXT t T\n{"a ".repeat(22)}a—a\nEND") == "OK text t: 1 verse"
+  })
+}
+
+test "a dash in a title is kept as it's typed" {
+  with_server(() => {
+    _ = ask("ann", "TEXT t Just as I am—without one plea\nla\nEND")
+    expect ask("ann", "SELECT t") == "OK Just as I am—without one plea: 1 verse"
+  })
+}
+
 // ## The book
 
 const book_of_one =
