@@ -47,3 +47,92 @@ test "a text has limits" {
 }
 
 test "any text is read or refused" (written: Text) { _ = problem(written) }
+
+// ## Where words and syllables end
+
+table Marks         | opening: Str | closing: Str | stress: Stress | is_optional: Bool {
+  plain             | ""           | ""           | :unstressed    | false
+  stressed          | "*"          | ""           | :stressed      | false
+  either            | "~"          | ""           | :either        | false
+  optional          | "("          | ")"          | :unstressed    | true
+  optional_stressed | "(*"         | ")"          | :stressed      | true
+  optional_either   | "(~"         | ")"          | :either        | true
+}
+
+table Letters | spelling: Str {
+  short       | "I"
+  elided      | "o’er"
+  accented    | "Re\u{301}"
+  cyrillic    | "Сла"
+  wide        | "主"
+}
+
+// What may be typed between two syllables, and how much of it is printed with each.
+table Joint       | typed: Str | with_first: Str | with_second: Str {
+  hyphen          | "-"        | ""              | ""
+  space           | " "        | ""              | ""
+  em_dash         | "—"        | "—"             | ""
+  en_dash         | "–"        | "–"             | ""
+  dashes          | "—–—"      | "—–—"           | ""
+  dash_in_quotes  | "!”—“"     | "!”—"           | "“"
+  dash_then_space | "— "       | "—"             | ""
+  space_then_dash | " —"       | ""              | "—"
+  closing_dash    | "—” "      | "—”"            | ""
+  opening_dash    | " “–"      | ""              | "“–"
+}
+
+test "a line is read as the syllables that it was written from" (
+  drawn: List<(Marks, Letters, Joint)>,
+) {
+  var written = "", meant = List<Syllable>(), previous = Joint.space
+  for (marks, letters, joint) in drawn.first_items(max_syllables - 1) {
+    written.add("{marks.opening}{letters.spelling}{marks.closing}{joint.typed}")
+    meant.push(Syllable {
+      spelling: "{previous.with_second}{letters.spelling}{joint.with_first}",
+      stress: marks.stress,
+      is_optional: marks.is_optional,
+      ends_word: joint is not :hyphen,
+    })
+
+    previous = joint
+  }
+
+  spelling = "{previous.with_second}la"
+  meant.push(Syllable { spelling, stress: :unstressed, is_optional: false, ends_word: true })
+  expect parse_line("{written}la") == meant
+}
+
+// Every string of up to `count` pieces, whether or not it's good notation.
+fn strings_of(pieces: [Str], count: Int) -> List<Text> {
+  var strings: List<Text> = [""]
+  if count == 0 { return strings }
+  for rest in strings_of(pieces, count - 1) {
+    for piece in pieces { strings.push("{piece}{rest}") }
+  }
+
+  strings
+}
+
+test "whatever else is between them, two words with a dash between never share a syllable" {
+  (opening, closing) = (each("", "("), each("", ")"))
+  for between in strings_of(["—", "–", "-", " ", "*", "(", ")", "”", "1"], 4) {
+    if not between.contains("—") and not between.contains("–") { continue }
+    line = parse_line("{opening}a{between}b{closing}") catch Refusal(_) { continue }
+    expect line.size == 2 and line[0].spelling.has('a') and line[1].spelling.has('b')
+  }
+}
+
+test "a space after a dash between words changes nothing, not even a refusal" {
+  dash = each("—", "–", "–—")
+  (opening, closing) = (each("", "("), each("", ")"))
+  punctuation = strings_of(["-", "*", "(", ")", "”", "1"], 2)
+  for before in punctuation {
+    for after in punctuation {
+      (first, second) = ("{opening}a{before}{dash}", "{after}b{closing}")
+      expect problem("{first}{second}") == problem("{first} {second}")
+      if problem("{first} {second}") == "none" {
+        expect parse_line("{first}{second}") == parse_line("{first} {second}")
+      }
+    }
+  }
+}
