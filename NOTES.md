@@ -15,6 +15,9 @@
 4. Tunes are ranked by their awkward stresses across all verses, and an audition flags just those.
 5. Every pairing in the book can be sung, and is in both indexes, which list nothing else.
 6. What the server has confirmed isn't lost, even if the power fails.
+7. Two words with an em or en dash between them never share a beat, unless their text was already
+   saved that way.
+8. A text gets the same tunes and auditions whether or not I type a space after such a dash.
 
 ## Other rules
 - Tunes with the same awkward count are ranked by fewer dropped syllables, and then by id.
@@ -31,6 +34,11 @@
   mark or punctuation. An id is 1 to 40 of a-z, 0-9 and -, and a title has up to 200 bytes.
 - In a text, `*`, `~`, `-` and parentheses are always marks. Every syllable needs a letter, so verse
   numbers and punctuation that stands alone are refused.
+- A dash is between two words if there's a letter on each side of it before any space. So the dashes
+  in `God —my` and `God—” my` are punctuation, and stay where they're typed. In `God—”—my`, the first
+  dash ends `God—`, and the second is punctuation on `my`.
+- A saved text stays as it was read, and so do its pairings, even if it has two words in one
+  syllable. To have it read afresh, WITHDRAW its pairings, REMOVE it and supply it again.
 - A selection is by id. If another editor replaces the text or the tune, the next request uses the
   new one, and checks the fit again.
 - A connection is closed after two idle hours, or if a request takes half an hour to arrive.

@@ -48,11 +48,17 @@ codes), then any indented lines, and then an empty line. The server closes the c
 `ERR unknown` and `ERR long`.
 
 ## Notation
+In a text, a hyphen (`-`) separates the syllables of a word. Words are separated by spaces, or by an
+em dash (`—`) or an en dash (`–`). A dash between two words reads as if a space followed it, or the
+last of several in a row, so it's printed with the syllable before it. A dash with a word on only
+one side is punctuation, and one that stands alone between spaces is refused.
+
 | In a text | Means |
 |-|-|
 | `a-*men` | Two syllables of one word. `*` marks a stress, and an unmarked syllable is unstressed |
 | `~in` | A syllable that suits any beat |
 | `*pow-(er)` | An optional syllable. It can have a mark too, as in `(*O)` |
+| `*God—*Lord` | Two words, just like `*God— *Lord`. Each may have any marks |
 
 | In a tune | Means |
 |-|-|

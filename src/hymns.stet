@@ -53,7 +53,7 @@ fn parse_verse(written: [Text], number: Int) -> Verse {
 // Reads words whose syllables are joined by hyphens, as in "The *pow-(er) of *God".
 pub fn parse_line(text: Str) -> Line {
   var syllables = List<Syllable>()
-  for word in unicode.words(text) {
+  for word in split_words(text) {
     if not is_printable(word) { fail refusal(:notation, "a character isn't printable") }
     parts = word.split('-').list()
     for index, part in parts {
@@ -68,6 +68,34 @@ pub fn parse_line(text: Str) -> Line {
 
   Line.of(syllables) else fail refusal(:notation, "a line has 1 to {max_syllables} syllables")
 }
+
+// A word ends at a space, or after a dash that joins it to the next, as in "am—with-out".
+fn split_words(text: Str) -> List<Str> {
+  var words = List<Str>()
+  for unspaced in unicode.words(text) {
+    var rest = unspaced
+    while next_word_at(rest) is some(at) {
+      words.push(rest[..at])
+      rest = rest[at..]
+    }
+
+    words.push(rest)
+  }
+
+  words
+}
+
+// Returns where the dashes after the first word end, if another word follows them. A dash with no
+// letter before it, or none after it, is only punctuation.
+fn next_word_at(unspaced: Str) -> Size? {
+  (_, from_letter) = unicode.split_prefix_where(unspaced, c => not unicode.is_letter(c))
+  (_, from_dash) = unicode.split_prefix_where(from_letter, c => not is_dash(c))
+  (_, rest) = unicode.split_prefix_where(from_dash, is_dash)
+  if rest.chars.any(unicode.is_letter) { unspaced.size - rest.size } else { none }
+}
+
+// An em dash or an en dash.
+fn is_dash(c: Char) -> Bool { c is '—' | '–' }
 
 // Marks go outside the letters, so a forgotten hyphen, as in "a*men", is noticed. Punctuation may
 // be on either side of a mark.

@@ -21,6 +21,10 @@ test "punctuation and other alphabets are kept" {
     == "unstressed stressed either stressed unstressed"
 }
 
+test "of two dashes with only punctuation between them, the first ends the word" {
+  expect parse_line("*God—”—my").map(syllable => syllable.spelling) == ["God—", "”—my"]
+}
+
 test "any number of blank lines separate verses" {
   expect hymn("\na\nb\n \n\nc\n\n").verses.map(verse => verse.size) == [2, 1]
 }
