@@ -34,3 +34,18 @@ test "a text or a tune can't be changed or removed from under a pairing" {
   expect not is_allowed(book => book.texts.remove("amen"))
   expect not is_allowed(book => book.texts.put("amen", hymn("la")))
 }
+
+// No line is read this way, but a saved one may have been, so its type has to go on allowing it.
+test "a text that was saved with two words in one syllable keeps its pairing" {
+  joined = hymns.Syllable {
+    spelling: "God—my",
+    stress: :stressed,
+    is_optional: false,
+    ends_word: true,
+  }
+
+  expect is_allowed(book => {
+    book.add_text("old", Hymn { title: "Old", verses: [[hymns.parse_line("My") + [joined]]] })
+    book.adopt("old", "two")
+  })
+}
