@@ -1,12 +1,7 @@
 # Notes
 
 ## Open questions
-- **Who marks a repeat?** SPEC.md says only "marked repeats". Here the tune does, in both of the ways
-  that hymnals use: music that's played twice for new words, and a phrase that sings a whole line of
-  words again. A marked repeat is always taken. A repeat of part of a line ("crown him, crown him")
-  has no mark, and has to be written out in the text.
-- **May a text have several tunes in the book?** Here it may, as with a hymnal's "second tune".
-- **Who may change the book?** SPEC.md has no accounts, so anyone who can reach the port may.
+None.
 
 ## Rules that must always hold
 1. I'm offered a tune only if every verse of my text fits it, and I'm offered every tune that does.
@@ -20,6 +15,9 @@
 8. A text gets the same tunes and auditions whether or not I type a space after such a dash.
 
 ## Other rules
+- The tune marks the repeats, and a marked repeat is always taken. A repeat of part of a line
+  ("crown him, crown him") has no mark, and has to be written out in the text.
+- A text may have several tunes in the book, as with a hymnal's "second tune".
 - Tunes with the same awkward count are ranked by fewer dropped syllables, and then by id.
 - An optional syllable is sung whenever the phrase has a beat for it. Between equally good choices,
   later syllables are dropped.
@@ -36,7 +34,8 @@
   numbers and punctuation that stands alone are refused.
 - A dash is between two words if there's a letter on each side of it before any space. So the dashes
   in `God —my` and `God—” my` are punctuation, and stay where they're typed. In `God—”—my`, the first
-  dash ends `God—`, and the second is punctuation on `my`.
+  dash ends `God—`, and the second is punctuation on `my`. No other punctuation ends a word,
+  so `am…with` is one syllable.
 - A saved text stays as it was read, and so do its pairings, even if it has two words in one
   syllable. To have it read afresh, WITHDRAW its pairings, REMOVE it and supply it again.
 - A selection is by id. If another editor replaces the text or the tune, the next request uses the
