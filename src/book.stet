@@ -35,13 +35,15 @@ pub const database = saved_state.Database<Book>.new()
 pub fn Book.new() -> Book { Book {} }
 
 pub Book is saved_state.Stored {
-  // This runs after every change, and nothing is saved if a rule is broken.
+  // This runs after every change, and nothing is saved if a rule is broken. It's also proved that
+  // no command breaks one.
   fn rules(before: Book, after: Book, edit tx: saved_state.Tx) {
     pairings_fit = after.pairings.all_changes(before.pairings, (key, _, pairing) => {
       pairing is none or after.can_sing(key.0, key.1)
     })
 
-    tx.guard_rule("every verse of an adopted text fits its tune", pairings_fit)
+    kept_fit = tx.keeps_rule("every verse of an adopted text fits its tune", pairings_fit)
+    proved require kept_fit
 
     texts_stay = after.texts.all_changes(before.texts, (id, previous, _) => {
       previous is none or after.pairings.count_under(id) == 0
@@ -51,9 +53,35 @@ pub Book is saved_state.Stored {
       previous is none or after.pairings.count_by(it => it.tune, id) == 0
     })
 
-    tx.guard_rule("an adopted text or tune isn't changed or removed", texts_stay and tunes_stay)
+    kept_adopted =
+      tx.keeps_rule("an adopted text or tune isn't changed or removed", texts_stay and tunes_stay)
+    proved require kept_adopted
+
+    // The rules only look at the rows that changed. This says that they're enough.
+    if not tx.skips_proof {
+      proved require if before.is_singable() { after.is_singable() }
+    }
   }
 }
+
+// Every pairing is of a text and a tune that are in the book, and every verse fits.
+pub spec fn Book.is_singable(self) -> Bool {
+  every key: (Id, Id) {
+    if @has_pairing(key.0, key.1) { @text_fits(key.0, key.1) }
+  }
+}
+
+pub spec fn Book.has_pairing(self, text: Id, tune: Id) -> Bool {
+  @pairings.row((text, tune)) is not none
+}
+
+spec fn Book.text_fits(self, text: Id, tune: Id) -> Bool {
+  @texts.row(text) is some(words)
+    and @tunes.row(tune) is some(music)
+    and matching.fits(words, music)
+}
+
+pub proof fn new_book_is_singable() { claim Book().is_singable() }
 
 // ## Texts
 
@@ -105,6 +133,13 @@ pub fn Book.remove_tune(edit self, id: Id) {
 // ## Pairings
 
 pub fn Book.adopt(edit self, text: Id, tune: Id) {
+  claim succeeds
+    == old (@text_fits(text, tune)
+      and not @has_pairing(text, tune)
+      and @pairings.size() < max_pairings)
+  claim if succeeds { @has_pairing(text, tune) }
+  claim @pairings.differs_only_at(old @pairings, (text, tune))
+
   _ = matching.score(@hymn(text), @tune(tune)) catch Misfit(misfit) {
     fail refusal(:misfit, misfit.reason)
   }
@@ -118,11 +153,17 @@ pub fn Book.adopt(edit self, text: Id, tune: Id) {
 }
 
 pub fn Book.withdraw(edit self, text: Id, tune: Id) {
+  claim succeeds == old @has_pairing(text, tune)
+  claim not @has_pairing(text, tune)
+  claim @pairings.differs_only_at(old @pairings, (text, tune))
+
   if not @pairings.has((text, tune)) { fail refusal(:missing, "{text} isn't sung to {tune}") }
   @pairings.remove((text, tune))
 }
 
 fn Book.can_sing(self, text: Id, tune: Id) -> Bool {
+  claim result == @text_fits(text, tune)
+
   _ = matching.score(@hymn(text), @tune(tune)) catch _ { return false }
   true
 }
