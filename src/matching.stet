@@ -26,6 +26,17 @@ pub spec fn awkward_in_hymn(hymn: Hymn, tune: Tune) -> Int {
   hymn.verses.sum(verse => awkward_in_verse(verse, tune))
 }
 
+// `underlay.spare_syllables_go_unsung` shows that these are the syllables that get no beat.
+pub spec fn dropped_in_verse(verse: [Line], tune: Tune) -> Int {
+  tune.phrases.sum(phrase => {
+    if verse.get(phrase.line) is some(line) { line.size - phrase.beats.size } else { 0 }
+  })
+}
+
+pub spec fn dropped_in_hymn(hymn: Hymn, tune: Tune) -> Int {
+  hymn.verses.sum(verse => dropped_in_verse(verse, tune))
+}
+
 // ## One tune
 
 // Says why a text can't be sung to a tune.
@@ -82,6 +93,7 @@ fn count_syllables(line: Line) -> Text {
 pub fn score(hymn: Hymn, tune: Tune) -> Score fails Misfit {
   claim succeeds == fits(hymn, tune)
   claim if succeeds { result.awkward == awkward_in_hymn(hymn, tune) }
+  claim if succeeds { result.dropped == dropped_in_hymn(hymn, tune) }
 
   var awkward = 0, dropped = 0
   for index, verse in hymn.verses {
@@ -100,6 +112,22 @@ pub fn score(hymn: Hymn, tune: Tune) -> Score fails Misfit {
 
 pub data Offer { id: Id, tune: Tune, score: Score }
 
+pub spec fn is_by_id(supplied: [(Id, Tune)]) -> Bool {
+  every later in 0..supplied.size {
+    every earlier in 0..later { supplied[earlier].0 < supplied[later].0 }
+  }
+}
+
+pub spec fn ranks_above(first: Offer, second: Offer) -> Bool {
+  if first.score.awkward != second.score.awkward {
+    first.score.awkward < second.score.awkward
+  } else if first.score.dropped != second.score.dropped {
+    first.score.dropped < second.score.dropped
+  } else {
+    first.id < second.id
+  }
+}
+
 // Returns the tunes that fit, best first. Ties in awkward stresses go to the tune that drops fewer
 // syllables, and any that remain keep their order.
 pub fn rank(hymn: Hymn, supplied: [(Id, Tune)]) -> List<Offer> {
@@ -110,9 +138,25 @@ pub fn rank(hymn: Hymn, supplied: [(Id, Tune)]) -> List<Offer> {
   )
   claim every offer in result { offer.score.awkward == awkward_in_hymn(hymn, offer.tune) }
   claim every at in 1..result.size { result[at - 1].score.awkward <= result[at].score.awkward }
+  claim every offer in result { offer.score.dropped == dropped_in_hymn(hymn, offer.tune) }
+  claim if is_by_id(supplied) {
+    every at in 1..result.size { ranks_above(result[at - 1], result[at]) }
+  }
 
   var offers = List<Offer>()
-  for (id, tune) in supplied {
+  for at, (id, tune) in supplied {
+    invariant if is_by_id(supplied) {
+      every offer in offers {
+        every later in at..supplied.size { offer.id < supplied[later].0 }
+      }
+    }
+
+    invariant if is_by_id(supplied) {
+      every later in 0..offers.size {
+        every earlier in 0..later { offers[earlier].id < offers[later].id }
+      }
+    }
+
     offers.push(Offer { id, tune, score: score(hymn, tune) catch _ { continue } })
   }
 

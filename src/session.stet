@@ -96,6 +96,11 @@ fn print_audition(book: Book, text: Id, place: Audition) -> Text {
 }
 
 fn rank(book: Book, text: Id, limit: Count?) -> Text {
+  // The selected text is ranked against every tune in the book, so ties go by id.
+  claim before matching.rank(words, music) {
+    book.texts.row(text) == words and music == book.tunes.entries() and matching.is_by_id(music)
+  }
+
   hymn = book.hymn(text)
   supplied = book.tunes.all().to_list()
   offers = cores.compute(() => matching.rank(hymn, supplied))

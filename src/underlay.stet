@@ -56,6 +56,23 @@ pub proof fn no_setting_is_better(line: [Syllable], beats: [Beat], sung: [Int]) 
   prefix_cost_exists(line, beats, beats.size, line.size - beats.size)
 }
 
+// No setting that's as good gives any beat an earlier syllable.
+pub spec fn drops_latest(line: [Syllable], beats: [Beat], sung: [Int]) -> Bool {
+  every other: List<Int> {
+    if is_setting(line, beats, other)
+        and awkward_count(line, beats, other) <= awkward_count(line, beats, sung) {
+      every at in 0..sung.size { sung[at] <= other[at] }
+    }
+  }
+}
+
+pub proof fn spare_syllables_go_unsung(line: [Syllable], beats: [Beat], sung: [Int]) {
+  require is_setting(line, beats, sung)
+  claim range_list(0, line.size).count(position => not sung.has(position)) == line.size - beats.size
+
+  unsung_in_prefix(line, beats, sung, beats.size, line.size)
+}
+
 // ## Finding the best one
 
 pub data Setting { sung: List<Int>, awkward: Size }
@@ -73,11 +90,15 @@ pub fn set_line(line: Line, beats: [Beat]) -> Setting? {
       and setting.awkward == fewest_awkward(line, beats)
   }
 
+  claim if result is some(setting) { drops_latest(line, beats, setting.sung) }
+
   if beats.size > line.size { return none }
   proof prefix_cost_exists(line, beats, beats.size, line.size - beats.size)
   costs = find_costs(line, beats)
   awkward = try costs[beats.size][line.size - beats.size]
-  Setting { sung: trace_back(line, beats, costs), awkward }
+  sung = trace_back(line, beats, costs)
+  proof eager_drops_are_latest(line, beats, sung)
+  Setting { sung, awkward }
 }
 
 fn find_costs(line: Line, beats: [Beat]) -> Costs {
@@ -112,11 +133,13 @@ fn trace_back(line: Line, beats: [Beat], costs: Costs) -> List<Int> {
   proved require costs[beats.size][line.size - beats.size] is not none
   claim is_setting(line, beats, result)
   claim awkward_count(line, beats, result) == fewest_awkward(line, beats)
+  claim every at in 0..result.size { must_sing(line, beats, result[at], at) }
 
   var sung = List.filled(beats.size, 0), filled = beats.size
   for position in reverse 0..line.size {
     invariant 0 <= filled <= beats.size and 0 <= position - filled <= line.size - beats.size
     invariant every at in filled..sung.size { position <= sung[at] < line.size }
+    invariant every at in filled..sung.size { must_sing(line, beats, sung[at], at) }
     invariant every later in filled..sung.size {
       every earlier in filled..later { sung[earlier] < sung[later] }
     }

@@ -73,3 +73,88 @@ proof fn count_with_one_more(
     == range_list(first + 1, sung.size).count(at => clashes(line, beats, previous[at], at))
       + if clashes(line, beats, sung[first], first) { 1 } else { 0 }
 }
+
+// Of the syllables before `end`, those that don't fill the first `filled` beats go unsung.
+proof fn unsung_in_prefix(line: [Syllable], beats: [Beat], sung: [Int], filled: Int, end: Int) {
+  require is_setting(line, beats, sung), 0 <= filled <= sung.size, 0 <= end <= line.size
+  require every at in 0..sung.size { (sung[at] < end) == (at < filled) }
+  decreases end
+  claim range_list(0, end).count(position => not sung.has(position)) == end - filled
+
+  if end > 0 {
+    if filled > 0 and sung[filled - 1] == end - 1 {
+      unsung_in_prefix(line, beats, sung, filled - 1, end - 1)
+    } else {
+      unsung_in_prefix(line, beats, sung, filled, end - 1)
+    }
+  }
+}
+
+// ## Ties
+
+// Dropping the syllable at `position`, and giving the beat at `at` an earlier one, would be worse.
+spec fn must_sing(line: [Syllable], beats: [Beat], position: Int, at: Int) -> Bool {
+  not (line.get(position) is some(syllable)
+    and syllable.is_optional
+    and prefix_cost(line, beats, at + 1, position - at - 1)
+      == prefix_cost(line, beats, at + 1, position - at))
+}
+
+// Every prefix of a best setting is a best one too.
+proof fn best_prefix(line: [Syllable], beats: [Beat], sung: [Int], filled: Int, end: Int) {
+  require is_setting(line, beats, sung), 0 <= filled <= sung.size, 0 <= end <= line.size
+  require awkward_count(line, beats, sung) <= fewest_awkward(line, beats)
+  require every at in 0..sung.size { (sung[at] < end) == (at < filled) }
+  decreases line.size - end
+  claim prefix_cost(line, beats, filled, end - filled) is some(cost)
+    and cost == range_list(0, filled).count(at => clashes(line, beats, sung[at], at))
+
+  prefix_cost_is_least(line, beats, sung, filled, end)
+  if end < line.size {
+    if filled < sung.size and sung[filled] == end {
+      best_prefix(line, beats, sung, filled + 1, end + 1)
+    } else {
+      best_prefix(line, beats, sung, filled, end + 1)
+    }
+  }
+}
+
+// If `other` had an earlier syllable at `at`, it would drop the one that `sung` has to sing there.
+proof fn no_earlier_from(line: [Syllable], beats: [Beat], sung: [Int], other: [Int], at: Int) {
+  require is_setting(line, beats, sung), is_setting(line, beats, other), 0 <= at <= sung.size
+  require every each in 0..sung.size { must_sing(line, beats, sung[each], each) }
+  require awkward_count(line, beats, other) <= fewest_awkward(line, beats)
+  decreases sung.size - at
+  claim every each in at..sung.size { sung[each] <= other[each] }
+
+  if at < sung.size {
+    no_earlier_from(line, beats, sung, other, at + 1)
+    if other[at] < sung[at] {
+      prove at + 1 == sung.size or sung[at] < other[at + 1]
+      prove every each in 0..other.size {
+        if each <= at { other[each] < sung[at] } else { other[each] > sung[at] }
+      }
+
+      best_prefix(line, beats, other, at + 1, sung[at])
+      best_prefix(line, beats, other, at + 1, sung[at] + 1)
+      prove line[sung[at]].is_optional
+      prove must_sing(line, beats, sung[at], at)
+    }
+  }
+}
+
+proof fn eager_drops_are_latest(line: [Syllable], beats: [Beat], sung: [Int]) {
+  require is_setting(line, beats, sung),
+    awkward_count(line, beats, sung) == fewest_awkward(line, beats)
+  require every at in 0..sung.size { must_sing(line, beats, sung[at], at) }
+  claim drops_latest(line, beats, sung)
+
+  prove every other: List<Int> {
+    if is_setting(line, beats, other)
+        and awkward_count(line, beats, other) <= awkward_count(line, beats, sung) {
+      every at in 0..sung.size { sung[at] <= other[at] }
+    }
+  } by {
+    no_earlier_from(line, beats, sung, other, 0)
+  }
+}
