@@ -91,6 +91,8 @@ pub fn Book.hymn(self, id: Id) -> Hymn {
 
 // Only for a text that's known to exist, such as one in a pairing. It doesn't copy the verses.
 pub fn Book.title_of(self, id: Id) -> Title {
+  claim @texts.row(id) is some(hymn) and result == hymn.title
+
   @texts.read(id, hymn => hymn.title) else panic("a pairing's text is never removed")
 }
 
@@ -171,5 +173,10 @@ fn Book.can_sing(self, text: Id, tune: Id) -> Bool {
 pub fn Book.pairing_count(self) -> Size { @pairings.size() }
 
 pub fn Book.texts_sung_to(self, tune: Id) -> List<Id> {
+  claim every text: Id { result.has(text) == @has_pairing(text, tune) }
+  claim every later in 0..result.size {
+    every earlier in 0..later { result[earlier] != result[later] }
+  }
+
   @pairings.all_with_key(it => it.tune, tune).keys().map(key => key.0)
 }

@@ -29,6 +29,25 @@ test "tunes are alphabetical, whatever their case, accents and punctuation" {
     == ["Abbey [d], 1", "abbey [e], 1", "Élan [b], 1", "'Tis [c], 1", "Zion [a], 1"]
 }
 
+test "a tune's texts are alphabetical, and those with the same title go by id" {
+  var made = book_of([("z", "Tune", "/")]), expected = List<Text>()
+  titles: List<Title> = ["'Tis", "Ábide", "abide"]
+  ids = List.filled_by(30, at => names.parse_id(at.zero_pad(2)))
+  for at, id in reverse ids {
+    made.add_text(id, hymns.parse(titles[at % 3], ["la"]))
+    made.adopt(id, "z")
+  }
+
+  for at, id in ids {
+    if at % 3 != 0 { expected.push("{titles[at % 3]} [{id}]") }
+  }
+
+  expected.push("Text [z]")
+  for at in 0..30 by 3 { expected.push("'Tis [{ids[at]}]") }
+  expect by_tune(made) == ["Tune [z], 1"] + expected.map(line => "  {line}")
+  expect by_meter(made) == ["1", "  Tune [z]"] + expected.map(line => "    {line}")
+}
+
 test "meters go by number, and one with a repeat follows the one without" {
   supplied = book_of([
     ("a", "Ten", "./././././"),
