@@ -1,4 +1,6 @@
 // A tune, as the beats that words are sung to, and the notation that editors write it in.
+part proofs/tunes
+
 import unicode
 import ./names { Title }
 import ./replies { Refusal, refusal }
@@ -24,14 +26,55 @@ pub data Tune { name: Title, line_count: Size, phrases: List<Phrase> }
       any phrase in phrases { phrase.line == line }
     }
 
+// Lines are first sung in the verse's order.
+pub spec fn are_in_order(phrases: [Phrase]) -> Bool {
+  every at, phrase in phrases {
+    every line in 0..phrase.line {
+      any earlier in 0..at { phrases[earlier].line == line }
+    }
+  }
+}
+
+spec fn is_first_singing(phrases: [Phrase], at: Int) -> Bool {
+  0 <= at < phrases.size and every earlier in 0..at { phrases[earlier].line != phrases[at].line }
+}
+
 // ## Meter
 
 // The number of beats for each line when it's first sung, and whether any line is sung again.
 pub data Meter { lengths: List<Int>, has_repeat: Bool }
 
 pub fn Tune.meter(self) -> Meter {
+  claim if are_in_order(@phrases) {
+    result.lengths.size == @line_count and every at, phrase in @phrases {
+      if is_first_singing(@phrases, at) { result.lengths[phrase.line] == phrase.beats.size }
+    }
+  }
+
+  claim if are_in_order(@phrases) {
+    result.has_repeat == any at in 0..@phrases.size { not is_first_singing(@phrases, at) }
+  }
+
   var lengths = List<Int>()
-  for phrase in @phrases {
+  for at, phrase in @phrases {
+    invariant every line in 0..lengths.size {
+      any earlier in 0..at { @phrases[earlier].line == line }
+    }
+
+    invariant if are_in_order(@phrases) {
+      every earlier in 0..at {
+        @phrases[earlier].line < lengths.size
+          and if is_first_singing(@phrases, earlier) {
+            lengths[@phrases[earlier].line] == @phrases[earlier].beats.size
+          }
+      }
+    }
+
+    invariant if are_in_order(@phrases) {
+      lengths.size <= at
+        and (lengths.size < at) == any earlier in 0..at { not is_first_singing(@phrases, earlier) }
+    }
+
     if phrase.line == lengths.size { lengths.push(phrase.beats.size) }
   }
 
@@ -56,7 +99,86 @@ table customary_name(lengths: Str) -> Text? {
   else              => none
 }
 
-// ## Notation
+// ## What the notation means
+
+// The words with each passage between repeat signs written out twice, or none if the signs aren't
+// in pairs around at least one phrase.
+pub spec fn as_played(words: [[u8]]) -> List<[u8]>? {
+  decreases words.size
+
+  first = words.first() else return []
+  rest = words[1..]
+  if not is_sign(first) { return [first] + (try as_played(rest)) }
+  end = try rest.find_where(is_sign)
+  if first != "|:" or rest[end] != ":|" or end == 0 { return none }
+  rest[..end] + rest[..end] + (try as_played(rest[end + 1..]))
+}
+
+spec fn is_sign(word: [u8]) -> Bool { word == "|:" or word == ":|" }
+
+// Each word without a number takes a new line.
+spec fn lines_taken(played: [[u8]]) -> Int { played.count(word => not word.has('=')) }
+
+// The line that a word sings, if `taken` lines have been sung before it.
+spec fn line_of(word: [u8], taken: Int) -> Int? {
+  (number, beats) = word.cut('=')
+  if beats is none { return taken }
+  if number.parse_digits(10) is some(line) and 1 <= line <= taken { line - 1 } else { none }
+}
+
+spec fn symbols_of(word: [u8]) -> [u8] { word.cut('=').1 else word }
+
+spec fn are_symbols(symbols: [u8]) -> Bool {
+  1 <= symbols.size <= max_beats and every symbol in symbols { symbol is '/' | '.' }
+}
+
+spec fn is_phrase(word: [u8], taken: Int) -> Bool {
+  line_of(word, taken) is not none and are_symbols(symbols_of(word))
+}
+
+spec fn are_beats_of(beats: [Beat], symbols: [u8]) -> Bool {
+  beats.size == symbols.size
+    and every at, beat in beats { (beat is :strong) == (symbols[at] == '/') }
+}
+
+spec fn is_read_as(word: [u8], taken: Int, phrase: Phrase) -> Bool {
+  line_of(word, taken) == phrase.line and are_beats_of(phrase.beats, symbols_of(word))
+}
+
+pub spec fn is_tune(words: [[u8]]) -> Bool {
+  as_played(words) is some(played)
+    and 1 <= played.size <= max_phrases
+    and every at, word in played { is_phrase(word, lines_taken(played[..at])) }
+}
+
+pub spec fn is_played_as_written(tune: Tune, words: [[u8]]) -> Bool {
+  as_played(words) is some(played)
+    and tune.phrases.size == played.size
+    and tune.line_count == lines_taken(played)
+    and every at, word in played {
+      is_read_as(word, lines_taken(played[..at]), tune.phrases[at])
+    }
+}
+
+// A marked repeat is always taken, wherever it is, and nothing around it is disturbed.
+pub proof fn repeat_is_taken(before: [[u8]], passage: [[u8]], after: [[u8]]) {
+  require passage.size > 0, not passage.any(is_sign)
+  decreases before.size
+  claim if as_played(before) is some(start) and as_played(after) is some(end) {
+    as_played(before + ["|:"] + passage + [":|"] + after) is some(played)
+      and played == start + passage + passage + end
+  }
+
+  if before.size > 0 {
+    if not is_sign(before[0]) {
+      repeat_is_taken(before[1..], passage, after)
+    } else if before[1..].find_where(is_sign) is some(end) {
+      repeat_is_taken(before[end + 2..], passage, after)
+    }
+  }
+}
+
+// ## Reading it
 
 // Reads a tune from these parts, which are separated by spaces or line breaks:
 //
@@ -64,8 +186,27 @@ table customary_name(lengths: Str) -> Text? {
 //     4=./././     a phrase that sings line 4 again
 //     |: and :|    repeat signs, around phrases that are played twice
 pub fn parse(name: Title, lines: [Text]) -> Tune {
+  claim succeeds == is_tune(words_of(lines))
+  claim if succeeds {
+    result.name == name and is_played_as_written(result, words_of(lines))
+  }
+
+  claim if succeeds { are_in_order(result.phrases) }
+
   var phrases = List<Phrase>(), line_count = 0
-  for word in play_repeats(unicode.words(lines.join(" "))) {
+  played = play_repeats(words_of(lines))
+  for at, word in played {
+    invariant phrases.size == at and at <= max_phrases and line_count == lines_taken(played[..at])
+    invariant every done in 0..at {
+      is_phrase(played[done], lines_taken(played[..done]))
+        and is_read_as(played[done], lines_taken(played[..done]), phrases[done])
+    }
+
+    invariant are_in_order(phrases)
+    invariant every line in 0..line_count {
+      any earlier in 0..at { phrases[earlier].line == line }
+    }
+
     if phrases.size == max_phrases {
       fail refusal(:notation, "a tune has at most {max_phrases} phrases, counting its repeats")
     }
@@ -82,11 +223,22 @@ pub fn parse(name: Title, lines: [Text]) -> Tune {
   Tune { name, line_count, phrases }
 }
 
+fn words_of(lines: [Text]) -> List<Text> { unicode.words(lines.join(" ")).map(word => "{word}") }
+
 // Returns the phrases as they're played, without the repeat signs.
-fn play_repeats(words: [Str]) -> List<Text> {
+fn play_repeats(words: [Text]) -> List<Text> {
+  claim succeeds == (as_played(words) is not none)
+  claim if succeeds { as_played(words) is some(expected) and result == expected }
+
   unpaired = refusal(:notation, "repeat signs come in pairs around phrases, as in |: ./ ./ :|")
   var played = List<Text>(), repeat_start: Size? = none
-  for word in words {
+  for at, word in words {
+    invariant if repeat_start is some(start) {
+      start <= played.size and is_in_repeat(words, at, played[..start], played[start..])
+    } else {
+      is_played_to(words, at, played)
+    }
+
     match (word, repeat_start) {
       ("|:", none) => repeat_start = played.size
       (":|", some(start)) if start < played.size => {
@@ -103,6 +255,9 @@ fn play_repeats(words: [Str]) -> List<Text> {
 }
 
 fn parse_phrase(word: Str, lines_sung: Size) -> Phrase {
+  claim succeeds == is_phrase(word, lines_sung)
+  claim if succeeds { is_read_as(word, lines_sung, result) }
+
   (before, after) = word.cut('=')
   beats = after else return Phrase { line: lines_sung, beats: parse_beats(word) }
   if before.parse_digits(10) is some(number) and 1 <= number <= lines_sung {
@@ -113,6 +268,9 @@ fn parse_phrase(word: Str, lines_sung: Size) -> Phrase {
 }
 
 fn parse_beats(word: Str) -> List<Beat> {
+  claim succeeds == are_symbols(word)
+  claim if succeeds { are_beats_of(result, word) }
+
   beats: List<Beat> = word.bytes.filter_map(c => match c {
     '/' => Beat.strong
     '.' => Beat.weak

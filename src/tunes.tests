@@ -49,6 +49,11 @@ test "a phrase may sing a line again, which adds no line to the meter" {
   expect repeating.meter().label() == "2.3.1 with repeat"
 }
 
+test "between repeat signs, a numbered phrase sings the same line both times" {
+  expect tune("|: ./ 1=/ :|") == tune("./ 1=/ ./ 1=/")
+  expect tune("|: ./ 1=/ :|").phrases.map(phrase => phrase.line) == [0, 0, 1, 0]
+}
+
 test "only a line that has been sung can be repeated" {
   expect problem(each("/ 2=/", "/ 0=/", "/ =/", "/ -1=/", "/ 99999999999999999999=/"))
     == "phrase 2 can only repeat a line that has been sung"
