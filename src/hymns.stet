@@ -1,6 +1,7 @@
 // A hymn's text, as verses of marked syllables, and the notation that editors write it in.
 import unicode
-import ./names { is_printable, Title }
+import ./names { Title }
+import ./notation
 import ./replies { Refusal, refusal }
 
 pub const max_verses = 40
@@ -23,9 +24,18 @@ pub data Hymn { title: Title, verses: List<Verse> } where 1 <= verses.size <= ma
 
 // Reads verses that are separated by blank lines.
 pub fn parse(title: Title, lines: [Text]) -> Hymn {
+  claim succeeds == notation.is_text(lines)
+  claim if succeeds { result.title == title and notation.is_hymn_of(result, lines) }
+
   var verses = List<Verse>()
-  for written in lines.split_where(line => unicode.trim(line).is_empty()) {
-    if written.is_empty() { continue }
+  paragraphs = lines.split_where(is_blank).filter(written => not written.is_empty())
+  prove paragraphs == notation.verses_in(lines)
+  for at, written in paragraphs {
+    invariant verses.size == at and at <= max_verses
+    invariant every done in 0..at {
+      notation.is_verse(paragraphs[done]) and notation.is_verse_of(verses[done], paragraphs[done])
+    }
+
     if verses.size == max_verses {
       fail refusal(:notation, "a text has at most {max_verses} verses")
     }
@@ -37,7 +47,12 @@ pub fn parse(title: Title, lines: [Text]) -> Hymn {
   Hymn { title, verses }
 }
 
+fn is_blank(line: Text) -> Bool { line.char_list().all(c => c.is_space()) }
+
 fn parse_verse(written: [Text], number: Int) -> Verse {
+  claim succeeds == notation.is_verse(written)
+  claim if succeeds { notation.is_verse_of(result, written) }
+
   var lines = List<Line>()
   for index, text in written {
     line = parse_line(text) catch Refusal(refused) {
@@ -52,81 +67,131 @@ fn parse_verse(written: [Text], number: Int) -> Verse {
 
 // Reads words whose syllables are joined by hyphens, as in "The *pow-(er) of *God".
 pub fn parse_line(text: Str) -> Line {
-  var syllables = List<Syllable>()
-  for word in split_words(text) {
-    if not is_printable(word) { fail refusal(:notation, "a character isn't printable") }
-    parts = word.split('-').list()
-    for index, part in parts {
-      syllable = parse_syllable(part, index + 1 == parts.size) else fail refusal(
-        :notation,
-        "{word} isn't syllables like la, *la, ~la or (la), joined by -",
-      )
+  claim succeeds == notation.is_line(text.chars.remaining())
+  claim if succeeds { notation.is_line_of(result, text) }
 
-      syllables.push(syllable)
-    }
+  chars = text.char_list()
+  words = split_words(chars)
+  var syllables = List<Syllable>()
+  for at, word in words {
+    invariant every done in 0..at { notation.is_word(words[done]) }
+    invariant syllables.map(notation.reading_of) == words[..at].flat_map(notation.syllables_in)
+
+    syllables.append(parse_word(word))
   }
 
   Line.of(syllables) else fail refusal(:notation, "a line has 1 to {max_syllables} syllables")
 }
 
-// A word ends at a space, or after a dash that joins it to the next, as in "am—with-out".
-fn split_words(text: Str) -> List<Str> {
-  var words = List<Str>()
-  for unspaced in unicode.words(text) {
-    var rest = unspaced
-    while next_word_at(rest) is some(at) {
-      words.push(rest[..at])
-      rest = rest[at..]
-    }
+fn split_words(line: [Char]) -> List<[Char]> {
+  claim result == notation.words_in(line)
 
-    words.push(rest)
+  var words = List<[Char]>(), rest = line
+  while not rest.is_empty() {
+    invariant words + notation.words_in(rest) == notation.words_in(line)
+
+    if rest[0].is_space() {
+      rest = rest[1..]
+    } else {
+      size = first_word_size(rest)
+      words.push(rest[..size])
+      rest = rest[size..]
+    }
   }
 
   words
 }
 
-// Returns where the dashes after the first word end, if another word follows them. A dash with no
-// letter before it, or none after it, is only punctuation.
-fn next_word_at(unspaced: Str) -> Size? {
-  (_, from_letter) = unicode.split_prefix_where(unspaced, c => not unicode.is_letter(c))
-  (_, from_dash) = unicode.split_prefix_where(from_letter, c => not is_dash(c))
-  (_, rest) = unicode.split_prefix_where(from_dash, is_dash)
-  if rest.chars.any(unicode.is_letter) { unspaced.size - rest.size } else { none }
+// A word ends at a space, or after the dashes that join it to the next, as in "am—with-out". A dash
+// with no letter before it, or none after it, is only punctuation.
+fn first_word_size(line: [Char]) -> Size {
+  proved require line.size > 0 and not line[0].is_space()
+  claim result == notation.first_word_size(line, 1)
+
+  unspaced = line[..line.find_where(c => c.is_space()) else line.size]
+  first = unspaced.find_where(unicode.is_letter) else return unspaced.size
+  last = unspaced.find_last_where(unicode.is_letter) else return unspaced.size
+  for at in first + 1..last + 1 {
+    if is_dash(line[at - 1]) and not is_dash(line[at]) { return at }
+  }
+
+  unspaced.size
 }
 
 // An em dash or an en dash.
 fn is_dash(c: Char) -> Bool { c is '—' | '–' }
 
+fn parse_word(word: [Char]) -> List<Syllable> {
+  claim succeeds == notation.is_word(word)
+  claim if succeeds {
+    result.map(notation.reading_of) == notation.syllables_in(word)
+  }
+
+  if word.any(c => c.is_unsafe_to_print()) {
+    fail refusal(:notation, "a character isn't printable")
+  }
+
+  parts = word.split_where(c => c == '-')
+  var syllables = List<Syllable>()
+  for index, part in parts {
+    syllable = parse_syllable(part, index + 1 == parts.size) else fail refusal(
+      :notation,
+      "{Text.from_chars(word)} isn't syllables like la, *la, ~la or (la), joined by -",
+    )
+
+    syllables.push(syllable)
+  }
+
+  syllables
+}
+
 // Marks go outside the letters, so a forgotten hyphen, as in "a*men", is noticed. Punctuation may
 // be on either side of a mark.
-fn parse_syllable(written: Str, ends_word: Bool) -> Syllable? {
-  (before, rest) = unicode.split_prefix_where(written, c => not unicode.is_letter(c))
-  (letters, after) = unicode.split_suffix_where(rest, c => not unicode.is_letter(c))
-  if letters.is_empty() or letters.chars.any(is_mark) { return none }
+fn parse_syllable(written: [Char], ends_word: Bool) -> Syllable? {
+  claim (result is not none) == notation.is_syllable(written)
+  claim if result is some(syllable) {
+    notation.reading_of(syllable) == notation.meaning_of(written, ends_word)
+  }
+
+  first = try written.find_where(unicode.is_letter)
+  last = try written.find_last_where(unicode.is_letter)
+  if written[first..last + 1].any(is_mark) { return none }
 
   (stress, is_optional) =
-    try meaning_of_marks(chars_where(before, is_mark), chars_where(after, is_mark))
-  Syllable { spelling: chars_where(written, c => not is_mark(c)), stress, is_optional, ends_word }
+    try meaning_of_marks(written[..first].filter(is_mark), written[last + 1..].filter(is_mark))
+  prove every c in written {
+    if is_mark(c) {
+      written[..first].filter(is_mark).has(c) or written[last + 1..].filter(is_mark).has(c)
+    }
+  }
+
+  prove every c in written[..first].filter(is_mark) { written.has(c) }
+  prove written.has('(') == written[..first].filter(is_mark).has('(')
+  prove written.has('*') == written[..first].filter(is_mark).has('*')
+  prove written.has('~') == written[..first].filter(is_mark).has('~')
+  spelling = text_of(written.filter(c => not is_mark(c)))
+  Syllable { spelling, stress, is_optional, ends_word }
 }
 
 // Gives the stress, and whether the syllable is optional.
-table meaning_of_marks(before: Str, after: Str) -> (Stress, Bool)? {
-  ""   | ""  => (:unstressed, false)
-  "*"  | ""  => (:stressed, false)
-  "~"  | ""  => (:either, false)
-  "("  | ")" => (:unstressed, true)
-  "(*" | ")" => (:stressed, true)
-  "(~" | ")" => (:either, true)
-  _    | _   => none
+table meaning_of_marks(before: [Char], after: [Char]) -> (Stress, Bool)? {
+  []         | []    => (:unstressed, false)
+  ['*']      | []    => (:stressed, false)
+  ['~']      | []    => (:either, false)
+  ['(']      | [')'] => (:unstressed, true)
+  ['(', '*'] | [')'] => (:stressed, true)
+  ['(', '~'] | [')'] => (:either, true)
+  _          | _     => none
 }
 
 fn is_mark(c: Char) -> Bool { c is '*' | '~' | '(' | ')' }
 
-fn chars_where(text: Str, keep: fn(Char) -> Bool) -> Text {
-  var kept = ""
-  for c in text.chars {
-    if keep(c) { kept.push_char(c) }
-  }
+fn text_of(chars: [Char]) -> Text {
+  claim result.chars.remaining() == chars
 
-  kept
+  text = Text.from_chars(chars)
+  prove text.chars.remaining().map(c => Int(u32(c))) == utf8_chars(text)
+  prove text.chars.remaining().size == chars.size
+  prove every at in 0..chars.size { Int(u32(text.chars.remaining()[at])) == utf8_chars(text)[at] }
+  text
 }

@@ -1,0 +1,137 @@
+// What the notation of a text means, for the claims on hymns.stet, which reads it. None of this is
+// compiled, and it shares no code with the reader, so that one slip can't change both.
+import unicode
+import ./hymns { Hymn, Line, max_lines, max_syllables, max_verses, Stress, Syllable }
+
+spec fn is_letter(c: Char) -> Bool { unicode.is_letter(c) }
+
+spec fn is_dash(c: Char) -> Bool { c == '\u{2014}' or c == '\u{2013}' }
+
+spec fn is_mark(c: Char) -> Bool { c == '*' or c == '~' or c == '(' or c == ')' }
+
+// ## Syllables
+
+pub spec data Reading { spelling: List<Char>, stress: Stress, is_optional: Bool, ends_word: Bool }
+
+pub spec fn reading_of(syllable: Syllable) -> Reading {
+  Reading {
+    spelling: syllable.spelling.chars.remaining(),
+    stress: syllable.stress,
+    is_optional: syllable.is_optional,
+    ends_word: syllable.ends_word,
+  }
+}
+
+pub spec fn meaning_of(written: [Char], ends_word: Bool) -> Reading {
+  Reading {
+    spelling: written.filter(c => not is_mark(c)),
+    stress: if written.has('*') {
+      :stressed
+    } else if written.has('~') {
+      :either
+    } else {
+      :unstressed
+    },
+    is_optional: written.has('('),
+    ends_word,
+  }
+}
+
+// It has a letter, and its marks are outside its letters, as in la, *la, ~la, (la), (*la) or (~la).
+pub spec fn is_syllable(written: [Char]) -> Bool {
+  first = written.find_where(is_letter) else return false
+  last = written.find_last_where(is_letter) else return false
+  (before, after) = (written[..first].filter(is_mark), written[last + 1..].filter(is_mark))
+  is_required = after == [] and (before == [] or before == ['*'] or before == ['~'])
+  is_optional = after == [')'] and (before == ['('] or before == ['(', '*'] or before == ['(', '~'])
+  (is_required or is_optional) and not written[first..last + 1].any(is_mark)
+}
+
+// ## Words
+
+pub spec fn is_word(word: [Char]) -> Bool {
+  not word.any(c => c.is_unsafe_to_print())
+    and every part in word.split_where(c => c == '-') { is_syllable(part) }
+}
+
+pub spec fn syllables_in(word: [Char]) -> List<Reading> {
+  parts = word.split_where(c => c == '-')
+  range_list(0, parts.size).map(at => meaning_of(parts[at], at == parts.size - 1))
+}
+
+// Whether there's a letter from `at` on, before any space.
+spec fn letter_follows(line: [Char], at: Int) -> Bool {
+  0 <= at and any next in at..line.size {
+    is_letter(line[next]) and every between in at..next + 1 { not line[between].is_space() }
+  }
+}
+
+// Whether the word that starts `line` would end just before `at`. That's at a space, or after the
+// last of some dashes that have a letter on each side.
+spec fn is_word_end(line: [Char], at: Int) -> Bool {
+  if not (0 < at < line.size) { return at == line.size }
+  line[at].is_space()
+    or (is_dash(line[at - 1])
+      and not is_dash(line[at])
+      and (any earlier in 0..at { is_letter(line[earlier]) })
+      and letter_follows(line, at))
+}
+
+pub spec fn first_word_size(line: [Char], from: Int) -> Int {
+  require 0 <= from <= line.size
+  decreases line.size - from
+  claim from <= result <= line.size and is_word_end(line, result)
+  claim every at in from..result { not is_word_end(line, at) }
+
+  if is_word_end(line, from) { from } else { first_word_size(line, from + 1) }
+}
+
+pub spec fn words_in(line: [Char]) -> List<List<Char>> {
+  decreases line.size
+
+  if line.size == 0 { return [] }
+  if line[0].is_space() { return words_in(line[1..]) }
+  size = first_word_size(line, 1)
+  [line[..size]] + words_in(line[size..])
+}
+
+// ## Lines
+
+pub spec fn meaning_of_line(line: [Char]) -> List<Reading> { words_in(line).flat_map(syllables_in) }
+
+pub spec fn is_line(line: [Char]) -> Bool {
+  opaque
+  (every word in words_in(line) { is_word(word) })
+    and 1 <= meaning_of_line(line).size <= max_syllables
+}
+
+pub spec fn is_line_of(line: [Syllable], written: Str) -> Bool {
+  line.map(reading_of) == meaning_of_line(written.chars.remaining())
+}
+
+// ## Verses
+
+pub spec fn is_verse(written: [Text]) -> Bool {
+  opaque
+  1 <= written.size <= max_lines and every line in written { is_line(line.chars.remaining()) }
+}
+
+pub spec fn is_verse_of(verse: [Line], written: [Text]) -> Bool {
+  verse.size == written.size and every at, line in verse { is_line_of(line, written[at]) }
+}
+
+pub spec fn verses_in(lines: [Text]) -> List<List<Text>> {
+  lines
+    .split_where(line => line.chars.remaining().all(c => c.is_space()))
+    .filter(verse => verse.size > 0)
+}
+
+pub spec fn is_text(lines: [Text]) -> Bool {
+  1 <= verses_in(lines).size <= max_verses and every verse in verses_in(lines) { is_verse(verse) }
+}
+
+pub spec fn is_hymn_of(hymn: Hymn, lines: [Text]) -> Bool {
+  written = verses_in(lines)
+  hymn.verses.size == written.size
+    and every at, verse in hymn.verses { is_verse_of(verse, written[at]) }
+}
