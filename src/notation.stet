@@ -1,5 +1,7 @@
 // What the notation of a text means, for the claims on hymns.stet, which reads it. None of this is
 // compiled, and it shares no code with the reader, so that one slip can't change both.
+part proofs/notation
+
 import unicode
 import ./hymns { Hymn, Line, max_lines, max_syllables, max_verses, Stress, Syllable }
 
@@ -134,4 +136,54 @@ pub spec fn is_hymn_of(hymn: Hymn, lines: [Text]) -> Bool {
   written = verses_in(lines)
   hymn.verses.size == written.size
     and every at, verse in hymn.verses { is_verse_of(verse, written[at]) }
+}
+
+// ## What must never go wrong
+
+// The syllables spell out the whole line, in order, but for its spaces, hyphens and marks.
+pub proof fn nothing_is_lost(line: [Char]) {
+  claim meaning_of_line(line).flat_map(syllable => syllable.spelling)
+    == line.filter(c => not (c.is_space() or c == '-' or is_mark(c)))
+
+  line_is_spelled_out(line)
+}
+
+pub spec fn has_dash_between_letters(chars: [Char]) -> Bool {
+  any dash in 0..chars.size {
+    is_dash(chars[dash])
+      and (any before in 0..dash { is_letter(chars[before]) })
+      and (any after in dash + 1..chars.size { is_letter(chars[after]) })
+  }
+}
+
+// Two words with a dash between them never share a syllable, and so never share a beat.
+pub proof fn dash_separates_words(line: [Char]) {
+  claim every syllable in meaning_of_line(line) { not has_dash_between_letters(syllable.spelling) }
+
+  words_are_single(line)
+  prove every word in words_in(line) {
+    every syllable in syllables_in(word) { not has_dash_between_letters(syllable.spelling) }
+  } by {
+    syllables_are_single(word)
+  }
+}
+
+// `line[dashes..end]` is the first run of dashes after the letter at `letter`, and there's a letter
+// on each side of it before any space.
+pub spec fn are_dashes_between_words(line: [Char], letter: Int, dashes: Int, end: Int) -> Bool {
+  0 <= letter < dashes < end < line.size
+    and is_letter(line[letter])
+    and (every at in letter..dashes { not is_dash(line[at]) and not line[at].is_space() })
+    and (every at in dashes..end { is_dash(line[at]) })
+    and not is_dash(line[end])
+    and letter_follows(line, end)
+}
+
+// A line is read or refused in the same way whether or not a space follows such dashes.
+pub proof fn space_after_dash_changes_nothing(line: [Char], letter: Int, dashes: Int, end: Int) {
+  require are_dashes_between_words(line, letter, dashes, end)
+  claim is_line(line[..end] + [' '] + line[end..]) == is_line(line)
+  claim meaning_of_line(line[..end] + [' '] + line[end..]) == meaning_of_line(line)
+
+  same_words_with_space(line, line[..end] + [' '] + line[end..], letter, dashes, end)
 }
