@@ -22,6 +22,8 @@ pub fn refusal(code: Code, message: Str) -> Refusal { Refusal { code, message } 
 pub fn Refusal.reply(self) -> Text { "ERR {@code.name} {@message}\n\n" }
 
 pub fn ok(summary: Str, lines: [Text] = []) -> Text {
+  claim result == "OK {summary}\n".bytes + lines.flat_map(line => "  {line}\n".bytes) + "\n".bytes
+
   var reply = "OK {summary}\n"
   for line in lines { reply.add("  {line}\n") }
   reply + "\n"

@@ -85,6 +85,19 @@ fn Session.go_to(edit self, place: Audition) -> Text {
 
 // A tune that fails any verse isn't auditioned, even for a verse that it fits.
 fn print_audition(book: Book, text: Id, place: Audition) -> Text {
+  claim succeeds
+    == (book.texts.row(text) is some(words)
+      and book.tunes.row(place.tune) is some(music)
+      and matching.fits(words, music)
+      and place.verse <= words.verses.size)
+  claim if succeeds
+      and book.texts.row(text) is some(words)
+      and book.tunes.row(place.tune) is some(music) {
+    any replies.ok(_, lines) returned reply {
+      reply == result and lines == audition.print_verse(words.verses[place.verse - 1], music)
+    }
+  }
+
   (hymn, tune) = (book.hymn(text), book.tune(place.tune))
   score = matching.score(hymn, tune)
   verse = hymn.verses.get(place.verse - 1)
