@@ -1,3 +1,4 @@
+import sim
 import ./hymns { Hymn }
 
 fn hymn(written: Str) -> Hymn { hymns.parse("Hymn", written.lines().map(line => "{line}")) }
@@ -74,4 +75,155 @@ test "what's printed is the verse in order, with as many flags as the ranking co
 
 fn word_starts(row: Str) -> List<Int> {
   List.filled_by(row.size, at => at).filter(at => at > 0 and row[at] != ' ' and row[at - 1] == ' ')
+}
+
+// ## Whole verses, with repeats
+
+table Padding | text: Str {
+  nothing     | ""
+  long        | "ough"
+  wide        | "主主"
+  accented    | "e\u{301}"
+  quoted      | "!”"
+}
+
+// A syllable as it was written, and a phrase as it's played.
+data Written { spelling: Text, mark: Mark, ends_word: Bool }
+data Played { line: Int, beats: Text }
+
+fn Written.is_optional(self) -> Bool { @mark is :optional | :optional_stressed }
+
+fn Written.typed(self) -> Text {
+  marked = match @mark {
+    :plain => "{@spelling}"
+    :stressed => "*{@spelling}"
+    :either => "~{@spelling}"
+    :optional => "({@spelling})"
+    :optional_stressed => "(*{@spelling})"
+  }
+
+  marked + if @ends_word { " " } else { "-" }
+}
+
+fn Written.is_awkward_on(self, beat: Str) -> Bool {
+  @mark is not :either and (@mark is :stressed | :optional_stressed) != (beat == "/")
+}
+
+// The line fits any phrase of 2 to 4 beats. Its syllables' first two letters say where they belong.
+fn random_line(number: Int) -> List<Written> {
+  size = 4 + Sim.below(4)
+  var line = List<Written>()
+  for at in 0..size {
+    may_be_required = line.count(syllable => not syllable.is_optional()) < 2
+    line.push(Written {
+      spelling: "{Char(u8('A' + number))}{Char(u8('a' + at))}{sim.one_of(Padding.all).text}",
+      mark: if may_be_required {
+        sim.one_of(Mark.all)
+      } else {
+        sim.one_of([Mark.optional, :optional_stressed])
+      },
+      ends_word: at + 1 == size or Sim.below(2) == 0,
+    })
+  }
+
+  line
+}
+
+fn random_beats() -> Text {
+  List.filled_by(2 + Sim.below(3), _ => sim.one_of(["/", "."])).join("")
+}
+
+type Passage = phrase | line_again | between_signs | between_signs_with_line_again
+type Passages = List<Passage> where it.size <= 5
+
+// Returns a tune's notation, the phrases that it stands for, and how many lines they take.
+fn random_tune(passages: [Passage]) -> (Text, List<Played>, Int) {
+  var music = random_beats(), lines = 1
+  var played: List<Played> = [Played { line: 0, beats: music }]
+  for passage in passages {
+    (fresh, again) = (random_beats(), Played { line: Sim.below(lines), beats: random_beats() })
+    numbered = "{again.line + 1}={again.beats}"
+    (first, second) =
+      (Played { line: lines, beats: fresh }, Played { line: lines + 1, beats: fresh })
+    (notation, phrases, new_lines): (Text, List<Played>, Int) = match passage {
+      :phrase => (fresh, [first], 1)
+      :line_again => (numbered, [again], 0)
+      :between_signs => ("|: {fresh} :|", [first, second], 2)
+      :between_signs_with_line_again =>
+        ("|: {fresh} {numbered} :|", [first, again, second, again], 2)
+    }
+
+    music.add(" {notation}")
+    played.append(phrases)
+    lines += new_lines
+  }
+
+  (music, played, lines)
+}
+
+// The words of a row, by the column of a terminal that each starts in.
+fn by_column(row: Str) -> Map<Int, Text> {
+  var words = Map<Int, Text>()
+  for at in word_starts(row) {
+    words[unicode.display_width(row[..at])] = row[at..].cut(' ').0
+  }
+
+  words
+}
+
+// Checks one phrase's heading and rows, and returns how many syllables it flags and drops.
+fn read_phrase(rows: [Text], heading: Str, line: [Written], beats: Str) -> (Int, Int) {
+  (above, words) = (by_column(rows[1]), by_column(rows[2]))
+  expect above.values().join("") == beats and words.keys() == above.keys()
+
+  positions = words.values().map(word => Int(word[1]) - 'a')
+  expect every at in 1..positions.size { positions[at - 1] < positions[at] }
+  var flags = Map<Int, Text>()
+  for at, column in words.keys() {
+    syllable = line[positions[at]]
+    last_of_word = positions[at] + (line[positions[at]..].find_where(each => each.ends_word) else 0)
+    is_joined = positions.get(at + 1) is some(next) and next <= last_of_word
+    expect words[column] == syllable.spelling + if is_joined { "-" } else { "" }
+    if syllable.is_awkward_on(above[column]) { flags[column] = "!" }
+  }
+
+  expect by_column(rows.get(3) else "") == flags
+    and rows.size == if flags.is_empty() { 3 } else { 4 }
+
+  dropped =
+    List.filled_by(line.size, at => at).filter(at => not positions.has(at)).map(at => line[at])
+  expect dropped.all(syllable => syllable.is_optional())
+  named = dropped.map(syllable => " ({syllable.spelling})").join("")
+  expect rows[0] == if dropped.is_empty() { "{heading}" } else { "{heading}, dropping{named}" }
+  (flags.size, dropped.size)
+}
+
+test "every phrase of every verse is printed as it's sung, and adds up to the score" (
+  passages: Passages,
+) {
+  (music, played, line_count) = random_tune(passages)
+  verses = List.filled_by(1 + Sim.below(3), _ => List.filled_by(line_count, at => random_line(at)))
+  words = hymn(
+    verses
+      .map(verse => verse.map(line => line.map(each => each.typed()).join("")).join("\n"))
+      .join("\n\n")
+  )
+
+  var awkward = 0, dropped = 0
+  for number, verse in verses {
+    rows = print_verse(words.verses[number], tune(music))
+    starts = List.filled_by(rows.size, at => at).filter(at => rows[at].starts_with("line "))
+    expect starts.size == played.size and starts[0] == 0
+
+    var sung = Set<Int>()
+    for at, phrase in played {
+      heading = "line {phrase.line + 1}" + if sung.add(phrase.line) { "" } else { " again" }
+      own_rows = rows[starts[at]..starts.get(at + 1) else rows.size]
+      (flags, drops) = read_phrase(own_rows, heading, verse[phrase.line], phrase.beats)
+      awkward += flags
+      dropped += drops
+    }
+  }
+
+  expect matching.score(words, tune(music)) == matching.Score { awkward, dropped }
 }
