@@ -450,3 +450,203 @@ test "when one editor adopts a tune as another removes it, only one succeeds" {
     }
   })
 }
+
+// ## The server against a plain model
+
+table Words | typed: Str {
+  mixed     | "a *b (c)\n\n*a b (c)"
+  rising    | "a *b\n\na *b"
+  uneven    | "a *b (c)\n\na *b c"
+}
+
+table Music | typed: Str {
+  arch      | "./."
+  iamb      | "./"
+  trochee   | "/."
+}
+
+// The awkward stresses and dropped syllables of each pair that fits, worked out by hand.
+table model_score(words: Words, music: Music) -> (Int, Int)? {
+  :mixed  | :arch             => (2, 0)
+  :mixed  | :iamb or :trochee => (2, 2)
+  :rising | :iamb             => (0, 0)
+  :rising | :trochee          => (4, 0)
+  :uneven | :arch             => (0, 0)
+  _       | _                 => none
+}
+
+type Editor = ann | bob
+type Pick = a | ab | b
+
+type Action =
+  | supply_text(Pick, Words)
+  | supply_tune(Pick, Music)
+  | remove_text(Pick)
+  | remove_tune(Pick)
+  | select(Pick)
+  | audition(Pick)
+  | next
+  | adopt(Pick?)
+  | withdraw(Pick, Pick)
+  | lose_power
+
+type Actions = List<(Editor, Action)> where it.size <= 24
+
+data Desk { text: Pick? = none, audition: (Pick, Int)? = none }
+
+data Model {
+  texts: Map<Pick, Words> = Map(),
+  tunes: Map<Pick, Music> = Map(),
+  pairings: List<(Pick, Pick)> = [],
+  desks: [Desk; 2] = [Desk {}, Desk {}],
+}
+
+fn Action.request(self) -> Text {
+  match self {
+    :supply_text(id, words) => "TEXT {id.name} {words.name}\n{words.typed}\nEND"
+    :supply_tune(id, music) => "TUNE {id.name} {music.name}\n{music.typed}\nEND"
+    :remove_text(id) => "REMOVE TEXT {id.name}"
+    :remove_tune(id) => "REMOVE TUNE {id.name}"
+    :select(id) => "SELECT {id.name}"
+    :audition(id) => "AUDITION {id.name}"
+    :next => "NEXT"
+    :adopt(id) => "ADOPT {id?.name else ""}"
+    :withdraw(text, tune) => "WITHDRAW {text.name} {tune.name}"
+    :lose_power => "HELP"
+  }
+}
+
+// Carries out the action, and returns how the reply has to begin.
+fn Model.run(edit self, editor: Editor, action: Action) -> Text {
+  desk = @desks[Int(editor)]
+  match action {
+    :supply_text(id, words) => {
+      if @texts.has(id) { return "ERR exists " }
+      @texts[id] = words
+    }
+    :supply_tune(id, music) => {
+      if @tunes.has(id) { return "ERR exists " }
+      @tunes[id] = music
+    }
+    :remove_text(id) => {
+      if @pairings.any(pairing => pairing.0 == id) { return "ERR adopted " }
+      if @texts.swap_remove(id) is none { return "ERR missing " }
+    }
+    :remove_tune(id) => {
+      if @pairings.any(pairing => pairing.1 == id) { return "ERR adopted " }
+      if @tunes.swap_remove(id) is none { return "ERR missing " }
+    }
+    :select(id) => {
+      if not @texts.has(id) { return "ERR missing " }
+      @desks[Int(editor)] = Desk { text: id }
+    }
+    :audition(tune) => return @audition(editor, tune, 1)
+    :next => {
+      (tune, verse) = desk.audition else return "ERR order "
+      return @audition(editor, tune, verse + 1)
+    }
+    :adopt(named) => {
+      text = desk.text else return "ERR order "
+      tune = named else desk.audition?.0 else return "ERR order "
+      words = @texts.get(text) else return "ERR missing "
+      music = @tunes.get(tune) else return "ERR missing "
+      if model_score(words, music) is none { return "ERR misfit " }
+      if @pairings.has((text, tune)) { return "ERR exists " }
+      @pairings.push((text, tune))
+    }
+    :withdraw(text, tune) =>
+      @pairings.remove(@pairings.find((text, tune)) else return "ERR missing ")
+    :lose_power => @desks = [Desk {}, Desk {}]
+  }
+
+  "OK "
+}
+
+fn Model.audition(edit self, editor: Editor, tune: Pick, verse: Int) -> Text {
+  text = @desks[Int(editor)].text else return "ERR order "
+  words = @texts.get(text) else return "ERR missing "
+  music = @tunes.get(tune) else return "ERR missing "
+  (awkward, dropped) = model_score(words, music) else return "ERR misfit "
+  if verse > 2 { return "ERR missing " }
+  @desks[Int(editor)].audition = (tune, verse)
+  "OK verse {verse} of 2 to {music.name} (in all verses: {awkward} awkward, {dropped} dropped)"
+}
+
+// The replies that follow are compared word by word, whatever their spacing.
+fn Model.ranking(self, editor: Editor) -> Text {
+  text = @desks[Int(editor)].text else return "ERR order SELECT a text first"
+  words = @texts.get(text) else return "ERR missing there's no text {text.name}"
+  var offers = List<(Int, Int, Int, Text)>()
+  for id, music in @tunes {
+    (awkward, dropped) = model_score(words, music) else continue
+    row = "{id.name} {music.name} {music.typed.size} {awkward} awkward, {dropped} dropped"
+    offers.push((awkward, dropped, Int(id), row))
+  }
+
+  rows = offers.sorted().map(offer => offer.3).join(" ")
+  "OK {offers.size} of {@tunes.size.with_noun("tune", "tunes")} for {words.name} {rows}"
+}
+
+// Words, Music and Pick each list their cases in alphabetical order.
+fn Model.entries(self, music: Music, after_name: Str) -> Text {
+  var listed = ""
+  for tune in Pick.all.filter(tune => @tunes.get(tune) == music) {
+    if @pairings.any(pairing => pairing.1 == tune) {
+      listed.add(" {music.name} [{tune.name}]{after_name}")
+    }
+
+    for words in Words.all {
+      for text in Pick.all.filter(text => @texts.get(text) == words) {
+        if @pairings.has((text, tune)) { listed.add(" {words.name} [{text.name}]") }
+      }
+    }
+  }
+
+  listed
+}
+
+fn Model.indexes(self) -> (Text, Text) {
+  summary = "OK {@pairings.size.with_noun("pairing", "pairings")}"
+  by_tune = Music.all.map(music => @entries(music, ", {music.typed.size}")).join("")
+  var by_meter = ""
+  for beats in [2, 3] {
+    listed = Music.all
+      .filter(music => music.typed.size == beats)
+      .map(music => @entries(music, ""))
+      .join("")
+    if not listed.is_empty() { by_meter.add(" {beats}{listed}") }
+  }
+
+  (summary + by_tune, summary + by_meter)
+}
+
+fn words_of(reply: Str) -> List<Text> { reply.words().map(word => "{word}") }
+
+test "two editors see what a plain model says, whatever they do" (actions: Actions) {
+  opening: List<(Editor, Action)> = [
+    (:ann, :supply_tune(:b, :iamb)),
+    (:ann, :supply_tune(:ab, :trochee)),
+    (:ann, :supply_text(:a, :mixed)),
+    (:ann, :select(:a)),
+    (:ann, :audition(:b)),
+    (:ann, :adopt(:ab)),
+    (:bob, :supply_text(:ab, :rising)),
+    (:bob, :select(:ab)),
+  ]
+  with_server(() => {
+    var model = Model {}
+    for (editor, action) in opening + actions {
+      if action is :lose_power {
+        power_loss()
+        for each in Editor.all { close(each.name) }
+        start([])
+      }
+
+      expect ask(editor.name, action.request()).starts_with(model.run(editor, action))
+      expect words_of(ask(editor.name, "MATCH")) == words_of(model.ranking(editor))
+      (by_tune, by_meter) = model.indexes()
+      expect words_of(ask(editor.name, "INDEX TUNE")) == words_of(by_tune)
+      expect words_of(ask(editor.name, "INDEX METER")) == words_of(by_meter)
+    }
+  })
+}
