@@ -1,7 +1,7 @@
 // These tests run the real main on a simulated network, disk and clock.
 import tasks
 import server/scenarios {
-  checkpoint, close, power_loss, send_sigterm, set_disk_fault, start, write_bytes,
+  checkpoint, close, power_loss, send_sigterm, set_disk_fault, start, wait, write_bytes,
 }
 
 with scenarios
@@ -78,6 +78,28 @@ test "an upload that's cut off saves nothing" {
   with_server(() => {
     expect ask("ann", "TUNE a A\n././") == ""
     close("ann")
+    expect ask("bob", "TUNES") == "OK 0 tunes"
+  })
+}
+
+test "a request that isn't UTF-8 is refused" {
+  with_server(() => {
+    expect write_bytes("ann", concat(["SELECT ", [u8(0xff)], "\n"]), 10s).bytes()
+      == "ERR usage the request isn't UTF-8\n\n"
+    expect write_bytes("ann", concat(["TUNES", [u8(0xff)], "\n"]), 10s).bytes()
+      == "ERR unknown HELP lists the commands\n\n"
+  })
+}
+
+test "a connection is closed after two idle hours, or half an hour in one request" {
+  (unfinished, limit) = each(("", 2h), ("TUNES", 30m), ("TUNE a A\n./\n", 30m))
+  with_server(() => {
+    expect ask("ann", "TUNES") == "OK 0 tunes"
+    _ = write_bytes("ann", unfinished, 1s)
+    wait(limit - 1m, jumps: 10)
+    expect not write_bytes("ann", "", 1s).is_closed()
+    wait(2m)
+    expect write_bytes("ann", "", 1s).is_closed()
     expect ask("bob", "TUNES") == "OK 0 tunes"
   })
 }
@@ -447,6 +469,37 @@ test "when one editor adopts a tune as another removes it, only one succeeds" {
       expect adopted == "ERR missing there's no tune st-anne"
         and removed == "OK removed tune st-anne"
       expect ask("ann", "INDEX TUNE") == "OK 0 pairings"
+    }
+  })
+}
+
+// This also runs many times, for each of the other commands that change the book.
+test "whatever fails, a change is made whole or not at all, and a confirmed one is kept" {
+  (request, listing, changed) = each(
+    ("TEXT amen Amen\na-*men\nEND", "SELECT amen", "OK Amen: 1 verse"),
+    ("TUNE c C\n./\nEND", "TUNES", "OK 3 tunes\n  a  A  1\n  b  B  1\n  c  C  2"),
+    ("WITHDRAW a a", "INDEX TUNE", "OK 0 pairings"),
+    ("REMOVE TEXT b", "TEXTS", "OK 1 text\n  a  A  1 verse"),
+    ("REMOVE TUNE b", "TUNES", "OK 1 tune\n  a  A  1"),
+  )
+  with_server(() => {
+    for setup in [
+      "TEXT a A\nla\nEND", "TEXT b B\nla\nEND", "TUNE a A\n.\nEND", "TUNE b B\n.\nEND", "SELECT a",
+      "ADOPT a",
+    ] {
+      expect ask("ann", setup).starts_with("OK ")
+    }
+
+    unchanged = ask("ann", listing)
+    reply = simulate(() => ask("ann", request))
+    power_loss()
+    start([])
+
+    listed = ask("bob", listing)
+    if listed == changed {
+      expect reply != "ERR down the change wasn't saved"
+    } else {
+      expect listed == unchanged and not reply.starts_with("OK")
     }
   })
 }

@@ -16,6 +16,9 @@ test "each phrase takes the next line of the verse" {
 test "a meter has the length of each line, and its customary name" {
   expect tune("././././ ./././ ././././ ./././").meter().label() == "8.6.8.6 (CM)"
   expect tune("./././ ./././ ././././ ./././").meter().label() == "6.6.8.6 (SM)"
+  expect tune("././././ ".repeat(4)).meter().label() == "8.8.8.8 (LM)"
+  expect tune("|: ./././ ./././ ././././ ./././ :|").meter().label() == "6.6.8.6.6.6.8.6 (SMD)"
+  expect tune("././././ ./././ ".repeat(4)).meter().label() == "8.6.8.6.8.6.8.6 (CMD)"
   expect tune("././././ ".repeat(8)).meter().label() == "8.8.8.8.8.8.8.8 (LMD)"
   expect tune("/./././. /./././").meter().label() == "8.7"
 }
