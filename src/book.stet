@@ -97,6 +97,9 @@ pub fn Book.title_of(self, id: Id) -> Title {
 }
 
 pub fn Book.add_text(edit self, id: Id, hymn: Hymn) {
+  claim succeeds == old (@texts.row(id) is none and @texts.size() < max_texts)
+  claim if succeeds { @texts.row(id) == hymn }
+
   if @texts.has(id) { fail refusal(:exists, "there's already a text {id}") }
   if @texts.size() >= max_texts { fail refusal(:full, "there are already {max_texts} texts") }
   @texts.insert(id, hymn)
@@ -118,6 +121,9 @@ pub fn Book.tune(self, id: Id) -> Tune {
 }
 
 pub fn Book.add_tune(edit self, id: Id, tune: Tune) {
+  claim succeeds == old (@tunes.row(id) is none and @tunes.size() < max_tunes)
+  claim if succeeds { @tunes.row(id) == tune }
+
   if @tunes.has(id) { fail refusal(:exists, "there's already a tune {id}") }
   if @tunes.size() >= max_tunes { fail refusal(:full, "there are already {max_tunes} tunes") }
   @tunes.insert(id, tune)

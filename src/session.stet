@@ -3,6 +3,7 @@ import cores
 import error
 import unicode
 import server/rules
+import server/saved_state
 import ./audition
 import ./book { Book, database }
 import ./hymns { Hymn }
@@ -19,8 +20,20 @@ data Audition { tune: Id, verse: Count }
 
 pub fn Session.new() -> Session { Session {} }
 
+spec fn is_change(request: Request) -> Bool {
+  request is :add_text(_, _)
+    | :add_tune(_, _)
+    | :adopt(_)
+    | :withdraw(_, _)
+    | :remove_text(_)
+    | :remove_tune(_)
+}
+
 // Returns the reply.
 pub fn Session.run(edit self, request: Request) -> Text {
+  claim if succeeds and is_change(request) { save returned _ }
+  claim if not is_change(request) { saved_state.Database.change never called }
+
   match request {
     :add_text(id, hymn) => {
       save(book => book.add_text(id, hymn))
@@ -165,6 +178,8 @@ fn columns(rows: [List<Text>]) -> List<Text> {
 
 // Makes the change and waits until it's on disk. If it's refused, its edits are discarded.
 fn save(change: pure fn(edit Book) fails Refusal uses nothing) {
+  claim if succeeds { saved_state.Database.change returned _ }
+
   database.change(rules.no_caller(), (book, _) => change(edit book)) catch error.Error(failure) {
     Log.line("can't save a change: {failure}")
     outcome = if failure.had_no_effect() { "wasn't saved" } else { "may not have been saved" }
