@@ -1,4 +1,6 @@
 // A hymn's text, as verses of marked syllables, and the notation that editors write it in.
+part proofs/hymns
+
 import unicode
 import ./names { Title }
 import ./notation
@@ -159,17 +161,9 @@ fn parse_syllable(written: [Char], ends_word: Bool) -> Syllable? {
 
   (stress, is_optional) =
     try meaning_of_marks(written[..first].filter(is_mark), written[last + 1..].filter(is_mark))
-  prove every c in written {
-    if is_mark(c) {
-      written[..first].filter(is_mark).has(c) or written[last + 1..].filter(is_mark).has(c)
-    }
-  }
-
-  prove every c in written[..first].filter(is_mark) { written.has(c) }
-  prove written.has('(') == written[..first].filter(is_mark).has('(')
-  prove written.has('*') == written[..first].filter(is_mark).has('*')
-  prove written.has('~') == written[..first].filter(is_mark).has('~')
-  spelling = text_of(written.filter(c => not is_mark(c)))
+  spelling = Text.from_chars(written.filter(c => not is_mark(c)))
+  proof opening_marks_decide(written, first, last)
+  proof same_chars(spelling, written.filter(c => not is_mark(c)))
   Syllable { spelling, stress, is_optional, ends_word }
 }
 
@@ -185,13 +179,3 @@ table meaning_of_marks(before: [Char], after: [Char]) -> (Stress, Bool)? {
 }
 
 fn is_mark(c: Char) -> Bool { c is '*' | '~' | '(' | ')' }
-
-fn text_of(chars: [Char]) -> Text {
-  claim result.chars.remaining() == chars
-
-  text = Text.from_chars(chars)
-  prove text.chars.remaining().map(c => Int(u32(c))) == utf8_chars(text)
-  prove text.chars.remaining().size == chars.size
-  prove every at in 0..chars.size { Int(u32(text.chars.remaining()[at])) == utf8_chars(text)[at] }
-  text
-}

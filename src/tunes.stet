@@ -202,7 +202,6 @@ pub fn parse(name: Title, lines: [Text]) -> Tune {
         and is_read_as(played[done], lines_taken(played[..done]), phrases[done])
     }
 
-    invariant are_in_order(phrases)
     invariant every line in 0..line_count {
       any earlier in 0..at { phrases[earlier].line == line }
     }

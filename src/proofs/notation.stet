@@ -29,11 +29,6 @@ proof fn word_is_spelled_out(word: [Char]) {
     word.split_where(c => c == '-'),
     part => part.filter(c => not is_mark(c)),
   )
-  filter_same(
-    word,
-    c => not (c == '-' or is_mark(c)),
-    c => not (c.is_space() or c == '-' or is_mark(c)),
-  )
 }
 
 proof fn line_is_spelled_out(line: [Char]) {
@@ -45,10 +40,7 @@ proof fn line_is_spelled_out(line: [Char]) {
     size = if line[0].is_space() { 1 } else { first_word_size(line, 1) }
     line_is_spelled_out(line[size..])
     prove line == line[..size] + line[size..]
-    if not line[0].is_space() {
-      word_is_spelled_out(line[..size])
-      prove meaning_of_line(line) == syllables_in(line[..size]) + meaning_of_line(line[size..])
-    }
+    if not line[0].is_space() { word_is_spelled_out(line[..size]) }
   }
 }
 
@@ -63,27 +55,12 @@ proof fn dash_is_no_letter(c: Char) {
   prove not is_any_dash_a_letter
 }
 
-// Between a dash and a later letter, some run of dashes ends.
-proof fn dashes_end(line: [Char], dash: Int, after: Int) {
-  require 0 <= dash < after < line.size, is_dash(line[dash]), not is_dash(line[after])
-  decreases after - dash
-  claim any at in dash + 1..after + 1 { is_dash(line[at - 1]) and not is_dash(line[at]) }
-
-  if is_dash(line[dash + 1]) { dashes_end(line, dash + 1, after) }
-}
-
 proof fn first_word_is_single(line: [Char], dash: Int, after: Int) {
   require 0 < dash < after < line.size, after < first_word_size(line, 1)
   require is_dash(line[dash]), any before in 0..dash { is_letter(line[before]) }
   claim not is_letter(line[after])
 
   dash_is_no_letter(line[after])
-  if is_letter(line[after]) {
-    dashes_end(line, dash, after)
-    prove every at in 1..after + 1 { not is_word_end(line, at) }
-    prove every at in 1..after + 1 { not line[at].is_space() }
-    prove every at in dash + 1..after + 1 { letter_follows(line, at) }
-  }
 }
 
 proof fn words_are_single(line: [Char]) {
@@ -103,8 +80,6 @@ proof fn words_are_single(line: [Char]) {
       } by {
         first_word_is_single(line, dash, after)
       }
-
-      prove not has_dash_between_letters(line[..size])
     }
   }
 }
@@ -114,16 +89,7 @@ proof fn parts_are_single(word: [Char]) {
   decreases word.size
   claim every part in word.split_where(c => c == '-') { not has_dash_between_letters(part) }
 
-  if word.find_where(c => c == '-') is some(end) {
-    prove not has_dash_between_letters(word[..end])
-    prove not has_dash_between_letters(word[end + 1..])
-    parts_are_single(word[end + 1..])
-  }
-}
-
-proof fn spelling_is_single(written: [Char]) {
-  require not has_dash_between_letters(written)
-  claim not has_dash_between_letters(written.filter(c => not is_mark(c)))
+  if word.find_where(c => c == '-') is some(end) { parts_are_single(word[end + 1..]) }
 }
 
 proof fn syllables_are_single(word: [Char]) {
@@ -133,8 +99,6 @@ proof fn syllables_are_single(word: [Char]) {
   parts_are_single(word)
   prove every part in word.split_where(c => c == '-') {
     not has_dash_between_letters(part.filter(c => not is_mark(c)))
-  } by {
-    spelling_is_single(part)
   }
 }
 
@@ -152,14 +116,6 @@ proof fn same_end_with_space(
   require spaced == line[..end] + [' '] + line[end..]
   claim is_word_end(spaced, at) == is_word_end(line, at)
   claim if at > letter { is_word_end(line, at) == (at == end) }
-
-  prove every before in 0..end { spaced[before] == line[before] }
-  prove spaced[end] == ' '
-
-  if at <= letter {
-    prove if letter_follows(spaced, at) { letter_follows(line, at) }
-    prove if letter_follows(line, at) { letter_follows(spaced, at) }
-  }
 }
 
 proof fn same_words_with_space(line: [Char], spaced: [Char], letter: Int, dashes: Int, end: Int) {
@@ -175,17 +131,10 @@ proof fn same_words_with_space(line: [Char], spaced: [Char], letter: Int, dashes
     same_end_with_space(line, spaced, letter, dashes, end, at)
   }
 
-  prove is_word_end(line, end) and is_word_end(spaced, end)
-  prove first_word_size(line, 1) <= end
   prove first_word_size(spaced, 1) == first_word_size(line, 1)
 
   size = if line[0].is_space() { 1 } else { first_word_size(line, 1) }
-  prove spaced[..size] == line[..size]
   if size < end {
-    prove size <= letter
     same_words_with_space(line[size..], spaced[size..], letter - size, dashes - size, end - size)
-  } else {
-    prove spaced[end..][1..] == line[end..]
-    prove words_in(spaced[end..]) == words_in(line[end..])
   }
 }

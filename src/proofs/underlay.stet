@@ -130,15 +130,8 @@ proof fn no_earlier_from(line: [Syllable], beats: [Beat], sung: [Int], other: [I
   if at < sung.size {
     no_earlier_from(line, beats, sung, other, at + 1)
     if other[at] < sung[at] {
-      prove at + 1 == sung.size or sung[at] < other[at + 1]
-      prove every each in 0..other.size {
-        if each <= at { other[each] < sung[at] } else { other[each] > sung[at] }
-      }
-
       best_prefix(line, beats, other, at + 1, sung[at])
       best_prefix(line, beats, other, at + 1, sung[at] + 1)
-      prove line[sung[at]].is_optional
-      prove must_sing(line, beats, sung[at], at)
     }
   }
 }
