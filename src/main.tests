@@ -690,6 +690,9 @@ test "two editors see what a plain model says, whatever they do" (actions: Actio
     var model = Model {}
     for (editor, action) in opening + actions {
       if action is :lose_power {
+        // Only an open connection can be closed, and one may not have been used since the last
+        // loss.
+        for each in Editor.all { expect ask(each.name, "HELP").starts_with("OK ") }
         power_loss()
         for each in Editor.all { close(each.name) }
         start([])
