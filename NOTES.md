@@ -17,6 +17,7 @@ None.
 ## Other rules
 - The tune marks the repeats, and a marked repeat is always taken. A repeat of part of a line
   ("crown him, crown him") has no mark, and has to be written out in the text.
+- Between repeat signs, a numbered phrase such as `1=./` sings that same line both times.
 - A text may have several tunes in the book, as with a hymnal's "second tune".
 - Tunes with the same awkward count are ranked by fewer dropped syllables, and then by id.
 - An optional syllable is sung whenever the phrase has a beat for it. Between equally good choices,

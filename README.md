@@ -76,19 +76,54 @@ lines may have 1,024 bytes each, and an upload 32,768. With all of that at its w
 about 5 s while other editors are still served, and the texts take 4 GB of memory.
 
 ## What's proved
-These hold for every text and tune, once they've been read from their notation.
-- The ranking has a supplied tune exactly when every verse fits it: the verse has the tune's number
-  of lines, and each phrase has a syllable for every beat and a beat for every required syllable.
+These hold for every text and tune. They take the libraries and the store at their word, and say
+nothing of a request that runs out of memory or time.
+
+**Reading a text** (src/notation.stet), from the lines of its upload on:
+- It's accepted exactly when it follows the notation and the limits on verses, lines and syllables.
+  Each verse, line and syllable is kept in order, with its stress, whether it's optional and whether
+  it ends a word. Nothing is left out of the spelling but spaces, hyphens and marks.
+- No syllable that's read has a dash between two letters. A line is read or refused in the same way
+  with a space after the dashes that end a word. In `God—”—my`, that's the first dash alone. Texts
+  that were saved before this rule stay as they were.
+
+**Reading a tune** (src/tunes.stet), once a library has split it at its spaces:
+- It's accepted exactly when it follows the notation and its limits. Phrases are played in the order
+  written, those between repeat signs twice, and each has its written beats and sings the right line.
+- Its meter has each line's length when it's first sung, and says whether any is sung again.
+
+**The ranking** (src/matching.stet and src/underlay.stet), up to the list that MATCH prints from:
+- It has a tune of the book exactly when every verse fits it: the verse has the tune's number of
+  lines, and each phrase has a syllable for every beat and a beat for every required syllable.
 - Each beat gets one syllable, in the line's order. Only optional syllables are dropped, and no line
   goes unsung.
-- A tune's awkward count is the total over all its phrases in all verses, and no other choice of
-  syllables to drop would lower it. No tune is ranked below one with a higher count.
-- Each column of an audition has a beat and the syllable that's sung to it, and is flagged exactly
-  when that's awkward.
+- A tune's awkward and dropped counts are the totals over all its phrases in all verses. No other
+  choice of syllables to drop is less awkward, and none that's as good gives a beat an earlier one.
+- Tunes are in order of their awkward counts, then their dropped counts, and then their ids.
 
-Two rules are checked on every change, which isn't saved if it breaks one. Every verse of an adopted
-text fits its tune, and an adopted text or tune isn't changed or removed.
+**An audition** (src/audition.stet), up to the reply, but for the lining up of its columns:
+- A verse is printed exactly when the text has it and every verse fits the tune.
+- Every phrase is printed in the order that it's sung. Its heading gives the line, says if it's
+  sung again, and names just the syllables that are dropped.
+- Each column has a beat and the syllable that's sung to it, with a hyphen exactly when the next one
+  sung is of the same word, and a flag exactly when it's awkward.
 
-The rest is only tested. That includes reading the notation and its repeats, the count of dropped
-syllables and the order of ties, printing rankings and lining up columns, the meters and indexes,
-editors who act at once, and that a confirmed change survives a crash or a power failure.
+**The book** (src/book.stet and src/indexes.stet):
+- Every pairing can be sung: that's true of a new book, and no command can make it false. An adopted
+  text or tune isn't changed or removed. Both are also checked on every change, before it's saved.
+- While there's room, the book takes any text or tune with a new id, and any new pairing that fits.
+  Adopting or withdrawing a pairing leaves the others alone.
+- Each index prints every pairing once, and no other, with the text's title beneath its tune's name
+  and meter.
+- A command that changes the book gets `OK` only after the store has confirmed a change.
+
+## What's only tested
+- Reading requests, and passing them to the code above: commands, ids and titles, and which text,
+  tune and verse an editor has chosen. Drawn sessions of two editors are compared with a plain model.
+- Lining up an audition's columns, which a library does. Drawn verses are read back from the page,
+  with both kinds of repeat, and with wide and combining characters.
+- Printing a ranking, the lists of texts and tunes, a meter's label, each reply's first line and the
+  reasons for refusals.
+- The order of the indexes.
+- Editors who act at once, the connection's limits, and a full book (test/largest.py).
+- That a confirmed change survives a crash, a power failure or a bad disk, for each kind of change.
