@@ -675,7 +675,7 @@ fn Model.indexes(self) -> (Text, Text) {
 
 fn words_of(reply: Str) -> List<Text> { reply.words().map(word => "{word}") }
 
-test "two editors see what a plain model says, whatever they do" (actions: Actions) {
+fn compare_with_model(actions: List<(Editor, Action)>) {
   opening: List<(Editor, Action)> = [
     (:ann, :supply_tune(:b, :iamb)),
     (:ann, :supply_tune(:ab, :trochee)),
@@ -705,4 +705,12 @@ test "two editors see what a plain model says, whatever they do" (actions: Actio
       expect words_of(ask(editor.name, "INDEX METER")) == words_of(by_meter)
     }
   })
+}
+
+test "two editors see what a plain model says, whatever they do" (actions: Actions) {
+  compare_with_model(actions)
+}
+
+test "the book survives two power failures in a row" {
+  compare_with_model([(:ann, :lose_power), (:ann, :lose_power)])
 }
