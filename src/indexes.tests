@@ -29,6 +29,22 @@ test "tunes are alphabetical, whatever their case, accents and punctuation" {
     == ["Abbey [d], 1", "abbey [e], 1", "Élan [b], 1", "'Tis [c], 1", "Zion [a], 1"]
 }
 
+test "punctuation that stands alone doesn't move a name" {
+  supplied = book_of([
+    ("a", "« Zion »", "/"),
+    ("b", "O — Zion", "/"),
+    ("c", "O Abide", "/"),
+    ("d", "Abbey", "/"),
+  ])
+  expect headings(by_tune(supplied))
+    == ["Abbey [d], 1", "O Abide [c], 1", "O — Zion [b], 1", "« Zion » [a], 1"]
+}
+
+test "a letter with a stroke through it goes with the plain letter" {
+  supplied = book_of([("a", "Zion", "/"), ("b", "Ørsted", "/"), ("c", "Łódź", "/")])
+  expect headings(by_tune(supplied)) == ["Łódź [c], 1", "Ørsted [b], 1", "Zion [a], 1"]
+}
+
 test "a tune's texts are alphabetical, and those with the same title go by id" {
   var made = book_of([("z", "Tune", "/")]), expected = List<Text>()
   titles: List<Title> = ["'Tis", "Ábide", "abide"]
