@@ -1,3 +1,4 @@
+import sim
 import ./hymns
 
 // Returns a book with these tunes, each written as (id, name, phrases) and sung to a text of its
@@ -62,6 +63,60 @@ test "a tune's texts are alphabetical, and those with the same title go by id" {
   for at in 0..30 by 3 { expected.push("'Tis [{ids[at]}]") }
   expect by_tune(made) == ["Tune [z], 1"] + expected.map(line => "  {line}")
   expect by_meter(made) == ["1", "  Tune [z]"] + expected.map(line => "    {line}")
+}
+
+table Letter | plain: Str | spellings: Str {
+  a          | "a"        | "a A á Å ą a\u{301}"
+  d          | "d"        | "d D ď đ Đ"
+  i          | "i"        | "i I ï İ ı"
+  l          | "l"        | "l L ľ ł Ł"
+  o          | "o"        | "o O ö Ő ø Ø ơ"
+  z          | "z"        | "z Z ż Ž"
+  alpha      | "α"        | "α Α ά ἀ Ἄ"
+}
+
+// Spells the words in any case, with any accents, and with any punctuation in and around them.
+fn decorated(words: [List<Letter>]) -> Text {
+  punctuation = ["", "", "", "", ",", "’", "ʼ", "«", "…", "—"]
+  var name = sim.one_of(punctuation) + " "
+  for word in words {
+    for letter in word {
+      name += "{sim.one_of(letter.spellings.words().list())}{sim.one_of(punctuation)}"
+    }
+
+    name += " {sim.one_of(punctuation)} "
+  }
+
+  name
+}
+
+type NameCount = Int where 2 <= it <= 10
+
+test "names are in the order of their plain words, however they're written" (count: NameCount) {
+  var made = Book(), plain = List<(Text, Id)>()
+  for at in 0..count {
+    words = List.filled_by(1 + Sim.below(3), _ => {
+      List.filled_by(1 + Sim.below(2), _ => sim.one_of(Letter.all))
+    })
+
+    id = names.parse_id("{at}")
+    name = names.parse_title(unicode.words(decorated(words)))
+    made.add_text(id, hymns.parse(name, ["la"]))
+    made.add_tune(id, tunes.parse(name, ["/"]))
+    plain.push((words.map(word => word.map(letter => letter.plain).join("")).join(" "), id))
+  }
+
+  ids = plain.sorted().map(entry => entry.1)
+  var expected = List<Id>()
+  for tune in ids {
+    for text in ids { made.adopt(text, tune) }
+    expected.append([tune] + ids)
+  }
+
+  for lines in [by_tune(made), by_meter(made)] {
+    listed = lines.filter_map(line => line.split_in(ascii_set("[]")).get(1))
+    expect listed.join(" ") == expected.join(" ")
+  }
 }
 
 test "meters go by number, and one with a repeat follows the one without" {
