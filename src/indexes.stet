@@ -1,4 +1,5 @@
 // The book's indexes. Both are worked out from its pairings, so neither can fall behind.
+import text_search
 import unicode
 import ./book { Book }
 import ./names { Id, Title }
@@ -148,12 +149,13 @@ fn texts_of(book: Book, tune: Id) -> List<(Id, Title)> {
   texts.sorted_by(text => alphabetical_key(text.1))
 }
 
-// Case, accents and punctuation are ignored, so "'Tis" goes under T.
+// Case, accents and punctuation are ignored, so "'Tis" goes under T and "« Ørsted »" under O.
 fn alphabetical_key(name: Str) -> Text {
-  var key = ""
-  for c in unicode.nfd(unicode.name_key(name)).chars {
-    if c == ' ' or unicode.is_letter(c) or unicode.is_digit(c) { key.push_char(c) }
+  // `nfd` splits off the accents of any alphabet, and `fold` knows the letters that it can't split.
+  var plain = ""
+  for c in text_search.fold(unicode.nfd(unicode.name_key(name))).chars {
+    if c == ' ' or unicode.is_letter(c) or unicode.is_digit(c) { plain.push_char(c) }
   }
 
-  key
+  plain.words().list().join(" ")
 }
