@@ -43,6 +43,13 @@ test "commands and ids may be in either case, and blank lines are skipped" {
   })
 }
 
+test "a no-break space after END doesn't run two texts together" {
+  with_server(() => {
+    expect ask("ann", "TEXT a A\nla\nEND\u{a0}\nTEXT b B\nla\nEND")
+      == "OK text a: 1 verse\n\nOK text b: 1 verse"
+  })
+}
+
 test "the connection closes after QUIT, an unknown command or too much input" {
   with_server(() => {
     too_long = "ERR long a line may have 1024 bytes, and an upload 32768"
