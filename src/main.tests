@@ -50,6 +50,22 @@ test "a no-break space after END doesn't run two texts together" {
   })
 }
 
+// Each _ stands for a space. The requests have one wherever they may.
+test "every kind of space means the same, wherever it is" {
+  space = each(" ", "\t", "\u{b}", "\u{85}", "\u{a0}", "\u{2009}", "\u{202f}", "\u{3000}")
+  with_server(() => {
+    for (request, reply) in [
+      ("_\n_TEXT_a_An_Amen_\n_\n_a_*men_\n_\n_a_*men_\n_END_", "OK text a: 2 verses"),
+      ("_TUNE_b_A_Tune_\n_./_1=./_\n_\n_END_", "OK tune b: 2 with repeat"),
+      ("_SELECT_a_", "OK An Amen: 2 verses"),
+      ("_MATCH_1_", "OK 1 of 1 tune for An Amen\n  b  A Tune  2 with repeat  0 awkward, 0 dropped"),
+      ("_QUIT_", "OK goodbye"),
+    ] {
+      expect ask("ann", request.replace("_", space)) == reply
+    }
+  })
+}
+
 test "the connection closes after QUIT, an unknown command or too much input" {
   with_server(() => {
     too_long = "ERR long a line may have 1024 bytes, and an upload 32768"
