@@ -31,6 +31,7 @@ None.
   Meters are in numerical order. Names are alphabetical, ignoring case, accents and punctuation.
 - Commands, ids and END may be in either case. So a line of verse that's just the word "end" needs a
   mark or punctuation. An id is 1 to 40 of a-z, 0-9 and -, and a title has up to 200 bytes.
+- Any Unicode space, such as a tab or a no-break space, counts as a space everywhere.
 - In a text, `*`, `~`, `-` and parentheses are always marks. Every syllable needs a letter, so verse
   numbers and punctuation that stands alone are refused.
 - A dash is between two words if there's a letter on each side of it before any space. So the dashes

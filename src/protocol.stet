@@ -42,8 +42,14 @@ pub table Command | usage: Str              | purpose: Str {
   quit            | "QUIT"                  | "close the connection"
 }
 
+// Any Unicode space separates words, here as in a text or a tune. A line that isn't UTF-8 is
+// refused later, once its whole request has been read.
+fn words_of(line: [u8]) -> List<Text> { unicode.words(line.utf8_lossy()).map(word => "{word}") }
+
+pub fn is_blank(line: [u8]) -> Bool { words_of(line).is_empty() }
+
 pub fn parse_command(line: [u8]) -> Command {
-  word = line.words().first()?.utf8() else ""
+  word = words_of(line).first() else ""
   Command.from_name(word.lower_ascii()) else fail refusal(:unknown, "HELP lists the commands")
 }
 
@@ -54,7 +60,9 @@ pub fn Request.reads_whole_book(self) -> Bool {
   self is :list_texts | :list_tunes | :rank(_) | :index_by_tune | :index_by_meter
 }
 
-pub fn ends_upload(line: [u8]) -> Bool { line.trim().equals_no_case_ascii("END") }
+pub fn ends_upload(line: [u8]) -> Bool {
+  words_of(line) is [word] and word.equals_no_case_ascii("END")
+}
 
 // `line` begins with the command, and `body` has the lines of an upload.
 pub fn parse(command: Command, line: [u8], body: [List<u8>]) -> Request {

@@ -28,7 +28,7 @@ pub fn handle_connection(edit connection: listener.Connection) {
   loop {
     connection.mark_idle()  // A shutdown doesn't wait for a connection that is between requests.
     line = connection.read_line(max_line_size)
-    if line.trim().is_empty() { continue }
+    if protocol.is_blank(line) { continue }
 
     {
       request = read_request(edit connection, line)
