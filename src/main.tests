@@ -168,6 +168,15 @@ test "a tune that can't be saved isn't listed" {
   })
 }
 
+test "a change is confirmed as soon as it's saved, even if more requests have arrived" {
+  with_server(() => {
+    expect ask("ann", "TUNES") == "OK 0 tunes"
+    set_disk_fault(:slow(2s))
+    expect ask("ann", "TUNE a A\n/\nEND\nTUNE b B\n/\nEND") == "OK tune a: 1"
+    expect write_bytes("ann", "", 10s).bytes() == "OK tune b: 1\n\n"
+  })
+}
+
 test "when two editors supply the same id at once, only one gets it" {
   with_server(() => {
     replies = simulate(only: [], () => tasks.map(["ann", "bob"], editor => ask(editor, st_anne)))
