@@ -41,6 +41,8 @@ pub fn handle_connection(edit connection: listener.Connection) {
       // The client may be speaking another protocol, so its later lines mustn't run as commands.
       if refused.code is :unknown { return }
     }
+
+    connection.flush()  // The next request may have arrived already, and may take seconds.
   }
 }
 
