@@ -1,51 +1,11 @@
 #!/usr/bin/env python3
 """Runs the built server on real sockets, with as many tunes and pairings as the book allows, each
 as large as it may be. Then it kills the server, and checks that nothing was lost."""
-import os
-import socket
-import subprocess
-import time
 from concurrent.futures import ThreadPoolExecutor
 
-PORT = int(os.environ["PORT"])
+from editors import Editor, from_many_editors, start
+
 TEXTS, TUNES, PAIRINGS = 5_000, 5_000, 10_000
-
-
-def start():
-    command = [os.environ["PROGRAM"], "--listen", f"127.0.0.1:{PORT}", "--data", "data"]
-    server = subprocess.Popen(command, stdout=subprocess.PIPE)
-    assert server.stdout.readline().startswith(b"listening on ")
-    return server
-
-
-class Editor:
-    def __init__(self):
-        self.file = socket.create_connection(("127.0.0.1", PORT), timeout=300).makefile("rw")
-
-    def ask(self, request, expected="OK "):
-        """Returns the lines of the reply, whose status has to begin as expected."""
-        self.file.write(request + "\n")
-        self.file.flush()
-        lines = list(iter(lambda: self.file.readline().rstrip("\n"), ""))
-        assert lines and lines[0].startswith(expected), (request[:60], lines[:1])
-        return lines
-
-    def timed(self, request, expected):
-        began = time.monotonic()
-        lines = self.ask(request, expected)
-        print(f"{request[:30]}: {time.monotonic() - began:.2f} s")
-        return lines
-
-
-def from_many_editors(requests_for, count, editors=50):
-    def work(first):
-        editor = Editor()
-        for number in range(first, count, editors):
-            for request in requests_for(number):
-                editor.ask(request)
-
-    with ThreadPoolExecutor(editors) as pool:
-        list(pool.map(work, range(editors)))
 
 
 def text(id, line, verses):
