@@ -35,4 +35,5 @@ def check_unfinished_uploads(line):
             typist.ask("END", "ERR usage TEXT id title")
 
 
-check_unfinished_uploads("a")
+for size in [0, 1, 3, 15, 127, 1_023]:
+    check_unfinished_uploads("a" * size)
