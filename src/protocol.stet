@@ -65,7 +65,7 @@ pub fn ends_upload(line: [u8]) -> Bool {
 }
 
 // `line` begins with the command, and `body` has the lines of an upload.
-pub fn parse(command: Command, line: [u8], body: [List<u8>]) -> Request {
+pub fn parse(command: Command, line: [u8], body: [u8]) -> Request {
   words = unicode.words(line.utf8() else fail refusal(:usage, "the request isn't UTF-8"))
   match (command, words[1..]) {
     (:text, [id, _, ..]) =>
@@ -98,11 +98,7 @@ fn parse_count(word: Str) -> Count {
   fail refusal(:usage, "expected a whole number, from 1 up")
 }
 
-fn decode(body: [List<u8>]) -> List<Text> {
-  var lines = List<Text>()
-  for line in body {
-    lines.push(line.utf8() else fail refusal(:notation, "the upload isn't UTF-8"))
-  }
-
-  lines
+fn decode(body: [u8]) -> List<Text> {
+  text = body.utf8() else fail refusal(:notation, "the upload isn't UTF-8")
+  text.lines().map(line => "{line}")
 }

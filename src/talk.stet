@@ -54,14 +54,16 @@ fn read_request(edit connection: listener.Connection, line: [u8]) -> Request {
   protocol.parse(command, line, body)
 }
 
-fn read_upload(edit connection: listener.Connection) -> List<List<u8>> {
-  var lines = List<List<u8>>(), size = 0
+// The lines are kept in one piece, since a list of short ones would take far more memory than
+// `options` allows for.
+fn read_upload(edit connection: listener.Connection) -> List<u8> {
+  var body = List<u8>()
   loop {
     line = connection.read_line(max_line_size)
-    if protocol.ends_upload(line) { return lines }
-    size += line.size + 1
-    if size > max_upload_size { fail listener.EndReason.too_long }
-    lines.push(line)
+    if protocol.ends_upload(line) { return body }
+    if body.size + line.size + 1 > max_upload_size { fail listener.EndReason.too_long }
+    body.extend(line)
+    body.push('\n')
   }
 }
 
