@@ -35,5 +35,16 @@ def check_unfinished_uploads(line):
             typist.ask("END", "ERR usage TEXT id title")
 
 
+def check_book_that_fills_memory():
+    with small_server("filled"):
+        editor = Editor()
+        verses = (("a " * 24 + "\n") * 24 + "\n") * 27
+        count = 0
+        while editor.ask(f"TEXT {count} T\n{verses}END", "")[0].startswith("OK "):
+            count += 1
+        editor.ask("TEXTS", f"OK {count} texts")
+
+
 for size in [0, 1, 3, 15, 127, 1_023]:
     check_unfinished_uploads("a" * size)
+check_book_that_fills_memory()
