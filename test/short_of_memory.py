@@ -1,6 +1,8 @@
 #!/usr/bin/env python3
 """Runs the built server with little memory, and checks that what some editors send doesn't shut
 the others out."""
+import itertools
+from concurrent.futures import ThreadPoolExecutor
 from contextlib import contextmanager
 
 from editors import Editor, start
@@ -35,16 +37,49 @@ def check_unfinished_uploads(line):
             typist.ask("END", "ERR usage TEXT id title")
 
 
-def check_book_that_fills_memory():
-    with small_server("filled"):
+def check_book_that_fills_memory(editors, verses):
+    """However it was filled, the book can still be read and corrected, even after a restart."""
+    words = (("a " * 24 + "\n") * 24 + "\n") * verses
+    music = ("/" * 24 + "\n") * 24
+
+    def supply_until_full(first):
         editor = Editor()
-        verses = (("a " * 24 + "\n") * 24 + "\n") * 27
-        count = 0
-        while editor.ask(f"TEXT {count} T\n{verses}END", "")[0].startswith("OK "):
-            count += 1
-        editor.ask("TEXTS", f"OK {count} texts")
+        for count in itertools.count():
+            [status] = editor.ask(f"TEXT {first}-{count} T\n{words}END", "")
+            if not status.startswith("OK "):
+                return count, status
+
+    def check_reads():
+        editor = Editor()
+        editor.ask("SELECT kept")
+        editor.ask("TEXTS", f"OK {1 + sum(counts):,} texts")
+        for request in ["TUNES", "MATCH", "AUDITION a", "INDEX TUNE", "INDEX METER"]:
+            editor.ask(request)
+
+    folder = f"filled-{editors}-{verses}"
+    with small_server(folder):
+        editor = Editor()
+        for request in [f"TEXT kept T\n{words}END", f"TUNE a A\n{music}END"]:
+            editor.ask(request)
+        with ThreadPoolExecutor(editors) as pool:
+            counts, refusals = zip(*pool.map(supply_until_full, range(editors)))
+        check_reads()
+        assert set(refusals) == {"ERR full the server hasn't the memory for more"}, refusals
+
+        # At about 28 KB a verse, this is a quarter of the memory.
+        assert sum(counts) * verses > 1_150, counts
+
+    with small_server(folder):
+        check_reads()
+        editor = Editor()
+        for first, count in enumerate(counts):
+            for number in range(count):
+                editor.ask(f"REMOVE TEXT {first}-{number}")
+        for request in [f"TEXT new T\n{words}END", "SELECT new", "ADOPT a"]:
+            editor.ask(request)
 
 
 for size in [0, 1, 3, 15, 127, 1_023]:
     check_unfinished_uploads("a" * size)
-check_book_that_fills_memory()
+for editors, verses in itertools.product([1, 100], [1, 27]):
+    check_book_that_fills_memory(editors, verses)
