@@ -75,6 +75,10 @@ lines and a line 24 syllables. A tune has up to 24 phrases, counting repeats, of
 lines may have 1,024 bytes each, and an upload 32,768. With all of that at its worst, MATCH takes
 about 5 s while other editors are still served, and the texts take 4 GB of memory.
 
+The server needs at least 128 MB, and uses up to the machine's memory, or `STET_MEMORY` if that's set
+(as in `STET_MEMORY=2G`). It keeps enough free to read the book, so where memory is short, an upload
+gets `ERR full` before the counts above are reached.
+
 ## What's proved
 These hold for every text and tune. They take the libraries and the store at their word, and say
 nothing of a request that runs out of memory or time.

@@ -1,6 +1,7 @@
 // Handles one connection: it reads each request, and sends the reply.
 import net
 import tasks
+import server/config
 import server/listener
 import ./protocol { Request }
 import ./replies { Refusal, refusal }
@@ -11,6 +12,10 @@ const max_upload_size = 32_768
 
 // About what it takes to rank or list a full book. Editors take turns when memory is short.
 const whole_book_memory = 48 << 20
+
+// Twenty times what the largest text takes once it's saved, so that the uploads under way can only
+// add a twentieth of the spare memory.
+const upload_memory = 16 << 20
 
 pub const options: listener.Options = listener.Options {
   idle_timeout: 2h,           // A committee can discuss one verse for a long time.
@@ -50,8 +55,20 @@ pub fn handle_connection(edit connection: listener.Connection) {
 // refused aren't taken for commands.
 fn read_request(edit connection: listener.Connection, line: [u8]) -> Request {
   command = protocol.parse_command(line)
-  body = if command.is_upload() { read_upload(edit connection) } else { [] }
+  if not command.is_upload() { return protocol.parse(command, line, []) }
+
+  body = read_upload(edit connection)
+  require_room_to_grow(edit connection)
   protocol.parse(command, line, body)
+}
+
+// The book stops growing while there's still the memory to read it. The reservation makes uploads
+// take turns near that point, or many could pass the test before any of them was saved.
+fn require_room_to_grow(edit connection: listener.Connection) {
+  connection.reserve_memory(upload_memory)
+  if not config.has_memory_for_growth(whole_book_memory) {
+    fail refusal(:full, "the server hasn't the memory for more")
+  }
 }
 
 // The lines are kept in one piece, since a list of short ones would take far more memory than
