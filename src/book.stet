@@ -99,6 +99,8 @@ pub fn Book.title_of(self, id: Id) -> Title {
 pub fn Book.add_text(edit self, id: Id, hymn: Hymn) {
   claim succeeds == old (@texts.row(id) is none and @texts.size() < max_texts)
   claim if succeeds { @texts.row(id) == hymn }
+  claim @texts.differs_only_at(old @texts, id)
+  claim identical(@tunes, old @tunes) and identical(@pairings, old @pairings)
 
   if @texts.has(id) { fail refusal(:exists, "there's already a text {id}") }
   if @texts.size() >= max_texts { fail refusal(:full, "there are already {max_texts} texts") }
@@ -106,6 +108,12 @@ pub fn Book.add_text(edit self, id: Id, hymn: Hymn) {
 }
 
 pub fn Book.remove_text(edit self, id: Id) {
+  claim succeeds
+    == old (@texts.row(id) is not none and every tune: Id { not @has_pairing(id, tune) })
+  claim if succeeds { @texts.row(id) is none }
+  claim @texts.differs_only_at(old @texts, id)
+  claim identical(@tunes, old @tunes) and identical(@pairings, old @pairings)
+
   if not @texts.has(id) { fail refusal(:missing, "there's no text {id}") }
   if @pairings.all().under(id).keys().first() is some((_, tune)) {
     fail refusal(:adopted, "{id} is sung to {tune}, so WITHDRAW that first")
@@ -123,6 +131,8 @@ pub fn Book.tune(self, id: Id) -> Tune {
 pub fn Book.add_tune(edit self, id: Id, tune: Tune) {
   claim succeeds == old (@tunes.row(id) is none and @tunes.size() < max_tunes)
   claim if succeeds { @tunes.row(id) == tune }
+  claim @tunes.differs_only_at(old @tunes, id)
+  claim identical(@texts, old @texts) and identical(@pairings, old @pairings)
 
   if @tunes.has(id) { fail refusal(:exists, "there's already a tune {id}") }
   if @tunes.size() >= max_tunes { fail refusal(:full, "there are already {max_tunes} tunes") }
@@ -130,6 +140,12 @@ pub fn Book.add_tune(edit self, id: Id, tune: Tune) {
 }
 
 pub fn Book.remove_tune(edit self, id: Id) {
+  claim succeeds
+    == old (@tunes.row(id) is not none and every text: Id { not @has_pairing(text, id) })
+  claim if succeeds { @tunes.row(id) is none }
+  claim @tunes.differs_only_at(old @tunes, id)
+  claim identical(@texts, old @texts) and identical(@pairings, old @pairings)
+
   if not @tunes.has(id) { fail refusal(:missing, "there's no tune {id}") }
   if @texts_sung_to(id).first() is some(text) {
     fail refusal(:adopted, "{text} is sung to {id}, so WITHDRAW that first")
@@ -147,6 +163,7 @@ pub fn Book.adopt(edit self, text: Id, tune: Id) {
       and @pairings.size() < max_pairings)
   claim if succeeds { @has_pairing(text, tune) }
   claim @pairings.differs_only_at(old @pairings, (text, tune))
+  claim identical(@texts, old @texts) and identical(@tunes, old @tunes)
 
   _ = matching.score(@hymn(text), @tune(tune)) catch Misfit(misfit) {
     fail refusal(:misfit, misfit.reason)
@@ -164,6 +181,7 @@ pub fn Book.withdraw(edit self, text: Id, tune: Id) {
   claim succeeds == old @has_pairing(text, tune)
   claim not @has_pairing(text, tune)
   claim @pairings.differs_only_at(old @pairings, (text, tune))
+  claim identical(@texts, old @texts) and identical(@tunes, old @tunes)
 
   if not @pairings.has((text, tune)) { fail refusal(:missing, "{text} isn't sung to {tune}") }
   @pairings.remove((text, tune))
