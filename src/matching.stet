@@ -55,6 +55,12 @@ pub fn set_verse(verse: Verse, tune: Tune) -> List<Setting> fails Misfit {
     result.sum(setting => setting.awkward) == awkward_in_verse(verse, tune)
   }
 
+  claim if succeeds {
+    every at, phrase in tune.phrases {
+      underlay.drops_latest(verse[phrase.line], phrase.beats, result[at].sung)
+    }
+  }
+
   if verse.size != tune.line_count {
     fail Misfit {
       reason: "has {verse.size.with_noun("line", "lines")}, and the tune takes {tune.line_count}",

@@ -143,7 +143,9 @@ fn rank(book: Book, text: Id, limit: Count?) -> Text {
 
 fn describe(score: Score) -> Text { "{score.awkward} awkward, {score.dropped} dropped" }
 
-fn print_index(book: Book, index: fn(Book) -> List<Text>) -> Text {
+fn print_index(book: Book, index: pure fn(Book) -> List<Text>) -> Text {
+  claim any replies.ok(_, lines) returned reply { reply == result and lines == index(book) }
+
   ok(book.pairing_count().with_noun("pairing", "pairings"), index(book))
 }
 
