@@ -79,7 +79,7 @@ def check_book_that_fills_memory(editors, verses):
             editor.ask(request)
 
 
-for size in [0, 1, 3, 15, 127, 1_023]:
+for size in [0, 1, 3, 15, 127, 1_024]:
     check_unfinished_uploads("a" * size)
 for editors, verses in itertools.product([1, 100], [1, 27]):
     check_book_that_fills_memory(editors, verses)
