@@ -1,7 +1,21 @@
 # Notes
 
 ## Open questions
-None.
+- **Where does the word end in `God—”—my`?** It's read as `God—` and `”—my`, but `God—”— my` is read
+  as `God—”—` and `my`. So rule 8 fails for the second dash: the tunes are the same, and the audition
+  prints `”—` under another beat. Ending the word at the last dash would break it for the first one
+  instead. To keep it for both, such a line would have to be refused however it's spaced.
+- **Should other hyphens and dashes be marks?** A typeset hyphen (U+2010), a no-break hyphen (U+2011),
+  a soft hyphen (U+00AD) and a horizontal bar (U+2015) are punctuation. So a pasted `a‑men` is
+  accepted as one syllable, and hides the right tunes. They could be read as `-` and `—`, or refused.
+- **Should a stray or forgotten END be caught?** A line of verse that's just "End" saves the text up
+  to there, and its later lines are run as commands. If END is left out, the next `TEXT` line and its
+  verses are saved as more of the first text. Both get `OK`. An ending such as a lone `.` would stop
+  the first, and refusing a line of verse that begins with `TEXT` the second.
+- **May a plain ADOPT take a tune that I didn't just see?** After a refused AUDITION it adopts the tune
+  before, and if another editor has replaced the tune, it adopts the new one. It could be refused.
+- **Should numbers in names go by value?** The indexes compare their digits one by one, so
+  "Old 104th" comes before "Old 44th".
 
 ## Rules that must always hold
 1. I'm offered a tune only if every verse of my text fits it, and I'm offered every tune that does.
@@ -12,7 +26,8 @@ None.
 6. What the server has confirmed isn't lost, even if the power fails.
 7. Two words with an em or en dash between them never share a beat, unless their text was already
    saved that way.
-8. A text gets the same tunes and auditions whether or not I type a space after such a dash.
+8. A text gets the same tunes and auditions whether or not I type a space after such a dash. The
+   first open question has the one exception.
 
 ## Other rules
 - The tune marks the repeats, and a marked repeat is always taken. A repeat of part of a line
@@ -29,6 +44,7 @@ None.
   out in each verse.
 - A pairing is indexed under its tune's meter, which counts each line's beats when it's first sung.
   Meters are in numerical order. Names are alphabetical, ignoring case, accents and punctuation.
+  They're compared word by word, with Ø as O and Æ as AE, and by no one language's rules.
 - Commands, ids and END may be in either case. So a line of verse that's just the word "end" needs a
   mark or punctuation. An id is 1 to 40 of a-z, 0-9 and -, and a title has up to 200 bytes.
 - Any Unicode space, such as a tab or a no-break space, counts as a space everywhere.
@@ -42,4 +58,5 @@ None.
   syllable. To have it read afresh, WITHDRAW its pairings, REMOVE it and supply it again.
 - A selection is by id. If another editor replaces the text or the tune, the next request uses the
   new one, and checks the fit again.
+- Each reply is sent as soon as it's ready, even if more requests have arrived.
 - A connection is closed after two idle hours, or if a request takes half an hour to arrive.

@@ -116,9 +116,10 @@ nothing of a request that runs out of memory or time.
 - Every pairing can be sung: that's true of a new book, and no command can make it false. An adopted
   text or tune isn't changed or removed. Both are also checked on every change, before it's saved.
 - While there's room, the book takes any text or tune with a new id, and any new pairing that fits.
-  Adopting or withdrawing a pairing leaves the others alone.
+  It removes a text or a tune exactly when it has it and it's in no pairing. Adding or removing a
+  text, a tune or a pairing leaves all the others alone.
 - Each index prints every pairing once, and no other, with the text's title beneath its tune's name
-  and meter.
+  and meter, and the reply has all of those lines.
 - A command that changes the book gets `OK` only after the store has confirmed a change.
 
 ## What's only tested
@@ -128,6 +129,9 @@ nothing of a request that runs out of memory or time.
   with both kinds of repeat, and with wide and combining characters.
 - Printing a ranking, the lists of texts and tunes, a meter's label, each reply's first line and the
   reasons for refusals.
-- The order of the indexes.
+- The order of the indexes, on drawn names with any case, accents and punctuation.
+- That the limits are the numbers given above. The claims take them from the code.
+- That unfinished uploads, or a book that fills the memory, don't shut editors out
+  (test/short_of_memory.py).
 - Editors who act at once, the connection's limits, and a full book (test/largest.py).
 - That a confirmed change survives a crash, a power failure or a bad disk, for each kind of change.
