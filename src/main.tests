@@ -33,6 +33,18 @@ const our_help = """
   END
   """
 
+// Supplies a text of two syllables, and three short tunes.
+fn supply_amen() {
+  for upload in [
+    "TEXT amen Amen\na-*men\nEND",
+    "TUNE one One\n/\nEND",
+    "TUNE two Two\n./\nEND",
+    "TUNE fall Fall\n/.\nEND",
+  ] {
+    expect ask("clerk", upload).starts_with("OK ")
+  }
+}
+
 // ## The connection
 
 test "commands and ids may be in either case, and blank lines are skipped" {
@@ -157,6 +169,18 @@ test "a text is saved once, and only if it's marked correctly" {
     power_loss()
     start([])
     expect ask("bob", "TEXTS") == "OK 1 text\n  our-help  O God, our help  2 verses"
+  })
+}
+
+test "a text whose END is forgotten is refused, along with the next one" {
+  (heading, place) =
+    each(("\nTEXT b Second", "verse 2 line 1"), ("text b Hymn 23", "verse 1 line 2"))
+  with_server(() => {
+    supply_amen()
+    expect ask("ann", "TEXT a First\na-*men\n{heading}\n*shel-ter\nEND")
+      == "ERR notation {place}: END is missing before this TEXT"
+    expect ask("ann", "TEXTS") == "OK 1 text\n  amen  Amen  1 verse"
+    expect ask("ann", "TEXT c Third\n*Text me\nTune my *heart\nEND") == "OK text c: 1 verse"
   })
 }
 
