@@ -1,3 +1,5 @@
+import ./protocol
+
 fn hymn(written: Str) -> Hymn { parse("Hymn", written.lines().map(line => "{line}")) }
 
 fn problem(written: Str) -> Text {
@@ -51,6 +53,33 @@ test "a text has limits" {
 }
 
 test "any text is read or refused" (written: Text) { _ = problem(written) }
+
+// ## A forgotten END
+
+test "whatever the server would take for the start of a text is refused inside one" {
+  before = each("", " ", "\t\u{a0}")
+  word = each("TEXT", "text", "tExT")
+  after = each("", " b Second", "\u{a0}b\u{a0}Second", " b-2 Hymn 23 *")
+  heading = "{before}{word}{after}"
+  expect protocol.parse_command(heading) is :text
+
+  // The first text may be empty, or at any of its limits, or have a fault of its own.
+  (first, place) = each(
+    ("", "verse 1 line 1"),
+    ("la\n\n\nla\nla\n", "verse 2 line 3"),
+    ("la\n".repeat(24), "verse 1 line 25"),
+    ("la\n\n".repeat(40), "verse 41 line 1"),
+    ("a*men\n", "verse 1 line 2"),
+  )
+  expect problem("{first}{heading}\nla\nTEXT c Third\nla")
+    == "{place}: END is missing before this TEXT"
+}
+
+test "the word text is sung if it has a mark or punctuation, or isn't first" {
+  expect problem(
+    each("*Text me", "(text)", "TEXT, me", "“Text me", "Text—me", "Text-ile", "Texts", "My text")
+  ) == "none"
+}
 
 // ## Where words and syllables end
 

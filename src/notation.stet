@@ -128,8 +128,15 @@ pub spec fn verses_in(lines: [Text]) -> List<List<Text>> {
     .filter(verse => verse.size > 0)
 }
 
+// Such a line begins another text, and so is never a line of this one.
+pub spec fn is_heading(line: [Char]) -> Bool {
+  words_in(line).first() is some(word) and word is ['T' | 't', 'E' | 'e', 'X' | 'x', 'T' | 't']
+}
+
 pub spec fn is_text(lines: [Text]) -> Bool {
-  1 <= verses_in(lines).size <= max_verses and every verse in verses_in(lines) { is_verse(verse) }
+  1 <= verses_in(lines).size <= max_verses and every verse in verses_in(lines) {
+    is_verse(verse) and every line in verse { not is_heading(line.chars.remaining()) }
+  }
 }
 
 pub spec fn is_hymn_of(hymn: Hymn, lines: [Text]) -> Bool {
