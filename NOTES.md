@@ -8,10 +8,6 @@
 - **Should other hyphens and dashes be marks?** A typeset hyphen (U+2010), a no-break hyphen (U+2011),
   a soft hyphen (U+00AD) and a horizontal bar (U+2015) are punctuation. So a pasted `a‑men` is
   accepted as one syllable, and hides the right tunes. They could be read as `-` and `—`, or refused.
-- **Should a stray or forgotten END be caught?** A line of verse that's just "End" saves the text up
-  to there, and its later lines are run as commands. If END is left out, the next `TEXT` line and its
-  verses are saved as more of the first text. Both get `OK`. An ending such as a lone `.` would stop
-  the first, and refusing a line of verse that begins with `TEXT` the second.
 - **May a plain ADOPT take a tune that I didn't just see?** After a refused AUDITION it adopts the tune
   before, and if another editor has replaced the tune, it adopts the new one. It could be refused.
 - **Should numbers in names go by value?** The indexes compare their digits one by one, so
@@ -28,6 +24,7 @@
    saved that way.
 8. A text gets the same tunes and auditions whether or not I type a space after such a dash. The
    first open question has the one exception.
+9. A forgotten END never merges one text into another.
 
 ## Other rules
 - The tune marks the repeats, and a marked repeat is always taken. A repeat of part of a line
@@ -45,8 +42,10 @@
 - A pairing is indexed under its tune's meter, which counts each line's beats when it's first sung.
   Meters are in numerical order. Names are alphabetical, ignoring case, accents and punctuation.
   They're compared word by word, with Ø as O and Æ as AE, and by no one language's rules.
-- Commands, ids and END may be in either case. So a line of verse that's just the word "end" needs a
-  mark or punctuation. An id is 1 to 40 of a-z, 0-9 and -, and a title has up to 200 bytes.
+- Commands, ids and END may be in either case. An id is 1 to 40 of a-z, 0-9 and -, and a title has
+  up to 200 bytes.
+- A forgotten END is reported before any other fault in a text's verses. The one refusal covers all
+  that was sent up to the next END, so both texts have to be sent again.
 - Any Unicode space, such as a tab or a no-break space, counts as a space everywhere.
 - In a text, `*`, `~`, `-` and parentheses are always marks. Every syllable needs a letter, so verse
   numbers and punctuation that stands alone are refused.

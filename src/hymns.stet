@@ -32,6 +32,7 @@ pub fn parse(title: Title, lines: [Text]) -> Hymn {
   var verses = List<Verse>()
   paragraphs = lines.split_where(is_blank).filter(written => not written.is_empty())
   prove paragraphs == notation.verses_in(lines)
+  require_no_heading(paragraphs)
   for at, written in paragraphs {
     invariant verses.size == at and at <= max_verses
     invariant every done in 0..at {
@@ -50,6 +51,24 @@ pub fn parse(title: Title, lines: [Text]) -> Hymn {
 }
 
 fn is_blank(line: Text) -> Bool { line.char_list().all(c => c.is_space()) }
+
+// A forgotten END is reported before any other fault, since it may be the cause of them.
+fn require_no_heading(verses: [[Text]]) {
+  claim succeeds == every verse in verses {
+    every line in verse { not notation.is_heading(line.chars.remaining()) }
+  }
+
+  for at, verse in verses {
+    index = verse.find_where(is_heading) else continue
+    fail refusal(:notation, "verse {at + 1} line {index + 1}: END is missing before this TEXT")
+  }
+}
+
+fn is_heading(line: Text) -> Bool {
+  claim result == notation.is_heading(line.chars.remaining())
+
+  split_words(line.char_list()).first() is some(['T' | 't', 'E' | 'e', 'X' | 'x', 'T' | 't'])
+}
 
 fn parse_verse(written: [Text], number: Int) -> Verse {
   claim succeeds == notation.is_verse(written)
