@@ -560,6 +560,74 @@ test "whatever fails, a change is made whole or not at all, and a confirmed one 
   })
 }
 
+// ## What a plain ADOPT takes
+
+fn begin_audition(tune: Str) {
+  supply_amen()
+  expect ask("ann", "SELECT amen") == "OK Amen: 1 verse"
+  expect ask("ann", "AUDITION {tune}").starts_with("OK verse 1 of 1 ")
+}
+
+// Another editor removes the text or the tune that the upload names, and then sends the upload.
+fn supply_again(upload: Str) {
+  kind_and_id = upload.words().list()[..2].join(" ")
+  for request in ["REMOVE {kind_and_id}", "{upload}"] {
+    expect ask("bob", request).starts_with("OK ")
+  }
+}
+
+test "a refused AUDITION ends the one under way" {
+  (request, code) = each(
+    ("AUDITION one", "misfit"),
+    ("AUDITION nosuch", "missing"),
+    ("AUDITION two 9", "missing"),
+    ("AUDITION two x", "usage"),
+  )
+  with_server(() => {
+    begin_audition("two")
+    expect ask("ann", request).starts_with("ERR {code} ")
+    for later in ["ADOPT", "NEXT"] {
+      expect ask("ann", later) == "ERR order AUDITION a tune first"
+    }
+
+    expect ask("ann", "INDEX TUNE") == "OK 0 pairings"
+    expect ask("ann", "ADOPT two") == "OK amen is sung to two"
+  })
+}
+
+test "a refused NEXT or SELECT leaves the audition as it was" {
+  with_server(() => {
+    begin_audition("two")
+    for request in ["NEXT", "SELECT nosuch"] {
+      expect ask("ann", request).starts_with("ERR missing ")
+    }
+
+    expect ask("ann", "ADOPT") == "OK amen is sung to two"
+  })
+}
+
+test "a text or a tune that's replaced has to be auditioned again" {
+  (upload, changed) =
+    each(("TUNE fall Fall\n..\nEND", "tune fall"), ("TEXT amen Amen\nO *Lord\nEND", "text amen"))
+  with_server(() => {
+    begin_audition("fall")
+    supply_again(upload)
+    expect ask("ann", "ADOPT") == "ERR order {changed} has changed, so AUDITION again"
+    expect ask("ann", "INDEX TUNE") == "OK 0 pairings"
+    expect ask("ann", "AUDITION fall").starts_with("OK ")
+    expect ask("ann", "ADOPT") == "OK amen is sung to fall"
+  })
+}
+
+test "a text or a tune that's supplied again as it was can still be adopted" {
+  upload = each("TUNE fall Fall\n/.\nEND", "TEXT amen Amen\na-*men\nEND")
+  with_server(() => {
+    begin_audition("fall")
+    supply_again(upload)
+    expect ask("ann", "ADOPT") == "OK amen is sung to fall"
+  })
+}
+
 // ## The server against a plain model
 
 table Words | typed: Str {
