@@ -628,6 +628,86 @@ test "a text or a tune that's supplied again as it was can still be adopted" {
   })
 }
 
+test "an AUDITION that can't even be read ends the one under way" {
+  rest: List<u8> = each(
+    concat([""]),
+    concat([" a_b"]),
+    concat([" two 0"]),
+    concat([" two 1 1"]),
+    concat([" ", [u8(0xff)]]),
+  )
+  with_server(() => {
+    begin_audition("two")
+    expect write_bytes("ann", concat(["audition", rest, "\n"]), 10s)
+      .bytes()
+      .starts_with("ERR usage ")
+    expect ask("ann", "ADOPT") == "ERR order AUDITION a tune first"
+  })
+}
+
+// Each edit changes one thing, and most are in a verse that the audition didn't print.
+test "any difference in the text or the tune stops a plain ADOPT, but not one that names the tune" {
+  text = "TEXT t Title\na b\nc d\n\ne *f\ng-h\nEND"
+  tune = "TUNE u Name\n./ /. 1=..\nEND"
+  (written, rewritten) = each(
+    ("Title", "title"),
+    ("e *f", "E *f"),
+    ("e *f", "e, *f"),
+    ("*f", "~f"),
+    ("*f", "(*f)"),
+    ("g-h", "g h"),
+    ("\n\ne *f\ng-h", ""),
+    ("a b\nc d", "c d\na b"),
+    ("Name", "Name."),
+    ("/. ", "// "),
+    ("1=", "2="),
+    (" 1=..", ""),
+  )
+  (upload, changed) = if text.contains(written) { (text, "text t") } else { (tune, "tune u") }
+  with_server(() => {
+    for request in [text, tune, "SELECT t", "AUDITION u"] {
+      expect ask("ann", request).starts_with("OK ")
+    }
+
+    supply_again(upload.replace(written, rewritten))
+    expect ask("ann", "ADOPT") == "ERR order {changed} has changed, so AUDITION again"
+    expect ask("ann", "INDEX TUNE") == "OK 0 pairings"
+    expect ask("ann", "ADOPT u") == "OK t is sung to u"
+  })
+}
+
+test "a plain ADOPT says if both have changed, or first if either is gone" {
+  (removal, gone) = each(("REMOVE TEXT amen", "text amen"), ("REMOVE TUNE two", "tune two"))
+  with_server(() => {
+    begin_audition("two")
+    for upload in ["TEXT amen Amen\nla\nEND", "TUNE two Two\n.\nEND"] { supply_again(upload) }
+    expect ask("ann", "ADOPT") == "ERR order text amen and tune two have changed, so AUDITION again"
+    expect ask("bob", removal).starts_with("OK ")
+    expect ask("ann", "ADOPT") == "ERR missing there's no {gone}"
+  })
+}
+
+test "a tune that's replaced just as it's adopted never gets into the book" {
+  delay = each(0s, 1500ms, 2500ms)
+  with_server(() => {
+    begin_audition("two")
+    set_disk_fault(:slow(1s))
+    _ = simulate(only: [], () => {
+      tasks.all(
+        () => {
+          _ = tasks.sleep(delay)
+          ask("ann", "ADOPT")
+        },
+        () => ask("bob", "REMOVE TUNE two"),
+        () => ask("clerk", "TUNE two Unseen\n..\nEND"),
+      )
+    })
+
+    index = ask("dee", "INDEX TUNE")
+    expect index == "OK 0 pairings" or index == "OK 1 pairing\n  Two [two], 2\n    Amen [amen]"
+  })
+}
+
 // ## The server against a plain model
 
 table Words | typed: Str {
@@ -669,7 +749,10 @@ type Action =
 
 type Actions = List<(Editor, Action)> where it.size <= 24
 
-data Desk { text: Pick? = none, audition: (Pick, Int)? = none }
+// What an editor's last AUDITION or NEXT printed.
+data Page { tune: Pick, verse: Int, words: Words, music: Music }
+
+data Desk { text: Pick? = none, audition: Page? = none }
 
 data Model {
   texts: Map<Pick, Words> = Map(),
@@ -717,16 +800,25 @@ fn Model.run(edit self, editor: Editor, action: Action) -> Text {
       if not @texts.has(id) { return "ERR missing " }
       @desks[Int(editor)] = Desk { text: id }
     }
-    :audition(tune) => return @audition(editor, tune, 1)
+    :audition(tune) => {
+      @desks[Int(editor)].audition = none
+      return @audition(editor, tune, 1)
+    }
     :next => {
-      (tune, verse) = desk.audition else return "ERR order "
-      return @audition(editor, tune, verse + 1)
+      page = desk.audition else return "ERR order "
+      return @audition(editor, page.tune, page.verse + 1)
     }
     :adopt(named) => {
       text = desk.text else return "ERR order "
-      tune = named else desk.audition?.0 else return "ERR order "
+      tune = named else desk.audition?.tune else return "ERR order "
       words = @texts.get(text) else return "ERR missing "
       music = @tunes.get(tune) else return "ERR missing "
+      if named is none
+          and desk.audition is some(page)
+          and (page.words, page.music) != (words, music) {
+        return "ERR order "
+      }
+
       if model_score(words, music) is none { return "ERR misfit " }
       if @pairings.has((text, tune)) { return "ERR exists " }
       @pairings.push((text, tune))
@@ -745,7 +837,7 @@ fn Model.audition(edit self, editor: Editor, tune: Pick, verse: Int) -> Text {
   music = @tunes.get(tune) else return "ERR missing "
   (awkward, dropped) = model_score(words, music) else return "ERR misfit "
   if verse > 2 { return "ERR missing " }
-  @desks[Int(editor)].audition = (tune, verse)
+  @desks[Int(editor)].audition = Page { tune, verse, words, music }
   "OK verse {verse} of 2 to {music.name} (in all verses: {awkward} awkward, {dropped} dropped)"
 }
 
@@ -837,4 +929,16 @@ test "two editors see what a plain model says, whatever they do" (actions: Actio
 
 test "the book survives two power failures in a row" {
   compare_with_model([(:ann, :lose_power), (:ann, :lose_power)])
+}
+
+// Drawn sessions seldom replace a tune and then adopt it, so this tries every order of such steps.
+test "a plain ADOPT takes what the model says was last printed" {
+  steps: List<List<(Editor, Action)>> = [
+    [(:ann, :audition(:b))],
+    [(:ann, :audition(:a))],
+    [(:ann, :next)],
+    [(:bob, :remove_tune(:b)), (:bob, :supply_tune(:b, :trochee))],
+    [(:bob, :remove_tune(:b)), (:bob, :supply_tune(:b, :iamb))],
+  ]
+  compare_with_model(each(steps) + each(steps) + each(steps) + [(:ann, :adopt(none))])
 }
