@@ -8,8 +8,6 @@
 - **Should other hyphens and dashes be marks?** A typeset hyphen (U+2010), a no-break hyphen (U+2011),
   a soft hyphen (U+00AD) and a horizontal bar (U+2015) are punctuation. So a pasted `a‑men` is
   accepted as one syllable, and hides the right tunes. They could be read as `-` and `—`, or refused.
-- **May a plain ADOPT take a tune that I didn't just see?** After a refused AUDITION it adopts the tune
-  before, and if another editor has replaced the tune, it adopts the new one. It could be refused.
 - **Should numbers in names go by value?** The indexes compare their digits one by one, so
   "Old 104th" comes before "Old 44th".
 
@@ -25,6 +23,8 @@
 8. A text gets the same tunes and auditions whether or not I type a space after such a dash. The
    first open question has the one exception.
 9. A forgotten END never merges one text into another.
+10. A plain ADOPT puts in the book only the text and the tune that my last audition showed me, as
+    they were then.
 
 ## Other rules
 - The tune marks the repeats, and a marked repeat is always taken. A repeat of part of a line
@@ -35,8 +35,9 @@
 - An optional syllable is sung whenever the phrase has a beat for it. Between equally good choices,
   later syllables are dropped.
 - A line that's sung twice is set afresh each time, and counts toward the score each time.
-- A tune that fails any verse can't be auditioned or adopted. A refused AUDITION or SELECT leaves
-  the one under way as it was, and a successful SELECT ends the audition.
+- A tune that fails any verse can't be auditioned or adopted.
+- An audition is ended by a successful SELECT, or by an AUDITION that's refused for any reason. Any
+  other refusal leaves it as it was.
 - A text's verses needn't have the same shape, though then no tune may fit. A refrain is written
   out in each verse.
 - A pairing is indexed under its tune's meter, which counts each line's beats when it's first sung.
@@ -55,7 +56,9 @@
   so `am…with` is one syllable.
 - A saved text stays as it was read, and so do its pairings, even if it has two words in one
   syllable. To have it read afresh, WITHDRAW its pairings, REMOVE it and supply it again.
-- A selection is by id. If another editor replaces the text or the tune, the next request uses the
-  new one, and checks the fit again.
+- A selection is by id. If another editor replaces the text or the tune, any request but a plain
+  ADOPT uses the new one, and checks the fit again.
+- A plain ADOPT compares the whole text and tune as they were read, titles included. So typing one
+  again with other spacing is no change. If one is gone and the other has changed, it's `ERR missing`.
 - Each reply is sent as soon as it's ready, even if more requests have arrived.
 - A connection is closed after two idle hours, or if a request takes half an hour to arrive.

@@ -43,6 +43,9 @@ Among the replies are these. Beats are `/` (strong) and `.` (weak), and `!` flag
 | `REMOVE TEXT id`, `REMOVE TUNE id` | Removes one that's in no pairing, so that it can be corrected |
 | `HELP`, `QUIT` | Lists the commands, or closes the connection |
 
+A plain `ADOPT` takes only what you last saw. It gets `ERR order` if your last `AUDITION` was refused,
+or if the text or the tune has changed since your last `AUDITION` or `NEXT` printed it.
+
 Requests are lines of UTF-8. A reply is `OK summary` or `ERR code message` (src/replies.stet lists the
 codes), then any indented lines, and then an empty line. The server closes the connection after
 `ERR unknown` and `ERR long`.
@@ -119,6 +122,11 @@ nothing of a request that runs out of memory or time.
 - Each column has a beat and the syllable that's sung to it, with a hyphen exactly when the next one
   sung is of the same word, and a flag exactly when it's awkward.
 
+**A plain ADOPT** (src/session.stet), whose fingerprints are SHA-256 hashes and are trusted to differ:
+- An audition keeps the fingerprints of the text and the tune that it printed. The pairing goes on to
+  the book exactly when both are still there with those fingerprints. Which audition is under way,
+  and that a refused AUDITION ends it, are only tested.
+
 **The book** (src/book.stet and src/indexes.stet):
 - Every pairing can be sung: that's true of a new book, and no command can make it false. An adopted
   text or tune isn't changed or removed. Both are also checked on every change, before it's saved.
@@ -138,7 +146,7 @@ nothing of a request that runs out of memory or time.
   reasons for refusals.
 - The order of the indexes, on drawn names with any case, accents and punctuation.
 - That the limits are the numbers given above. The claims take them from the code.
-- That unfinished uploads, or a book that fills the memory, don't shut editors out
+- That unfinished uploads, open auditions or a book that fills the memory don't shut editors out
   (test/short_of_memory.py).
 - Editors who act at once, the connection's limits, and a full book (test/largest.py).
 - That a confirmed change survives a crash, a power failure or a bad disk, for each kind of change.

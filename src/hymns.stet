@@ -1,6 +1,7 @@
 // A hymn's text, as verses of marked syllables, and the notation that editors write it in.
 part proofs/hymns
 
+import bytes { Bytes }
 import unicode
 import ./names { Title }
 import ./notation
@@ -23,6 +24,8 @@ pub data Syllable {
 pub type Line = List<Syllable> where 1 <= it.size <= max_syllables
 pub type Verse = List<Line> where 1 <= it.size <= max_lines
 pub data Hymn { title: Title, verses: List<Verse> } where 1 <= verses.size <= max_verses
+
+pub Hymn is Bytes
 
 // Reads verses that are separated by blank lines.
 pub fn parse(title: Title, lines: [Text]) -> Hymn {

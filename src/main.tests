@@ -275,7 +275,7 @@ test "an audition goes verse by verse, and ends when a text is selected" {
   })
 }
 
-test "a tune that fails a later verse isn't auditioned, and the audition under way goes on" {
+test "a tune that fails a later verse isn't auditioned" {
   with_server(() => {
     for upload in ["TEXT t T\na (b)\n\na\nEND", "TUNE one One\n.\nEND", "TUNE two Two\n..\nEND"] {
       expect ask("ann", upload).starts_with("OK ")
@@ -285,7 +285,7 @@ test "a tune that fails a later verse isn't auditioned, and the audition under w
     _ = ask("ann", "AUDITION one")
     expect ask("ann", "AUDITION two") == "ERR misfit verse 2 line 1 has 1 syllable for 2 beats"
     expect ask("ann", "AUDITION three") == "ERR missing there's no tune three"
-    expect ask("ann", "NEXT").starts_with("OK verse 2 of 2 to One ")
+    expect ask("ann", "NEXT") == "ERR order AUDITION a tune first"
   })
 }
 
@@ -505,9 +505,11 @@ test "a tune that's replaced during its audition has to fit again" {
       _ = ask("bob", request)
     }
 
-    for request in ["NEXT", "ADOPT"] {
+    for request in ["NEXT", "ADOPT st-anne"] {
       expect ask("ann", request) == "ERR misfit verse 1 has 4 lines, and the tune takes 1"
     }
+
+    expect ask("ann", "ADOPT") == "ERR order tune st-anne has changed, so AUDITION again"
   })
 }
 

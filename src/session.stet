@@ -1,6 +1,8 @@
 // Carries out one editor's requests. A change is confirmed only once it's on disk.
+import bytes { Bytes }
 import cores
 import error
+import sha256
 import unicode
 import server/rules
 import server/saved_state
@@ -13,12 +15,29 @@ import ./names { Id }
 import ./protocol { Command, Count, Request }
 import ./replies { ok, Refusal, refusal }
 
-// Only ids are kept, so each request sees what other editors have done since the last.
+// Choices are kept by id, so each request sees what other editors have done since the last.
 pub type Session { text: Id? = none, audition: Audition? = none }
 
-data Audition { tune: Id, verse: Count }
+data Place { tune: Id, verse: Count }
+
+// What the last AUDITION or NEXT printed.
+data Audition { place: Place, of_text: Fingerprint, of_tune: Fingerprint }
+
+// Stands for the whole of a text or a tune. A copy of a large text would take several times the
+// memory that a connection is allowed between requests.
+type Fingerprint = [u8; 32]
+
+fn fingerprint<T: Bytes<bytes.Anywhere>>(value: T) -> Fingerprint {
+  sha256.sha256(bytes.encode(value))
+}
 
 pub fn Session.new() -> Session { Session {} }
+
+// This comes before the rest of a request is parsed, so that an AUDITION ends the one under way
+// whatever it's refused for.
+pub fn Session.begin(edit self, command: Command) {
+  if command is :audition { @audition = none }
+}
 
 spec fn is_change(request: Request) -> Bool {
   request is :add_text(_, _)
@@ -52,15 +71,20 @@ pub fn Session.run(edit self, request: Request) -> Text {
       ok("{hymn.title}: {count_verses(hymn)}")
     }
     :rank(limit) => rank(database.state(), @selected_text(), limit)
-    :audition(tune, verse) => @go_to(Audition { tune, verse })
+    :audition(tune, verse) => @go_to(Place { tune, verse })
     :next_verse => {
-      current = @current_audition()
-      @go_to(Audition { tune: current.tune, verse: current.verse + 1 })
+      current = @current_audition().place
+      @go_to(Place { tune: current.tune, verse: current.verse + 1 })
     }
-    :adopt(named) => {
-      (text, tune) = (@selected_text(), named else @current_audition().tune)
+    :adopt(some(tune)) => {
+      text = @selected_text()
       save(book => book.adopt(text, tune))
       ok("{text} is sung to {tune}")
+    }
+    :adopt(none) => {
+      (text, shown) = (@selected_text(), @current_audition())
+      save(book => adopt_as_shown(edit book, text, shown))
+      ok("{text} is sung to {shown.place.tune}")
     }
     :index_by_tune => print_index(database.state(), indexes.by_tune)
     :index_by_meter => print_index(database.state(), indexes.by_meter)
@@ -87,17 +111,62 @@ fn Session.current_audition(self) -> Audition {
   @audition else fail refusal(:order, "AUDITION a tune first")
 }
 
-fn Session.go_to(edit self, place: Audition) -> Text {
-  reply = print_audition(database.state(), @selected_text(), place) catch Misfit(misfit) {
+fn Session.go_to(edit self, place: Place) -> Text {
+  claim if fails { identical(self, old self) }
+  claim if succeeds {
+    any print_audition(book, text, _) returned reply {
+      reply == result
+        and @text == text
+        and @audition is some(shown)
+        and shown.place == place
+        and is_as_shown(book, text, shown)
+    }
+  }
+
+  (book, text) = (database.state(), @selected_text())
+  reply = print_audition(book, text, place) catch Misfit(misfit) {
     fail refusal(:misfit, misfit.reason)
   }
 
-  @audition = place
+  @audition = Audition {
+    place,
+    of_text: fingerprint(book.hymn(text)),
+    of_tune: fingerprint(book.tune(place.tune)),
+  }
+
   reply
 }
 
+spec fn is_as_shown(book: Book, text: Id, shown: Audition) -> Bool {
+  book.texts.row(text) is some(words)
+    and book.tunes.row(shown.place.tune) is some(music)
+    and fingerprint(words) == shown.of_text
+    and fingerprint(music) == shown.of_tune
+}
+
+// The test is part of the change, so no other editor can act between the two.
+fn adopt_as_shown(edit book: Book, text: Id, shown: Audition) {
+  claim if succeeds {
+    old is_as_shown(book, text, shown) and book.has_pairing(text, shown.place.tune)
+  }
+
+  claim Book.adopt.calls.size == if old is_as_shown(book, text, shown) { 1 } else { 0 }
+
+  tune = shown.place.tune
+  is_same_text = fingerprint(book.hymn(text)) == shown.of_text
+  is_same_tune = fingerprint(book.tune(tune)) == shown.of_tune
+  changed = match (is_same_text, is_same_tune) {
+    (true, true) => return book.adopt(text, tune)
+    (false, true) => "text {text} has"
+    (true, false) => "tune {tune} has"
+    (false, false) => "text {text} and tune {tune} have"
+  }
+
+  fail refusal(:order, "{changed} changed, so AUDITION again")
+}
+
 // A tune that fails any verse isn't auditioned, even for a verse that it fits.
-fn print_audition(book: Book, text: Id, place: Audition) -> Text {
+fn print_audition(book: Book, text: Id, place: Place) -> Text {
   claim succeeds
     == (book.texts.row(text) is some(words)
       and book.tunes.row(place.tune) is some(music)

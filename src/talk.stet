@@ -3,7 +3,7 @@ import net
 import tasks
 import server/config
 import server/listener
-import ./protocol { Request }
+import ./protocol { Command, Request }
 import ./replies { Refusal, refusal }
 import ./session { Session }
 
@@ -36,7 +36,9 @@ pub fn handle_connection(edit connection: listener.Connection) {
     if protocol.is_blank(line) { continue }
 
     {
-      request = read_request(edit connection, line)
+      command = protocol.parse_command(line)
+      session.begin(command)
+      request = read_request(edit connection, command, line)
       if request.reads_whole_book() { connection.reserve_memory(whole_book_memory) }
       connection.send(session.run(request))
       if request is :quit { return }
@@ -53,8 +55,7 @@ pub fn handle_connection(edit connection: listener.Connection) {
 
 // An upload is read to its end before anything in it is judged, so that the lines of one that's
 // refused aren't taken for commands.
-fn read_request(edit connection: listener.Connection, line: [u8]) -> Request {
-  command = protocol.parse_command(line)
+fn read_request(edit connection: listener.Connection, command: Command, line: [u8]) -> Request {
   if not command.is_upload() { return protocol.parse(command, line, []) }
 
   body = read_upload(edit connection)

@@ -1,6 +1,7 @@
 // A tune, as the beats that words are sung to, and the notation that editors write it in.
 part proofs/tunes
 
+import bytes { Bytes }
 import unicode
 import ./names { Title }
 import ./replies { Refusal, refusal }
@@ -25,6 +26,8 @@ pub data Tune { name: Title, line_count: Size, phrases: List<Phrase> }
     and every line in 0..line_count {
       any phrase in phrases { phrase.line == line }
     }
+
+pub Tune is Bytes
 
 // Lines are first sung in the verse's order.
 pub spec fn are_in_order(phrases: [Phrase]) -> Bool {

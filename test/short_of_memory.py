@@ -37,6 +37,22 @@ def check_unfinished_uploads(line):
             typist.ask("END", "ERR usage TEXT id title")
 
 
+def check_open_auditions():
+    """Most of those connections are left in an audition of the largest text."""
+    with small_server("auditions"):
+        editor = Editor()
+        editor.ask("TEXT a A\n" + (("a " * 24 + "\n") * 24 + "\n") * 27 + "END")
+        editor.ask("TUNE a A\n" + ("/" * 24 + "\n") * 24 + "END")
+        listeners = [Editor() for _ in range(480)]
+        for listener in listeners:
+            for request in ["SELECT a", "AUDITION a"]:
+                listener.ask(request)
+
+        for request in ["TEXT b B\nla\nEND", "SELECT a", "MATCH"]:
+            editor.ask(request)
+        listeners[0].ask("ADOPT")
+
+
 def check_book_that_fills_memory(editors, verses):
     """However it was filled, the book can still be read and corrected, even after a restart."""
     words = (("a " * 24 + "\n") * 24 + "\n") * verses
@@ -81,5 +97,6 @@ def check_book_that_fills_memory(editors, verses):
 
 for size in [0, 1, 3, 15, 127, 1_024]:
     check_unfinished_uploads("a" * size)
+check_open_auditions()
 for editors, verses in itertools.product([1, 100], [1, 27]):
     check_book_that_fills_memory(editors, verses)
