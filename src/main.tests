@@ -388,6 +388,62 @@ test "a dash in a title is kept as it's typed" {
   })
 }
 
+// ## Pasted hyphens
+
+// Returns the replies to MATCH and to an audition of each short tune, for a text of these lines.
+fn replies_for(lines: Str) -> List<Text> {
+  expect ask("ann", "TEXT t T\n{lines}\nEND").starts_with("OK text t: ")
+  expect ask("ann", "SELECT t").starts_with("OK ")
+  replies = ["MATCH", "AUDITION one", "AUDITION two", "AUDITION fall"].map(each => ask("ann", each))
+  expect ask("ann", "REMOVE TEXT t") == "OK removed text t"
+  replies
+}
+
+test "a typeset or no-break hyphen separates syllables" {
+  hyphen = each("\u{2010}", "\u{2011}")
+  with_server(() => {
+    supply_amen()
+    replies = replies_for("*shel{hyphen}ter")
+    expect replies[0] == """
+      OK 2 of 3 tunes for T
+        fall  Fall  2  0 awkward, 0 dropped
+        two   Two   2  2 awkward, 0 dropped
+      """
+    expect replies[3].ends_with("\n    shel-  ter")
+    expect replies_for("*pow{hyphen}(er)")[0].contains("\n  one   One   1  0 awkward, 1 dropped")
+  })
+}
+
+test "a horizontal bar separates words, and is printed as it's typed" {
+  with_server(() => {
+    supply_amen()
+    expect replies_for("*God\u{2015}my")[3] == """
+      OK verse 1 of 1 to Fall (in all verses: 0 awkward, 0 dropped)
+        line 1
+          /     .
+          God\u{2015}  my
+      """
+  })
+}
+
+test "a soft hyphen is read as if it weren't there" {
+  with_server(() => {
+    supply_amen()
+    expect replies_for("a\u{ad}-\u{ad}*men") == replies_for("a-*men")
+    replies = replies_for("*shel\u{ad}ter")
+    expect replies[0] == "OK 1 of 3 tunes for T\n  one  One  1  0 awkward, 0 dropped"
+    expect replies[1].ends_with("\n    shelter")
+  })
+}
+
+test "a title keeps its hyphens as they're typed" {
+  title = "A\u{2010}b\u{2011}c\u{ad}d\u{2015}e"
+  with_server(() => {
+    _ = ask("ann", "TEXT t {title}\nla\nEND")
+    expect ask("ann", "SELECT t") == "OK {title}: 1 verse"
+  })
+}
+
 // ## The book
 
 const book_of_one =
