@@ -58,7 +58,7 @@ fn is_blank(line: Text) -> Bool { line.char_list().all(c => c.is_space()) }
 // A forgotten END is reported before any other fault, since it may be the cause of them.
 fn require_no_heading(verses: [[Text]]) {
   claim succeeds == every verse in verses {
-    every line in verse { not notation.is_heading(line.chars.remaining()) }
+    every line in verse { not notation.is_heading(notation.chars_of(line)) }
   }
 
   for at, verse in verses {
@@ -68,7 +68,7 @@ fn require_no_heading(verses: [[Text]]) {
 }
 
 fn is_heading(line: Text) -> Bool {
-  claim result == notation.is_heading(line.chars.remaining())
+  claim result == notation.is_heading(notation.chars_of(line))
 
   split_words(line.char_list()).first() is some(['T' | 't', 'E' | 'e', 'X' | 'x', 'T' | 't'])
 }
@@ -91,7 +91,7 @@ fn parse_verse(written: [Text], number: Int) -> Verse {
 
 // Reads words whose syllables are joined by hyphens, as in "The *pow-(er) of *God".
 pub fn parse_line(text: Str) -> Line {
-  claim succeeds == notation.is_line(text.chars.remaining())
+  claim succeeds == notation.is_line(notation.chars_of(text))
   claim if succeeds { notation.is_line_of(result, text) }
 
   chars = text.char_list()

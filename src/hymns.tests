@@ -103,9 +103,12 @@ table Letters | spelling: Str {
 // What may be typed between two syllables, and how much of it is printed with each.
 table Joint       | typed: Str | with_first: Str | with_second: Str {
   hyphen          | "-"        | ""              | ""
+  typeset_hyphen  | "\u{2010}" | ""              | ""
+  no_break_hyphen | "\u{2011}" | ""              | ""
   space           | " "        | ""              | ""
   em_dash         | "—"        | "—"             | ""
   en_dash         | "–"        | "–"             | ""
+  bar             | "\u{2015}" | "\u{2015}"      | ""
   dashes          | "—–—"      | "—–—"           | ""
   dash_in_quotes  | "!”—“"     | "!”—"           | "“"
   dash_then_space | "— "       | "—"             | ""
@@ -124,7 +127,7 @@ test "a line is read as the syllables that it was written from" (
       spelling: "{previous.with_second}{letters.spelling}{joint.with_first}",
       stress: marks.stress,
       is_optional: marks.is_optional,
-      ends_word: joint is not :hyphen,
+      ends_word: joint is not :hyphen | :typeset_hyphen | :no_break_hyphen,
     })
 
     previous = joint
@@ -156,7 +159,7 @@ test "whatever else is between them, two words with a dash between never share a
 }
 
 test "a space after a dash between words changes nothing, not even a refusal" {
-  dash = each("—", "–", "–—")
+  dash = each("—", "–", "\u{2015}", "–—")
   (opening, closing) = (each("", "("), each("", ")"))
   punctuation = strings_of(["-", "*", "(", ")", "”", "1"], 2)
   for before in punctuation {
@@ -167,5 +170,27 @@ test "a space after a dash between words changes nothing, not even a refusal" {
         expect parse_line("{first}{second}") == parse_line("{first} {second}")
       }
     }
+  }
+}
+
+// ## Pasted hyphens
+
+// The verses that are read, or else the reason that they're refused.
+fn outcome(written: Str) -> Text {
+  "{hymn(written).verses}" catch Refusal(refused) { refused.message }
+}
+
+test "no kind of hyphen or soft hyphen changes how a text is read, or why it's refused" {
+  hyphen = each("\u{2010}", "\u{2011}")
+  for plain in strings_of(["a", "-", " ", "\n", "—", "*", "(a)", "Text"], 4) {
+    expected = outcome(plain)
+    expect outcome(plain.replace("-", hyphen)) == expected
+    expect outcome(plain.char_list().map(c => "\u{ad}{c}\u{ad}").join("")) == expected
+  }
+}
+
+test "a horizontal bar is read just as an em dash is" {
+  for written in strings_of(["a", "—", "–", "-", " ", "*", "”"], 5) {
+    expect outcome(written.replace("—", "\u{2015}")) == outcome(written).replace("—", "\u{2015}")
   }
 }

@@ -436,6 +436,22 @@ test "a soft hyphen is read as if it weren't there" {
   })
 }
 
+test "a soft hyphen anywhere in a text's lines changes no reply, even on a blank line or in END" {
+  lines = "a-*men\n\n*God—my\nEnd"
+  at = each(0..=lines.char_count())
+  chars = lines.char_list()
+  with_server(() => {
+    supply_amen()
+    expect ask(
+      "ann",
+      "TEXT u T\n{Text.from_chars(chars[..at])}\u{ad}{Text.from_chars(chars[at..])}",
+    ) == "OK text u: 2 verses"
+    expect ask("ann", "TEXT v T\n{lines}") == "OK text v: 2 verses"
+    requests = "MATCH\nAUDITION two\nNEXT"
+    expect ask("ann", "SELECT u\n{requests}") == ask("ann", "SELECT v\n{requests}")
+  })
+}
+
 test "a title keeps its hyphens as they're typed" {
   title = "A\u{2010}b\u{2011}c\u{ad}d\u{2015}e"
   with_server(() => {

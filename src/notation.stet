@@ -7,9 +7,21 @@ import ./hymns { Hymn, Line, max_lines, max_syllables, max_verses, Stress, Sylla
 
 spec fn is_letter(c: Char) -> Bool { unicode.is_letter(c) }
 
-spec fn is_dash(c: Char) -> Bool { c == '\u{2014}' or c == '\u{2013}' }
+spec fn is_dash(c: Char) -> Bool { c == '\u{2014}' or c == '\u{2013}' or c == '\u{2015}' }
 
 spec fn is_mark(c: Char) -> Bool { c == '*' or c == '~' or c == '(' or c == ')' }
+
+// ## Hyphens
+
+spec fn is_hyphen(c: Char) -> Bool { c == '-' or c == '\u{2010}' or c == '\u{2011}' }
+
+// A line as it looks on the page, where all hyphens are alike and a soft one can't be seen. The
+// rest of the notation is about lines in this form.
+pub spec fn as_seen(typed: [Char]) -> List<Char> {
+  typed.filter(c => c != '\u{ad}').map(c => if is_hyphen(c) { '-' } else { c })
+}
+
+pub spec fn chars_of(line: Str) -> List<Char> { as_seen(line.chars.remaining()) }
 
 // ## Syllables
 
@@ -108,14 +120,14 @@ pub spec fn is_line(line: [Char]) -> Bool {
 }
 
 pub spec fn is_line_of(line: [Syllable], written: Str) -> Bool {
-  line.map(reading_of) == meaning_of_line(written.chars.remaining())
+  line.map(reading_of) == meaning_of_line(chars_of(written))
 }
 
 // ## Verses
 
 pub spec fn is_verse(written: [Text]) -> Bool {
   opaque
-  1 <= written.size <= max_lines and every line in written { is_line(line.chars.remaining()) }
+  1 <= written.size <= max_lines and every line in written { is_line(chars_of(line)) }
 }
 
 pub spec fn is_verse_of(verse: [Line], written: [Text]) -> Bool {
@@ -123,9 +135,7 @@ pub spec fn is_verse_of(verse: [Line], written: [Text]) -> Bool {
 }
 
 pub spec fn verses_in(lines: [Text]) -> List<List<Text>> {
-  lines
-    .split_where(line => line.chars.remaining().all(c => c.is_space()))
-    .filter(verse => verse.size > 0)
+  lines.split_where(line => chars_of(line).all(c => c.is_space())).filter(verse => verse.size > 0)
 }
 
 // Such a line begins another text, and so is never a line of this one.
@@ -135,7 +145,7 @@ pub spec fn is_heading(line: [Char]) -> Bool {
 
 pub spec fn is_text(lines: [Text]) -> Bool {
   1 <= verses_in(lines).size <= max_verses and every verse in verses_in(lines) {
-    is_verse(verse) and every line in verse { not is_heading(line.chars.remaining()) }
+    is_verse(verse) and every line in verse { not is_heading(chars_of(line)) }
   }
 }
 
@@ -153,6 +163,13 @@ pub proof fn nothing_is_lost(line: [Char]) {
     == line.filter(c => not (c.is_space() or c == '-' or is_mark(c)))
 
   line_is_spelled_out(line)
+}
+
+// It makes no difference which hyphen is typed, or whether a soft one is, anywhere in a line.
+pub proof fn hyphens_are_alike(before: [Char], after: [Char]) {
+  claim as_seen(before + ['\u{2010}'] + after) == as_seen(before + ['-'] + after)
+  claim as_seen(before + ['\u{2011}'] + after) == as_seen(before + ['-'] + after)
+  claim as_seen(before + ['\u{ad}'] + after) == as_seen(before + after)
 }
 
 pub spec fn has_dash_between_letters(chars: [Char]) -> Bool {

@@ -47,7 +47,8 @@ proof fn line_is_spelled_out(line: [Char]) {
 // ## A dash separates words
 
 // The build works this out from Unicode's tables.
-const is_any_dash_a_letter: Bool = unicode.is_letter('\u{2014}') or unicode.is_letter('\u{2013}')
+const is_any_dash_a_letter: Bool =
+  unicode.is_letter('\u{2014}') or unicode.is_letter('\u{2013}') or unicode.is_letter('\u{2015}')
 
 proof fn dash_is_no_letter(c: Char) {
   claim not (is_dash(c) and is_letter(c))
