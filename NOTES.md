@@ -1,13 +1,6 @@
 # Notes
 
 ## Open questions
-- **Where does the word end in `God—”—my`?** It's read as `God—` and `”—my`, but `God—”— my` is read
-  as `God—”—` and `my`. So rule 8 fails for the second dash: the tunes are the same, and the audition
-  prints `”—` under another beat. Ending the word at the last dash would break it for the first one
-  instead. To keep it for both, such a line would have to be refused however it's spaced.
-- **Should other hyphens and dashes be marks?** A typeset hyphen (U+2010), a no-break hyphen (U+2011),
-  a soft hyphen (U+00AD) and a horizontal bar (U+2015) are punctuation. So a pasted `a‑men` is
-  accepted as one syllable, and hides the right tunes. They could be read as `-` and `—`, or refused.
 - **Should numbers in names go by value?** The indexes compare their digits one by one, so
   "Old 104th" comes before "Old 44th".
 
@@ -18,13 +11,15 @@
 4. Tunes are ranked by their awkward stresses across all verses, and an audition flags just those.
 5. Every pairing in the book can be sung, and is in both indexes, which list nothing else.
 6. What the server has confirmed isn't lost, even if the power fails.
-7. Two words with an em or en dash between them never share a beat, unless their text was already
-   saved that way.
-8. A text gets the same tunes and auditions whether or not I type a space after such a dash. The
-   first open question has the one exception.
+7. Two words with an em dash, an en dash or a horizontal bar between them never share a beat, unless
+   their text was already saved that way.
+8. A text gets the same tunes and auditions whether or not I type a space after a dash that ends a
+   word. Where there's only punctuation between two dashes, as in `God—”—my`, just the first ends one.
 9. A forgotten END never merges one text into another.
 10. A plain ADOPT puts in the book only the text and the tune that my last audition showed me, as
     they were then.
+11. A text gets the same tunes and auditions whichever of the three visible hyphens I use, and with
+    or without soft hyphens.
 
 ## Other rules
 - The tune marks the repeats, and a marked repeat is always taken. A repeat of part of a line
@@ -51,9 +46,11 @@
 - In a text, `*`, `~`, `-` and parentheses are always marks. Every syllable needs a letter, so verse
   numbers and punctuation that stands alone are refused.
 - A dash is between two words if there's a letter on each side of it before any space. So the dashes
-  in `God —my` and `God—” my` are punctuation, and stay where they're typed. In `God—”—my`, the first
-  dash ends `God—`, and the second is punctuation on `my`. No other punctuation ends a word,
-  so `am…with` is one syllable.
+  in `God —my` and `God—” my` are punctuation, and stay where they're typed. No other punctuation
+  ends a word, so `am…with` is one syllable.
+- In a text, a line with only soft hyphens is blank, and one doesn't hide END or TEXT. A refusal quotes
+  a word with plain hyphens and no soft ones.
+- The limits on a line's and an upload's bytes count all that's sent, even what's then ignored.
 - A saved text stays as it was read, and so do its pairings, even if it has two words in one
   syllable. To have it read afresh, WITHDRAW its pairings, REMOVE it and supply it again.
 - A selection is by id. If another editor replaces the text or the tune, any request but a plain

@@ -52,9 +52,12 @@ codes), then any indented lines, and then an empty line. The server closes the c
 
 ## Notation
 In a text, a hyphen (`-`) separates the syllables of a word. Words are separated by spaces, or by an
-em dash (`—`) or an en dash (`–`). A dash between two words reads as if a space followed it, or the
-last of several in a row, so it's printed with the syllable before it. A dash with a word on only
-one side is punctuation, and one that stands alone between spaces is refused.
+em dash (`—`), an en dash (`–`) or a horizontal bar (`―`). A dash between two words reads as if a
+space followed it, or the last of several in a row, so it's printed with the syllable before it. A
+dash with a word on only one side is punctuation, and one that stands alone between spaces is refused.
+
+In verses, a typeset hyphen (U+2010) or a no-break hyphen (U+2011) reads as `-`, and a soft hyphen
+(U+00AD) as if it weren't there. A title keeps them as they're typed.
 
 | In a text | Means |
 |-|-|
@@ -95,6 +98,8 @@ nothing of a request that runs out of memory or time.
 - It's accepted exactly when it follows the notation and the limits on verses, lines and syllables.
   Each verse, line and syllable is kept in order, with its stress, whether it's optional and whether
   it ends a word. Nothing is left out of the spelling but spaces, hyphens and marks.
+- A line is read or refused in the same way with any of the three visible hyphens, and with or
+  without soft ones. That a soft hyphen doesn't hide the upload's `END` is only tested.
 - It's refused if any line's first word is just `TEXT`, in any case. That this covers every line
   that would start a text as a command is only tested.
 - No syllable that's read has a dash between two letters. A line is read or refused in the same way

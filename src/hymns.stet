@@ -53,7 +53,16 @@ pub fn parse(title: Title, lines: [Text]) -> Hymn {
   Hymn { title, verses }
 }
 
-fn is_blank(line: Text) -> Bool { line.char_list().all(c => c.is_space()) }
+// A word processor's hyphens are read as plain ones, and a soft hyphen as if it weren't there.
+pub fn chars_of(line: Str) -> List<Char> {
+  claim result == notation.chars_of(line)
+
+  line.char_list()
+    .filter(c => c != '\u{ad}')
+    .map(c => if c is '\u{2010}' | '\u{2011}' { '-' } else { c })
+}
+
+fn is_blank(line: Text) -> Bool { chars_of(line).all(c => c.is_space()) }
 
 // A forgotten END is reported before any other fault, since it may be the cause of them.
 fn require_no_heading(verses: [[Text]]) {
@@ -70,7 +79,7 @@ fn require_no_heading(verses: [[Text]]) {
 fn is_heading(line: Text) -> Bool {
   claim result == notation.is_heading(notation.chars_of(line))
 
-  split_words(line.char_list()).first() is some(['T' | 't', 'E' | 'e', 'X' | 'x', 'T' | 't'])
+  split_words(chars_of(line)).first() is some(['T' | 't', 'E' | 'e', 'X' | 'x', 'T' | 't'])
 }
 
 fn parse_verse(written: [Text], number: Int) -> Verse {
@@ -94,7 +103,7 @@ pub fn parse_line(text: Str) -> Line {
   claim succeeds == notation.is_line(notation.chars_of(text))
   claim if succeeds { notation.is_line_of(result, text) }
 
-  chars = text.char_list()
+  chars = chars_of(text)
   words = split_words(chars)
   var syllables = List<Syllable>()
   for at, word in words {
@@ -142,8 +151,8 @@ fn first_word_size(line: [Char]) -> Size {
   unspaced.size
 }
 
-// An em dash or an en dash.
-fn is_dash(c: Char) -> Bool { c is '—' | '–' }
+// An em dash, an en dash or a horizontal bar.
+fn is_dash(c: Char) -> Bool { c is '—' | '–' | '―' }
 
 fn parse_word(word: [Char]) -> List<Syllable> {
   claim succeeds == notation.is_word(word)

@@ -60,8 +60,15 @@ pub fn Request.reads_whole_book(self) -> Bool {
   self is :list_texts | :list_tunes | :rank(_) | :index_by_tune | :index_by_meter
 }
 
-pub fn ends_upload(line: [u8]) -> Bool {
-  words_of(line) is [word] and word.equals_no_case_ascii("END")
+// A soft hyphen doesn't turn a text's END into a line of verse.
+pub fn ends_upload(command: Command, line: [u8]) -> Bool {
+  words = if command is :text {
+    words_of(Text.from_chars(hymns.chars_of(line.utf8_lossy())))
+  } else {
+    words_of(line)
+  }
+
+  words is [word] and word.equals_no_case_ascii("END")
 }
 
 // `line` begins with the command, and `body` has the lines of an upload.
