@@ -65,6 +65,37 @@ test "a tune's texts are alphabetical, and those with the same title go by id" {
   expect by_meter(made) == ["1", "  Tune [z]"] + expected.map(line => "    {line}")
 }
 
+test "numbers in tunes' names go by value" {
+  supplied = book_of([
+    ("a", "Song 4", "/"),
+    ("b", "Song 04", "/"),
+    ("c", "Song 13", "/"),
+    ("d", "Old Hundredth", "/"),
+    ("e", "Old 104th", "/"),
+    ("f", "Old 100th", "/"),
+    ("g", "Old 44th", "/"),
+  ])
+  expected = [
+    "Old 44th [g]", "Old 100th [f]", "Old 104th [e]", "Old Hundredth [d]", "Song 4 [a]",
+    "Song 04 [b]", "Song 13 [c]",
+  ]
+  expect headings(by_tune(supplied)) == expected.map(tune => "{tune}, 1")
+  expect headings(by_meter(supplied))[1..] == expected.map(tune => "  {tune}")
+}
+
+test "numbers in texts' titles go by value, whatever their punctuation" {
+  var made = book_of([("z", "Tune", "/")])
+  for (word, title) in [("a", "Abide"), ("b", "10,000 Reasons"), ("c", "99 Sheep")] {
+    id = names.parse_id(word)
+    made.add_text(id, hymns.parse(names.parse_title([title]), ["la"]))
+    made.adopt(id, "z")
+  }
+
+  expected = ["99 Sheep [c]", "10,000 Reasons [b]", "Abide [a]", "Text [z]"]
+  expect by_tune(made)[1..] == expected.map(text => "  {text}")
+  expect by_meter(made)[2..] == expected.map(text => "    {text}")
+}
+
 table Letter | plain: Str | spellings: Str {
   a          | "a"        | "a A á Å ą a\u{301}"
   d          | "d"        | "d D ď đ Đ"
