@@ -121,20 +121,16 @@ fn decorated(words: [List<Letter>]) -> Text {
   name
 }
 
-type NameCount = Int where 2 <= it <= 10
-
-test "names are in the order of their plain words, however they're written" (count: NameCount) {
+// Gives each name to a text and a tune, and adopts every pairing. Both indexes have to list them in
+// the order of the plain forms that come with the names, and then of their ids.
+fn expect_plain_order(drawn: [(Text, Text)]) {
   var made = Book(), plain = List<(Text, Id)>()
-  for at in 0..count {
-    words = List.filled_by(1 + Sim.below(3), _ => {
-      List.filled_by(1 + Sim.below(2), _ => sim.one_of(Letter.all))
-    })
-
+  for at, (written, plain_form) in drawn {
     id = names.parse_id("{at}")
-    name = names.parse_title(unicode.words(decorated(words)))
+    name = names.parse_title(unicode.words(written))
     made.add_text(id, hymns.parse(name, ["la"]))
     made.add_tune(id, tunes.parse(name, ["/"]))
-    plain.push((words.map(word => word.map(letter => letter.plain).join("")).join(" "), id))
+    plain.push((plain_form, id))
   }
 
   ids = plain.sorted().map(entry => entry.1)
@@ -148,6 +144,47 @@ test "names are in the order of their plain words, however they're written" (cou
     listed = lines.filter_map(line => line.split_in(ascii_set("[]")).get(1))
     expect listed.join(" ") == expected.join(" ")
   }
+}
+
+type NameCount = Int where 2 <= it <= 10
+
+test "names are in the order of their plain words, however they're written" (count: NameCount) {
+  expect_plain_order(List.filled_by(count, _ => {
+    words = List.filled_by(1 + Sim.below(3), _ => {
+      List.filled_by(1 + Sim.below(2), _ => sim.one_of(Letter.all))
+    })
+
+    (decorated(words), words.map(word => word.map(letter => letter.plain).join("")).join(" "))
+  }))
+}
+
+// In the plain form, all numbers are padded to one width, so that their digits line up.
+test "numbers go by value, wherever they are in a name and however they're written" (
+  count: NameCount,
+) {
+  expect_plain_order(List.filled_by(count, _ => {
+    var written: Text = sim.one_of(["", "a", "a "]), plain = copy written
+    for _ in 0..1 + Sim.below(2) {
+      (head, tail) =
+        (Sim.below(12), "0".repeat(sim.one_of([0, 0, 1, 9, 20, 40])) + sim.one_of(["", "1"]))
+      after = sim.one_of(["a", "b", " ", " a"])
+      written += "{sim.one_of(["", "0", "00", "#"])}{head}{sim.one_of(["", ",", "."])}{tail}{after}"
+      plain += "{head}{tail}".pad_start(50, '0') + after
+    }
+
+    (written, "{plain.trim()}")
+  }))
+}
+
+test "a number may be as long as a whole name" {
+  numbers: List<Text> = [
+    "1" + "0".repeat(199),
+    "9".repeat(199),
+    "9".repeat(99),
+    "0".repeat(199) + "2",
+    "1",
+  ]
+  expect_plain_order(numbers.map(number => (number, number.pad_start(200, '0'))))
 }
 
 test "meters go by number, and one with a repeat follows the one without" {
