@@ -1,8 +1,7 @@
 # Notes
 
 ## Open questions
-- **Should numbers in names go by value?** The indexes compare their digits one by one, so
-  "Old 104th" comes before "Old 44th".
+None.
 
 ## Rules that must always hold
 1. I'm offered a tune only if every verse of my text fits it, and I'm offered every tune that does.
@@ -38,6 +37,9 @@
 - A pairing is indexed under its tune's meter, which counts each line's beats when it's first sung.
   Meters are in numerical order. Names are alphabetical, ignoring case, accents and punctuation.
   They're compared word by word, with Ø as O and Æ as AE, and by no one language's rules.
+- In a name, a run of digits goes by its value once punctuation is left out, so "10,000" is ten thousand
+  and "1.5" is fifteen. Another script's digits count as 0 to 9. Numbers come before letters, and names
+  that compare equal go by id.
 - Commands, ids and END may be in either case. An id is 1 to 40 of a-z, 0-9 and -, and a title has
   up to 200 bytes.
 - A forgotten END is reported before any other fault in a text's verses. The one refusal covers all

@@ -149,7 +149,7 @@ nothing of a request that runs out of memory or time.
   with both kinds of repeat, and with wide and combining characters.
 - Printing a ranking, the lists of texts and tunes, a meter's label, each reply's first line and the
   reasons for refusals.
-- The order of the indexes, on drawn names with any case, accents and punctuation.
+- The order of the indexes, on drawn names with any case, accents, punctuation and numbers.
 - That the limits are the numbers given above. The claims take them from the code.
 - That unfinished uploads, open auditions or a book that fills the memory don't shut editors out
   (test/short_of_memory.py).

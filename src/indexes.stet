@@ -5,6 +5,8 @@ import ./book { Book }
 import ./names { Id, Title }
 import ./tunes { Meter }
 
+const digits = ascii_set("0123456789")
+
 // A tune in the book, with the texts that are sung to it.
 data Entry { id: Id, name: Title, meter: Meter, texts: List<(Id, Title)> }
 
@@ -157,5 +159,19 @@ fn alphabetical_key(name: Str) -> Text {
     if c == ' ' or unicode.is_letter(c) or unicode.is_digit(c) { plain.push_char(c) }
   }
 
-  plain.words().list().join(" ")
+  with_numbers_by_value(plain.words().list().join(" "))
+}
+
+// Puts each number's length before it, in place of its leading zeros, so that 44 (00244) sorts
+// before 104 (003104). A number can be too long for an Int, but no title has room for 1,000 digits.
+fn with_numbers_by_value(plain: Str) -> Text {
+  var key = "", rest = plain
+  while rest.find_in(digits) is some(start) {
+    end = rest.skip(start, digits)
+    number = rest[start..end].trim_start_chars("0")
+    key.add("{rest[..start]}{number.size.zero_pad(3)}{number}")
+    rest = rest[end..]
+  }
+
+  key + rest
 }
