@@ -78,6 +78,20 @@ test "every kind of space means the same, wherever it is" {
   })
 }
 
+test "each file that's sent may begin with a byte-order mark" {
+  with_server(() => {
+    supply_amen()
+    expect ask("ann", "\u{feff}TUNE x X\n./\nEND") == "OK tune x: 2"
+    expect ask("ann", "\u{feff}\nTUNES") == """
+      OK 4 tunes
+        fall  Fall  2
+        one   One   1
+        two   Two   2
+        x     X     2
+      """
+  })
+}
+
 test "the connection closes after QUIT, an unknown command or too much input" {
   with_server(() => {
     too_long = "ERR long a line may have 1024 bytes, and an upload 32768"
