@@ -57,7 +57,7 @@ test "any text is read or refused" (written: Text) { _ = problem(written) }
 // ## A forgotten END
 
 test "whatever the server would take for the start of a text is refused inside one" {
-  before = each("", " ", "\t\u{a0}")
+  before = each("", " ", "\t\u{a0}", "\u{feff}", "\u{feff}\u{feff} ")
   word = each("TEXT", "text", "tExT")
   after = each("", " b Second", "\u{a0}b\u{a0}Second", " b-2 Hymn 23 *")
   heading = "{before}{word}{after}"

@@ -92,6 +92,31 @@ test "each file that's sent may begin with a byte-order mark" {
   })
 }
 
+// There are two marks in a row where a file that has nothing else is sent before another.
+test "a byte-order mark changes no command's reply, whatever follows it" {
+  mark = each("\u{feff}", "\u{feff} ", "\u{feff}\r\n", "\u{feff}\u{feff}")
+  with_server(() => {
+    for (request, reply) in [
+      ("TEXT a A\nla\nEND", "OK text a: 1 verse"),
+      ("tune b B\n.\nEND", "OK tune b: 1"),
+      ("TEXTS", "OK 1 text\n"),
+      ("TUNES", "OK 1 tune\n"),
+      ("SELECT a", "OK A: 1 verse"),
+      ("MATCH", "OK 1 of 1 tune for A\n"),
+      ("AUDITION b", "OK verse 1 of 1 to B "),
+      ("NEXT", "ERR missing a has only 1 verse"),
+      ("ADOPT", "OK a is sung to b"),
+      ("INDEX TUNE", "OK 1 pairing\n"),
+      ("WITHDRAW a b", "OK a is no longer sung to b"),
+      ("REMOVE TUNE b", "OK removed tune b"),
+      ("HELP", "OK commands\n"),
+      ("QUIT", "OK goodbye"),
+    ] {
+      expect ask("ann", "{mark}{request}").starts_with(reply)
+    }
+  })
+}
+
 test "the connection closes after QUIT, an unknown command or too much input" {
   with_server(() => {
     too_long = "ERR long a line may have 1024 bytes, and an upload 32768"

@@ -138,9 +138,11 @@ pub spec fn verses_in(lines: [Text]) -> List<List<Text>> {
   lines.split_where(line => chars_of(line).all(c => c.is_space())).filter(verse => verse.size > 0)
 }
 
-// Such a line begins another text, and so is never a line of this one.
+// Such a line begins another text, and so is never a line of this one. If it's the first of a file,
+// it may have a byte-order mark.
 pub spec fn is_heading(line: [Char]) -> Bool {
-  words_in(line).first() is some(word) and word is ['T' | 't', 'E' | 'e', 'X' | 'x', 'T' | 't']
+  words_in(line.filter(c => c != '\u{feff}')).first() is some(word)
+    and word is ['T' | 't', 'E' | 'e', 'X' | 'x', 'T' | 't']
 }
 
 pub spec fn is_text(lines: [Text]) -> Bool {
