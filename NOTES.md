@@ -43,7 +43,8 @@ None.
 - Commands, ids and END may be in either case. An id is 1 to 40 of a-z, 0-9 and -, and a title has
   up to 200 bytes.
 - A forgotten END is reported before any other fault in a text's verses. The one refusal covers all
-  that was sent up to the next END, so both texts have to be sent again.
+  that was sent up to the next END, so both texts have to be sent again. A byte-order mark on the
+  second TEXT doesn't hide it.
 - Any Unicode space, such as a tab or a no-break space, counts as a space everywhere.
 - In a text, `*`, `~`, `-` and parentheses are always marks. Every syllable needs a letter, so verse
   numbers and punctuation that stands alone are refused.

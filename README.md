@@ -48,7 +48,8 @@ or if the text or the tune has changed since your last `AUDITION` or `NEXT` prin
 
 Requests are lines of UTF-8. A reply is `OK summary` or `ERR code message` (src/replies.stet lists the
 codes), then any indented lines, and then an empty line. The server closes the connection after
-`ERR unknown` and `ERR long`.
+`ERR unknown` and `ERR long`. It ignores a byte-order mark (U+FEFF) at the start of any line where a
+command is expected.
 
 ## Notation
 In a text, a hyphen (`-`) separates the syllables of a word. Words are separated by spaces, or by an

@@ -79,7 +79,8 @@ fn require_no_heading(verses: [[Text]]) {
 fn is_heading(line: Text) -> Bool {
   claim result == notation.is_heading(notation.chars_of(line))
 
-  split_words(chars_of(line)).first() is some(['T' | 't', 'E' | 'e', 'X' | 'x', 'T' | 't'])
+  chars = chars_of(line).filter(c => c != '\u{feff}')  // The next file may have a byte-order mark.
+  split_words(chars).first() is some(['T' | 't', 'E' | 'e', 'X' | 'x', 'T' | 't'])
 }
 
 fn parse_verse(written: [Text], number: Int) -> Verse {

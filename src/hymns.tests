@@ -61,7 +61,7 @@ test "whatever the server would take for the start of a text is refused inside o
   word = each("TEXT", "text", "tExT")
   after = each("", " b Second", "\u{a0}b\u{a0}Second", " b-2 Hymn 23 *")
   heading = "{before}{word}{after}"
-  expect protocol.parse_command(heading) is :text
+  expect protocol.parse_command(protocol.skip_byte_order_marks(heading)) is :text
 
   // The first text may be empty, or at any of its limits, or have a fault of its own.
   (first, place) = each(

@@ -42,6 +42,13 @@ pub table Command | usage: Str              | purpose: Str {
   quit            | "QUIT"                  | "close the connection"
 }
 
+// Some programs begin a file with this mark, and files may be sent one after another.
+pub fn skip_byte_order_marks(line: [u8]) -> [u8] {
+  var rest = line
+  while rest.strip_prefix("\u{feff}") is some(after) { rest = after }
+  rest
+}
+
 // Any Unicode space separates words, here as in a text or a tune. A line that isn't UTF-8 is
 // refused later, once its whole request has been read.
 fn words_of(line: [u8]) -> List<Text> { unicode.words(line.utf8_lossy()).map(word => "{word}") }

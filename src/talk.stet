@@ -32,7 +32,8 @@ pub fn handle_connection(edit connection: listener.Connection) {
   var session = Session()
   loop {
     connection.mark_idle()  // A shutdown doesn't wait for a connection that is between requests.
-    line = connection.read_line(max_line_size)
+    received = connection.read_line(max_line_size)
+    line = protocol.skip_byte_order_marks(received)
     if protocol.is_blank(line) { continue }
 
     {
