@@ -52,6 +52,9 @@ spec fn is_change(request: Request) -> Bool {
 pub fn Session.run(edit self, request: Request) -> Text {
   claim if succeeds and is_change(request) { save returned _ }
   claim if not is_change(request) { saved_state.Database.change never called }
+  claim if succeeds and request is :adopt(none) {
+    any adopt_as_shown(_, text, shown) returned _ { @text == text and @audition == shown }
+  }
 
   match request {
     :add_text(id, hymn) => {
