@@ -1,7 +1,9 @@
 # Notes
 
 ## Open questions
-None.
+- **What if a file's last line has no line ending?** Its END then runs into the next file's first
+  line, as `ENDTEXT b Second`, with or without a byte-order mark between. That's good notation, so
+  the two texts are merged and get `OK`. Such a line could be refused, as a forgotten END is.
 
 ## Rules that must always hold
 1. I'm offered a tune only if every verse of my text fits it, and I'm offered every tune that does.
@@ -13,7 +15,7 @@ None.
 7. Two words with an em dash, an en dash or a horizontal bar between them never share a beat, unless
    their text was already saved that way.
 8. A text gets the same tunes and auditions whether or not I type a space after a dash that ends a
-   word. Where there's only punctuation between two dashes, as in `God—”—my`, just the first ends one.
+   word. Of two dashes with only punctuation between, as in `God—”—my`, just the first ends a word.
 9. A forgotten END never merges one text into another.
 10. A plain ADOPT puts in the book only the text and the tune that my last audition showed me, as
     they were then.
@@ -37,9 +39,9 @@ None.
 - A pairing is indexed under its tune's meter, which counts each line's beats when it's first sung.
   Meters are in numerical order. Names are alphabetical, ignoring case, accents and punctuation.
   They're compared word by word, with Ø as O and Æ as AE, and by no one language's rules.
-- In a name, a run of digits goes by its value once punctuation is left out, so "10,000" is ten thousand
-  and "1.5" is fifteen. Another script's digits count as 0 to 9. Numbers come before letters, and names
-  that compare equal go by id.
+- In a name, a run of digits goes by its value once punctuation is left out, so "10,000" is ten
+  thousand and "1.5" is fifteen. Another script's digits count as 0 to 9. Numbers come before
+  letters, and names that compare equal go by id.
 - Commands, ids and END may be in either case. An id is 1 to 40 of a-z, 0-9 and -, and a title has
   up to 200 bytes.
 - A forgotten END is reported before any other fault in a text's verses. The one refusal covers all
@@ -51,14 +53,14 @@ None.
 - A dash is between two words if there's a letter on each side of it before any space. So the dashes
   in `God —my` and `God—” my` are punctuation, and stay where they're typed. No other punctuation
   ends a word, so `am…with` is one syllable.
-- In a text, a line with only soft hyphens is blank, and one doesn't hide END or TEXT. A refusal quotes
-  a word with plain hyphens and no soft ones.
+- In a text, a line with only soft hyphens is blank, and they don't hide END or TEXT. A refusal
+  quotes a word with plain hyphens and no soft ones.
 - The limits on a line's and an upload's bytes count all that's sent, even what's then ignored.
 - A saved text stays as it was read, and so do its pairings, even if it has two words in one
   syllable. To have it read afresh, WITHDRAW its pairings, REMOVE it and supply it again.
 - A selection is by id. If another editor replaces the text or the tune, any request but a plain
   ADOPT uses the new one, and checks the fit again.
 - A plain ADOPT compares the whole text and tune as they were read, titles included. So typing one
-  again with other spacing is no change. If one is gone and the other has changed, it's `ERR missing`.
+  again with other spacing is no change. If one is gone and the other changed, it's `ERR missing`.
 - Each reply is sent as soon as it's ready, even if more requests have arrived.
 - A connection is closed after two idle hours, or if a request takes half an hour to arrive.

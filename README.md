@@ -128,10 +128,11 @@ nothing of a request that runs out of memory or time.
 - Each column has a beat and the syllable that's sung to it, with a hyphen exactly when the next one
   sung is of the same word, and a flag exactly when it's awkward.
 
-**A plain ADOPT** (src/session.stet), whose fingerprints are SHA-256 hashes and are trusted to differ:
-- An audition keeps the fingerprints of the text and the tune that it printed. The pairing goes on to
-  the book exactly when both are still there with those fingerprints. Which audition is under way,
-  and that a refused AUDITION ends it, are only tested.
+**A plain ADOPT** (src/session.stet), which compares fingerprints made by SHA-256:
+- An audition keeps the fingerprints of the text and the tune that it printed. A plain ADOPT gets
+  `OK` only if both are still in the book with the fingerprints of the audition under way.
+- That any difference changes a fingerprint, and that a refused AUDITION ends the audition under
+  way, are only tested.
 
 **The book** (src/book.stet and src/indexes.stet):
 - Every pairing can be sung: that's true of a new book, and no command can make it false. An adopted
