@@ -1,15 +1,20 @@
 # Notes
 
 ## Open questions
-- **What if a file's last line has no line ending?** Its END then runs into the next file's first
-  line, as `ENDTEXT b Second`, with or without a byte-order mark between. That's good notation, so
-  the two texts are merged and get `OK`. Such a line could be refused, as a forgotten END is.
+- **Which choice drops "later syllables" when each drops one that's later than one of the other's?**
+  With steps, dropping the first and the fourth can tie with dropping the second and the third. The
+  line is read from its end, as it always was, so the choice that drops the fourth is taken.
+- **What if a file ends in END and a space, with no line ending?** The next file's heading then
+  makes the line `END TEXT b Second`. Its first word is neither TEXT nor ENDTEXT, so the two texts
+  are merged and get `OK`. That line could be refused too.
 
 ## Rules that must always hold
 1. I'm offered a tune only if every verse of my text fits it, and I'm offered every tune that does.
-2. Each sung syllable appears in order, under a beat of its own, and no beat is left without one.
+2. Syllables are sung in the line's order, each under a beat of its own, and go back only where the
+   tune says, by just as far. No beat is left without one.
 3. No syllable is dropped unless I marked it optional.
-4. Tunes are ranked by their awkward stresses across all verses, and an audition flags just those.
+4. Tunes are ranked by their splits and then their awkward stresses, across all verses, and an
+   audition flags just those.
 5. Every pairing in the book can be sung, and is in both indexes, which list nothing else.
 6. What the server has confirmed isn't lost, even if the power fails.
 7. Two words with an em dash, an en dash or a horizontal bar between them never share a beat, unless
@@ -21,22 +26,24 @@
     they were then.
 11. A text gets the same tunes and auditions whichever of the three visible hyphens I use, and with
     or without soft hyphens.
+12. Every split in every verse is counted in MATCH and flagged in the audition, and nothing else is.
+13. No tune that splits a word of my text is ranked above one that doesn't.
 
 ## Other rules
-- The tune marks the repeats, and a marked repeat is always taken. A repeat of part of a line
-  ("crown him, crown him") has no mark, and has to be written out in the text.
+- The tune marks the repeats, even of part of a line, and a marked repeat is always taken.
+- A step's number may have leading zeros, as a line's may. An audition prints it without them.
 - Between repeat signs, a numbered phrase such as `1=./` sings that same line both times.
 - A text may have several tunes in the book, as with a hymnal's "second tune".
-- Tunes with the same awkward count are ranked by fewer dropped syllables, and then by id.
+- Tunes with the same splits and awkward count are ranked by fewer dropped syllables, then by id.
 - An optional syllable is sung whenever the phrase has a beat for it. Between equally good choices,
-  later syllables are dropped.
+  later syllables are dropped. The last syllable that only one of them drops decides.
 - A line that's sung twice is set afresh each time, and counts toward the score each time.
 - A tune that fails any verse can't be auditioned or adopted.
 - An audition is ended by a successful SELECT, or by an AUDITION that's refused for any reason. Any
   other refusal leaves it as it was.
 - A text's verses needn't have the same shape, though then no tune may fit. A refrain is written
   out in each verse.
-- A pairing is indexed under its tune's meter, which counts each line's beats when it's first sung.
+- A pairing is indexed under its tune's meter, which has each line's length when it's first sung.
   Meters are in numerical order. Names are alphabetical, ignoring case, accents and punctuation.
   They're compared word by word, with Ø as O and Æ as AE, and by no one language's rules.
 - In a name, a run of digits goes by its value once punctuation is left out, so "10,000" is ten
@@ -46,7 +53,7 @@
   up to 200 bytes.
 - A forgotten END is reported before any other fault in a text's verses. The one refusal covers all
   that was sent up to the next END, so both texts have to be sent again. A byte-order mark on the
-  second TEXT doesn't hide it.
+  second TEXT doesn't hide it, and an END that runs into that TEXT, as ENDTEXT, counts as forgotten.
 - Any Unicode space, such as a tab or a no-break space, counts as a space everywhere.
 - In a text, `*`, `~`, `-` and parentheses are always marks. Every syllable needs a letter, so verse
   numbers and punctuation that stands alone are refused.
