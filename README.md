@@ -82,10 +82,11 @@ lines and a line 24 syllables. A tune has up to 24 phrases, counting repeats, of
 lines may have 1,024 bytes each, and an upload 32,768. With all of that at its worst, MATCH takes
 about 5 s while other editors are still served, and the texts take 4 GB of memory.
 
-Two words need a mark or punctuation to be sung, as in `*End` or `Text,`. In any case of letters:
+Three words need a mark or punctuation to be sung, as in `*End` or `Text,`. In any case of letters:
 - A line that's just "End" ends the upload, and the lines after it are taken for commands.
 - A line of verse whose first word is just "Text" is taken for the next text, after a forgotten `END`.
   The upload gets `ERR notation`, and none of it is saved.
+- So is one whose first word is just "Endtext", as when a file's last line has no line ending.
 
 The server needs at least 128 MB, and uses up to the machine's memory, or `STET_MEMORY` if that's set
 (as in `STET_MEMORY=2G`). It keeps enough free to read the book, so where memory is short, an upload
@@ -101,8 +102,8 @@ nothing of a request that runs out of memory or time.
   it ends a word. Nothing is left out of the spelling but spaces, hyphens and marks.
 - A line is read or refused in the same way with any of the three visible hyphens, and with or
   without soft ones. That a soft hyphen doesn't hide the upload's `END` is only tested.
-- It's refused if any line's first word is just `TEXT`, in any case. That this covers every line
-  that would start a text as a command is only tested.
+- It's refused if any line's first word is just `TEXT` or `ENDTEXT`, in any case. That this covers
+  every line that would start a text as a command is only tested.
 - No syllable that's read has a dash between two letters. A line is read or refused in the same way
   with a space after the dashes that end a word. In `God—”—my`, that's the first dash alone. Texts
   that were saved before this rule stay as they were.

@@ -80,7 +80,11 @@ fn is_heading(line: Text) -> Bool {
   claim result == notation.is_heading(notation.chars_of(line))
 
   chars = chars_of(line).filter(c => c != '\u{feff}')  // The next file may have a byte-order mark.
-  split_words(chars).first() is some(['T' | 't', 'E' | 'e', 'X' | 'x', 'T' | 't'])
+  word = split_words(chars).first() else return false
+
+  // If a file's last line has no line ending, its END runs into the next file's first word.
+  word is ['T' | 't', 'E' | 'e', 'X' | 'x', 'T' | 't']
+    | ['E' | 'e', 'N' | 'n', 'D' | 'd', 'T' | 't', 'E' | 'e', 'X' | 'x', 'T' | 't']
 }
 
 fn parse_verse(written: [Text], number: Int) -> Verse {

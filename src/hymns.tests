@@ -75,6 +75,19 @@ test "whatever the server would take for the start of a text is refused inside o
     == "{place}: END is missing before this TEXT"
 }
 
+test "an END that runs into the next text's heading is refused in the same way" {
+  word = each("ENDTEXT", "endtext", "EndTEXT", "eNdTeXt")
+  at = each(0..=7)
+  mark = each("", "\u{feff}", "\u{ad}")
+  rest = each("", " b Second")
+  expect problem("a*men\n {word[..at]}{mark}{word[at..]}{rest}\nla")
+    == "verse 1 line 2: END is missing before this TEXT"
+}
+
+test "the word endtext is sung if it has a mark or punctuation, or isn't first" {
+  expect problem(each("*Endtext", "ENDTEXT, me", "End-text", "Endtexts", "My endtext")) == "none"
+}
+
 test "the word text is sung if it has a mark or punctuation, or isn't first" {
   expect problem(
     each("*Text me", "(text)", "TEXT, me", "“Text me", "Text—me", "Text-ile", "Texts", "My text")

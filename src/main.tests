@@ -223,6 +223,15 @@ test "a text whose END is forgotten is refused, along with the next one" {
   })
 }
 
+test "a text whose END runs into the next one's heading is refused, along with that one" {
+  mark = each("", "\u{feff}")
+  with_server(() => {
+    expect ask("ann", "TEXT a First\na-*men\nEND{mark}TEXT b Second\n*shel-ter\nEND")
+      == "ERR notation verse 1 line 2: END is missing before this TEXT"
+    expect ask("ann", "TEXTS") == "OK 0 texts"
+  })
+}
+
 test "a tune that can't be saved isn't listed" {
   with_server(() => {
     set_disk_fault(:full)

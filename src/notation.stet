@@ -139,10 +139,11 @@ pub spec fn verses_in(lines: [Text]) -> List<List<Text>> {
 }
 
 // Such a line begins another text, and so is never a line of this one. If it's the first of a file,
-// it may have a byte-order mark.
+// it may have a byte-order mark, and the END of the file before it may have run into it.
 pub spec fn is_heading(line: [Char]) -> Bool {
   words_in(line.filter(c => c != '\u{feff}')).first() is some(word)
-    and word is ['T' | 't', 'E' | 'e', 'X' | 'x', 'T' | 't']
+    and (word is ['T' | 't', 'E' | 'e', 'X' | 'x', 'T' | 't']
+      or word is ['E' | 'e', 'N' | 'n', 'D' | 'd', 'T' | 't', 'E' | 'e', 'X' | 'x', 'T' | 't'])
 }
 
 pub spec fn is_text(lines: [Text]) -> Bool {
