@@ -16,7 +16,34 @@ pub table Beat | symbol: Str {
 }
 
 // The music for one line of a verse. Lines count from 0.
-pub data Phrase { line: Size, beats: List<Beat> } where 1 <= beats.size <= max_beats
+//
+// A syllable's place is its position among those of the line that aren't dropped. If the phrase has
+// steps back, `places` has the place that each beat sings. Otherwise it's empty.
+pub data Phrase { line: Size, beats: List<Beat>, places: List<u8> = [] }
+  where 1 <= beats.size <= max_beats
+    and (places.is_empty() or (places.size == beats.size and are_stepped(places)))
+
+// The words go on by one syllable at a time, step back at least once, and end at their furthest.
+fn are_stepped(places: [u8]) -> Bool {
+  (every at, place in places { place <= at and place <= places[places.size - 1] })
+    and (every at in 1..places.size { places[at] <= Int(places[at - 1]) + 1 })
+    and any at in 1..places.size { places[at] <= places[at - 1] }
+}
+
+pub fn Phrase.has_steps(self) -> Bool { not @places.is_empty() }
+
+// The place of the syllable that's sung to the beat at `at`.
+pub fn Phrase.place(self, at: Int) -> Int {
+  if @places.get(at) is some(place) { place } else { at }
+}
+
+// How many syllables the phrase takes.
+pub fn Phrase.length(self) -> Int { @place(@beats.size - 1) + 1 }
+
+// How many syllables the words go back just before the beat at `at`, which is 0 if there's no step.
+pub fn Phrase.step_before(self, at: Int) -> Int {
+  if 0 < at < @places.size { @place(at - 1) + 1 - @place(at) } else { 0 }
+}
 
 // The phrases are in the order that they're sung, with all repeats written out. They sing every
 // line of a verse of `line_count` lines, and may sing some of them again.
@@ -44,18 +71,20 @@ spec fn is_first_singing(phrases: [Phrase], at: Int) -> Bool {
 
 // ## Meter
 
-// The number of beats for each line when it's first sung, and whether any line is sung again.
+// Each line's length when it's first sung, and whether any line or part of one is sung again.
 pub data Meter { lengths: List<Int>, has_repeat: Bool }
 
 pub fn Tune.meter(self) -> Meter {
   claim if are_in_order(@phrases) {
     result.lengths.size == @line_count and every at, phrase in @phrases {
-      if is_first_singing(@phrases, at) { result.lengths[phrase.line] == phrase.beats.size }
+      if is_first_singing(@phrases, at) { result.lengths[phrase.line] == phrase.length() }
     }
   }
 
   claim if are_in_order(@phrases) {
-    result.has_repeat == any at in 0..@phrases.size { not is_first_singing(@phrases, at) }
+    result.has_repeat
+      == ((any at in 0..@phrases.size { not is_first_singing(@phrases, at) })
+        or any phrase in @phrases { phrase.has_steps() })
   }
 
   var lengths = List<Int>()
@@ -68,7 +97,7 @@ pub fn Tune.meter(self) -> Meter {
       every earlier in 0..at {
         @phrases[earlier].line < lengths.size
           and if is_first_singing(@phrases, earlier) {
-            lengths[@phrases[earlier].line] == @phrases[earlier].beats.size
+            lengths[@phrases[earlier].line] == @phrases[earlier].length()
           }
       }
     }
@@ -78,10 +107,11 @@ pub fn Tune.meter(self) -> Meter {
         and (lengths.size < at) == any earlier in 0..at { not is_first_singing(@phrases, earlier) }
     }
 
-    if phrase.line == lengths.size { lengths.push(phrase.beats.size) }
+    if phrase.line == lengths.size { lengths.push(phrase.length()) }
   }
 
-  Meter { lengths, has_repeat: @phrases.size > @line_count }
+  has_repeat = @phrases.size > @line_count or @phrases.any(phrase => phrase.has_steps())
+  Meter { lengths, has_repeat }
 }
 
 // Returns the meter as a hymnal prints it, such as "8.6.8.6 (CM) with repeat".
@@ -131,8 +161,40 @@ spec fn line_of(word: [u8], taken: Int) -> Int? {
 
 spec fn symbols_of(word: [u8]) -> [u8] { word.cut('=').1 else word }
 
+spec fn beats_in(symbols: [u8]) -> List<u8> { symbols.filter(symbol => symbol is '/' | '.') }
+
+// What's written before each beat, and then what's written after the last.
+spec fn marks_in(symbols: [u8]) -> List<List<u8>> {
+  symbols.split_where(symbol => symbol is '/' | '.')
+}
+
+// How far a mark takes the words back, or none if it's neither a step nor empty.
+spec fn step_of(mark: [u8]) -> Int? {
+  if mark.size == 0 { return 0 }
+  if mark[0] == '<' and mark[1..].parse_digits(10) is some(back) and back >= 1 {
+    back
+  } else {
+    none
+  }
+}
+
+// The place that a beat sings is the beats before it, less the numbers of the steps before it.
+spec fn place_of(marks: [[u8]], at: Int) -> Int {
+  if 0 <= at < marks.size { at - marks[..at + 1].sum(mark => step_of(mark) else 0) } else { at }
+}
+
+spec fn are_marks(marks: [[u8]]) -> Bool {
+  last_beat = marks.size - 2
+  last_beat >= 0
+    and marks[0].size == 0
+    and marks[last_beat + 1].size == 0
+    and every at in 0..last_beat + 1 {
+      step_of(marks[at]) is not none and 0 <= place_of(marks, at) <= place_of(marks, last_beat)
+    }
+}
+
 spec fn are_symbols(symbols: [u8]) -> Bool {
-  1 <= symbols.size <= max_beats and every symbol in symbols { symbol is '/' | '.' }
+  1 <= beats_in(symbols).size <= max_beats and are_marks(marks_in(symbols))
 }
 
 spec fn is_phrase(word: [u8], taken: Int) -> Bool {
@@ -144,8 +206,18 @@ spec fn are_beats_of(beats: [Beat], symbols: [u8]) -> Bool {
     and every at, beat in beats { (beat is :strong) == (symbols[at] == '/') }
 }
 
+spec fn is_sung_as(phrase: Phrase, symbols: [u8]) -> Bool {
+  marks = marks_in(symbols)
+  are_beats_of(phrase.beats, beats_in(symbols))
+    and marks.size == phrase.beats.size + 1
+    and phrase.has_steps() == (any mark in marks { mark.size > 0 })
+    and every at in 0..phrase.beats.size {
+      phrase.place(at) == place_of(marks, at) and step_of(marks[at]) == phrase.step_before(at)
+    }
+}
+
 spec fn is_read_as(word: [u8], taken: Int, phrase: Phrase) -> Bool {
-  line_of(word, taken) == phrase.line and are_beats_of(phrase.beats, symbols_of(word))
+  line_of(word, taken) == phrase.line and is_sung_as(phrase, symbols_of(word))
 }
 
 pub spec fn is_tune(words: [[u8]]) -> Bool {
@@ -187,6 +259,7 @@ pub proof fn repeat_is_taken(before: [[u8]], passage: [[u8]], after: [[u8]]) {
 //
 //     ./././       a phrase, for the next line of the verse
 //     4=./././     a phrase that sings line 4 again
+//     ././<2./     a phrase whose words step back 2 syllables, and carry on from there
 //     |: and :|    repeat signs, around phrases that are played twice
 pub fn parse(name: Title, lines: [Text]) -> Tune {
   claim succeeds == is_tune(words_of(lines))
@@ -261,27 +334,65 @@ fn parse_phrase(word: Str, lines_sung: Size) -> Phrase {
   claim if succeeds { is_read_as(word, lines_sung, result) }
 
   (before, after) = word.cut('=')
-  beats = after else return Phrase { line: lines_sung, beats: parse_beats(word) }
+  symbols = after else return parse_music(word, lines_sung)
   if before.parse_digits(10) is some(number) and 1 <= number <= lines_sung {
-    return Phrase { line: number - 1, beats: parse_beats(beats) }
+    return parse_music(symbols, number - 1)
   }
 
   fail refusal(:notation, "can only repeat a line that has been sung")
 }
 
-fn parse_beats(word: Str) -> List<Beat> {
-  claim succeeds == are_symbols(word)
-  claim if succeeds { are_beats_of(result, word) }
+fn parse_music(symbols: [u8], line: Size) -> Phrase {
+  claim succeeds == are_symbols(symbols)
+  claim if succeeds { result.line == line and is_sung_as(result, symbols) }
 
-  beats: List<Beat> = word.bytes.filter_map(c => match c {
-    '/' => Beat.strong
-    '.' => Beat.weak
-    else => none
-  })
-
-  if beats.size != word.size or not (1 <= beats.size <= max_beats) {
+  beats = symbols.filter(is_beat).map(c => if c == '/' { Beat.strong } else { Beat.weak })
+  has_steps = symbols.has('<')
+  if not (1 <= beats.size <= max_beats) or (beats.size != symbols.size and not has_steps) {
     fail refusal(:notation, "isn't 1 to {max_beats} beats, each / or .")
   }
 
-  beats
+  if not has_steps { return Phrase { line, beats } }
+  Phrase { line, beats, places: parse_places(symbols.split_where(is_beat)) }
+}
+
+fn is_beat(symbol: u8) -> Bool { symbol is '/' | '.' }
+
+// `marks` has what's written before each beat, and then what's written after the last.
+fn parse_places(marks: [[u8]]) -> List<u8> {
+  require 2 <= marks.size <= max_beats + 1
+  claim succeeds == are_marks(marks)
+  claim if succeeds {
+    result.size == marks.size - 1 and every at, place in result { place == place_of(marks, at) }
+  }
+
+  if not marks[0].is_empty() or not marks[marks.size - 1].is_empty() {
+    fail refusal(:notation, "doesn't begin and end with a beat")
+  }
+
+  var places = List<u8>(), next = 0
+  for mark in marks[..marks.size - 1] {
+    back = parse_step(mark)
+      else fail refusal(:notation, "has something other than one step, such as <2, between beats")
+    if back > next {
+      fail refusal(:notation, "steps back past the start of the line")
+    }
+
+    places.push(u8(next - back))
+    next += 1 - back
+  }
+
+  if places.any(place => place >= next) {
+    fail refusal(:notation, "doesn't end on the furthest syllable that it reaches")
+  }
+
+  places
+}
+
+fn parse_step(mark: [u8]) -> Int? {
+  claim result == step_of(mark)
+
+  if mark.is_empty() { return 0 }
+  back = try (try mark.strip_prefix("<")).parse_digits(10)
+  if back >= 1 { back } else { none }
 }

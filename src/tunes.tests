@@ -63,7 +63,55 @@ test "only a line that has been sung can be repeated" {
   expect problem("/ 1=") == "phrase 2 isn't 1 to 24 beats, each / or ."
 }
 
+// ## Steps
+
+test "a step takes the words back, and they carry on from there" {
+  phrase = tune("./.<2/.<2/.<2/././").phrases[0]
+  expect phrase.beats == tune("./".repeat(6)).phrases[0].beats
+  expect phrase.places == [0, 1, 2, 1, 2, 1, 2, 1, 2, 3, 4, 5]
+  expect phrase.length() == 6
+  expect tune("./<02./") == tune("./<2./")
+}
+
+test "a meter has each phrase's length, and any step makes it a meter with a repeat" {
+  expect tune("././././ ./././ ././././ ./.<2/.<2/.<2/././").meter().label()
+    == "8.6.8.6 (CM) with repeat"
+  expect tune(each("/./<3/./", "/./<1/", "/<1/./", "/.<1./")).meter().label() == "3 with repeat"
+  expect tune("|: ./<2./ :| 2=./<1/").meter().label() == "2.2 with repeat"
+  expect tune("././././././<12././././././").meter().label() == "12 with repeat"
+  expect tune("/<1".repeat(23) + "/").meter().label() == "1 with repeat"
+}
+
+test "a bad step is refused, with its phrase" {
+  not_a_step = "has something other than one step, such as <2, between beats"
+  (phrase, reason) = each(
+    ("<1./", "doesn't begin and end with a beat"),
+    ("./<2", "doesn't begin and end with a beat"),
+    ("./</", not_a_step),
+    ("./<0/", not_a_step),
+    ("./<-1/", not_a_step),
+    ("./<+1/", not_a_step),
+    ("./<1<1./", not_a_step),
+    (".x/<1/", not_a_step),
+    ("./<99999999999999999999/", not_a_step),
+    ("./<3././", "steps back past the start of the line"),
+    ("./<2.<2./", "steps back past the start of the line"),
+    ("./<257/", "steps back past the start of the line"),
+    ("./<9223372036854775807/", "steps back past the start of the line"),
+    ("././<3/", "doesn't end on the furthest syllable that it reaches"),
+    ("././<3/<1/.", "doesn't end on the furthest syllable that it reaches"),
+    ("././././././<12././././././.", "isn't 1 to 24 beats, each / or ."),
+    ("<1", "isn't 1 to 24 beats, each / or ."),
+  )
+  expect problem(each("/ {phrase}", "/ 1={phrase}", "/ |: {phrase} :|")) == "phrase 2 {reason}"
+}
+
 test "any notation is read or refused" (parts: List<u8>) {
   words = ["|:", ":|", "/", "./", "1=/", "3=..", "=", "é"]
   _ = problem(parts.map(part => words[Int(part) % words.size]).join(" "))
+}
+
+test "any phrase is read or refused" (parts: List<u8>) {
+  pieces = ["/", ".", "/./", "<", "<1", "<2", "0", "é"]
+  _ = problem(parts.map(part => pieces[Int(part) % pieces.size]).join(""))
 }
