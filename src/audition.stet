@@ -19,7 +19,7 @@ spec fn page(verse: Verse, tune: Tune, settings: [Setting]) -> List<[u8]> {
   at = settings.size - 1
   phrase = tune.phrases.get(at) else return []
   line = verse.get(phrase.line) else return []
-  if not underlay.is_setting(line, phrase.beats, setting.sung) { return [] }
+  if not underlay.is_setting(line, phrase.length(), setting.sung) { return [] }
 
   again = if any earlier in 0..at { tune.phrases[earlier].line == phrase.line } {
     " again"
@@ -76,7 +76,7 @@ fn note_dropped(line: Line, sung: [Int]) -> Text {
 }
 
 fn lay_out(line: Line, beats: [Beat], sung: [Int]) -> List<Column> {
-  proved require underlay.is_setting(line, beats, sung)
+  proved require underlay.is_setting(line, beats.size, sung)
   claim result.size == beats.size
   claim every at, column in result { column.beat == beats[at] }
   claim every at, column in result {

@@ -8,7 +8,7 @@ import ./underlay { awkward_count, fewest_awkward, is_setting, line_fits, Settin
 
 pub spec fn verse_fits(verse: [Line], tune: Tune) -> Bool {
   verse.size == tune.line_count
-    and every phrase in tune.phrases { line_fits(verse[phrase.line], phrase.beats) }
+    and every phrase in tune.phrases { line_fits(verse[phrase.line], phrase.length()) }
 }
 
 pub spec fn fits(hymn: Hymn, tune: Tune) -> Bool {
@@ -29,7 +29,7 @@ pub spec fn awkward_in_hymn(hymn: Hymn, tune: Tune) -> Int {
 // `underlay.spare_syllables_go_unsung` shows that these are the syllables that get no beat.
 pub spec fn dropped_in_verse(verse: [Line], tune: Tune) -> Int {
   tune.phrases.sum(phrase => {
-    if verse.get(phrase.line) is some(line) { line.size - phrase.beats.size } else { 0 }
+    if verse.get(phrase.line) is some(line) { line.size - phrase.length() } else { 0 }
   })
 }
 
@@ -70,8 +70,8 @@ pub fn set_verse(verse: Verse, tune: Tune) -> List<Setting> fails Misfit {
   var settings = List<Setting>()
   for phrase in tune.phrases {
     line = verse[phrase.line]
-    setting = underlay.set_line(line, phrase.beats) else {
-      beats = phrase.beats.size.with_noun("beat", "beats")
+    setting = underlay.set_line(line, phrase) else {
+      beats = phrase.length().with_noun("beat", "beats")
       fail Misfit { reason: "line {phrase.line + 1} has {count_syllables(line)} for {beats}" }
     }
 
@@ -85,7 +85,7 @@ pub spec fn are_settings(settings: [Setting], verse: [Line], tune: Tune) -> Bool
   every at, setting in settings {
     tune.phrases.get(at) is some(phrase)
       and verse.get(phrase.line) is some(line)
-      and is_setting(line, phrase.beats, setting.sung)
+      and is_setting(line, phrase.length(), setting.sung)
       and setting.awkward == awkward_count(line, phrase.beats, setting.sung)
   }
 }
@@ -108,7 +108,7 @@ pub fn score(hymn: Hymn, tune: Tune) -> Score fails Misfit {
     }
 
     awkward += settings.sum(setting => setting.awkward)
-    dropped += tune.phrases.sum(phrase => verse[phrase.line].size - phrase.beats.size)
+    dropped += tune.phrases.sum(phrase => verse[phrase.line].size - phrase.length())
   }
 
   Score { awkward, dropped }

@@ -1,9 +1,10 @@
-// Sets one line of words to one phrase of music. If the line has more syllables than the phrase has
-// beats, the choice of which optional ones to drop moves the stresses of the rest.
+// Sets one line of words to one phrase of music. If the line has more syllables than the phrase
+// takes, the choice of which optional ones to drop moves the stresses of the rest.
 part proofs/underlay
 
 import ./hymns { Line, max_syllables, Stress, Syllable }
-import ./tunes { Beat }
+import ./stepping
+import ./tunes { Beat, Phrase }
 
 pub table is_awkward(stress: Stress, beat: Beat) -> Bool {
   :stressed   | :weak   => true
@@ -13,15 +14,15 @@ pub table is_awkward(stress: Stress, beat: Beat) -> Bool {
 
 // ## What a setting is
 
-// There's a syllable for every beat, and a beat for every syllable that isn't optional.
-pub spec fn line_fits(line: [Syllable], beats: [Beat]) -> Bool {
-  line.count(syllable => not syllable.is_optional) <= beats.size <= line.size
+// There's a syllable for every place, and a place for every syllable that isn't optional.
+pub spec fn line_fits(line: [Syllable], length: Int) -> Bool {
+  line.count(syllable => not syllable.is_optional) <= length <= line.size
 }
 
-// A setting gives each beat the position of its syllable in the line. The syllables stay in order,
+// A setting gives each place the position of its syllable in the line. The syllables stay in order,
 // and only optional ones are left out.
-pub spec fn is_setting(line: [Syllable], beats: [Beat], sung: [Int]) -> Bool {
-  sung.size == beats.size
+pub spec fn is_setting(line: [Syllable], length: Int, sung: [Int]) -> Bool {
+  sung.size == length
     and every position in sung { 0 <= position < line.size }
     and every later in 0..sung.size {
       every earlier in 0..later { sung[earlier] < sung[later] }
@@ -48,8 +49,8 @@ pub spec fn fewest_awkward(line: [Syllable], beats: [Beat]) -> Int {
 }
 
 pub proof fn no_setting_is_better(line: [Syllable], beats: [Beat], sung: [Int]) {
-  require is_setting(line, beats, sung)
-  claim line_fits(line, beats)
+  require is_setting(line, beats.size, sung)
+  claim line_fits(line, beats.size)
   claim fewest_awkward(line, beats) <= awkward_count(line, beats, sung)
 
   prefix_cost_is_least(line, beats, sung, beats.size, line.size)
@@ -59,7 +60,7 @@ pub proof fn no_setting_is_better(line: [Syllable], beats: [Beat], sung: [Int]) 
 // No setting that's as good gives any beat an earlier syllable.
 pub spec fn drops_latest(line: [Syllable], beats: [Beat], sung: [Int]) -> Bool {
   every other: List<Int> {
-    if is_setting(line, beats, other)
+    if is_setting(line, beats.size, other)
         and awkward_count(line, beats, other) <= awkward_count(line, beats, sung) {
       every at in 0..sung.size { sung[at] <= other[at] }
     }
@@ -67,7 +68,7 @@ pub spec fn drops_latest(line: [Syllable], beats: [Beat], sung: [Int]) -> Bool {
 }
 
 pub proof fn spare_syllables_go_unsung(line: [Syllable], beats: [Beat], sung: [Int]) {
-  require is_setting(line, beats, sung)
+  require is_setting(line, beats.size, sung)
   claim range_list(0, line.size).count(position => not sung.has(position)) == line.size - beats.size
 
   unsung_in_prefix(line, beats, sung, beats.size, line.size)
@@ -75,17 +76,29 @@ pub proof fn spare_syllables_go_unsung(line: [Syllable], beats: [Beat], sung: [I
 
 // ## Finding the best one
 
-pub data Setting { sung: List<Int>, awkward: Size }
+pub data Setting { sung: List<Int>, awkward: Size, splits: Size = 0 }
+
+// Returns the setting with the fewest splits, and then the fewest awkward stresses. In a tie, it
+// drops later syllables.
+pub fn set_line(line: Line, phrase: Phrase) -> Setting? {
+  if phrase.has_steps() {
+    stepping.set_line(line, phrase)
+  } else {
+    set_straight(line, phrase.beats)
+  }
+}
+
+// ## A phrase without steps
 
 // `costs[filled][dropped]` is the fewest awkward stresses with which the first `filled + dropped`
 // syllables can fill the first `filled` beats, or none if they can't.
 type Costs = [[u8?; max_syllables + 1]; max_syllables + 1]
 
-// Returns the setting with the fewest awkward stresses. In a tie, it drops later syllables.
-pub fn set_line(line: Line, beats: [Beat]) -> Setting? {
-  claim (result is not none) == line_fits(line, beats)
+// Nothing can be split here, so one small table is enough.
+fn set_straight(line: Line, beats: [Beat]) -> Setting? {
+  claim (result is not none) == line_fits(line, beats.size)
   claim if result is some(setting) {
-    is_setting(line, beats, setting.sung)
+    is_setting(line, beats.size, setting.sung)
       and setting.awkward == awkward_count(line, beats, setting.sung)
       and setting.awkward == fewest_awkward(line, beats)
   }
@@ -131,7 +144,7 @@ fn find_costs(line: Line, beats: [Beat]) -> Costs {
 fn trace_back(line: Line, beats: [Beat], costs: Costs) -> List<Int> {
   proved require beats.size <= line.size and has_costs(costs, line, beats, beats.size + 1)
   proved require costs[beats.size][line.size - beats.size] is not none
-  claim is_setting(line, beats, result)
+  claim is_setting(line, beats.size, result)
   claim awkward_count(line, beats, result) == fewest_awkward(line, beats)
   claim every at in 0..result.size { must_sing(line, beats, result[at], at) }
 

@@ -1,8 +1,5 @@
 fn setting(words: Str, beats: Str) -> Setting? {
-  set_line(
-    hymns.parse_line(words),
-    beats.bytes.map(c => if c == '/' { Beat.strong } else { Beat.weak }),
-  )
+  set_line(hymns.parse_line(words), tunes.parse("Tune", ["{beats}"]).phrases[0])
 }
 
 test "a stress on a weak beat is awkward, and so is its lack on a strong one" {

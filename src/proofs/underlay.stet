@@ -45,7 +45,7 @@ proof fn prefix_cost_exists(line: [Syllable], beats: [Beat], filled: Int, droppe
 // A setting that fills `filled` beats from the syllables before `end` costs no less than the table
 // says.
 proof fn prefix_cost_is_least(line: [Syllable], beats: [Beat], sung: [Int], filled: Int, end: Int) {
-  require is_setting(line, beats, sung), 0 <= filled <= sung.size, 0 <= end <= line.size
+  require is_setting(line, beats.size, sung), 0 <= filled <= sung.size, 0 <= end <= line.size
   require every at in 0..sung.size { (sung[at] < end) == (at < filled) }
   decreases end
   claim prefix_cost(line, beats, filled, end - filled) is some(cost)
@@ -76,7 +76,7 @@ proof fn count_with_one_more(
 
 // Of the syllables before `end`, those that don't fill the first `filled` beats go unsung.
 proof fn unsung_in_prefix(line: [Syllable], beats: [Beat], sung: [Int], filled: Int, end: Int) {
-  require is_setting(line, beats, sung), 0 <= filled <= sung.size, 0 <= end <= line.size
+  require is_setting(line, beats.size, sung), 0 <= filled <= sung.size, 0 <= end <= line.size
   require every at in 0..sung.size { (sung[at] < end) == (at < filled) }
   decreases end
   claim range_list(0, end).count(position => not sung.has(position)) == end - filled
@@ -102,7 +102,7 @@ spec fn must_sing(line: [Syllable], beats: [Beat], position: Int, at: Int) -> Bo
 
 // Every prefix of a best setting is a best one too.
 proof fn best_prefix(line: [Syllable], beats: [Beat], sung: [Int], filled: Int, end: Int) {
-  require is_setting(line, beats, sung), 0 <= filled <= sung.size, 0 <= end <= line.size
+  require is_setting(line, beats.size, sung), 0 <= filled <= sung.size, 0 <= end <= line.size
   require awkward_count(line, beats, sung) <= fewest_awkward(line, beats)
   require every at in 0..sung.size { (sung[at] < end) == (at < filled) }
   decreases line.size - end
@@ -121,7 +121,9 @@ proof fn best_prefix(line: [Syllable], beats: [Beat], sung: [Int], filled: Int, 
 
 // If `other` had an earlier syllable at `at`, it would drop the one that `sung` has to sing there.
 proof fn no_earlier_from(line: [Syllable], beats: [Beat], sung: [Int], other: [Int], at: Int) {
-  require is_setting(line, beats, sung), is_setting(line, beats, other), 0 <= at <= sung.size
+  require is_setting(line, beats.size, sung),
+    is_setting(line, beats.size, other),
+    0 <= at <= sung.size
   require every each in 0..sung.size { must_sing(line, beats, sung[each], each) }
   require awkward_count(line, beats, other) <= fewest_awkward(line, beats)
   decreases sung.size - at
@@ -137,13 +139,13 @@ proof fn no_earlier_from(line: [Syllable], beats: [Beat], sung: [Int], other: [I
 }
 
 proof fn eager_drops_are_latest(line: [Syllable], beats: [Beat], sung: [Int]) {
-  require is_setting(line, beats, sung),
+  require is_setting(line, beats.size, sung),
     awkward_count(line, beats, sung) == fewest_awkward(line, beats)
   require every at in 0..sung.size { must_sing(line, beats, sung[at], at) }
   claim drops_latest(line, beats, sung)
 
   prove every other: List<Int> {
-    if is_setting(line, beats, other)
+    if is_setting(line, beats.size, other)
         and awkward_count(line, beats, other) <= awkward_count(line, beats, sung) {
       every at in 0..sung.size { sung[at] <= other[at] }
     }

@@ -1,0 +1,152 @@
+// Chooses the syllables to drop for a phrase that has steps. A line may have millions of choices,
+// and whether a step splits a word depends on two gaps that may be far apart. So this works back
+// from the end of the line, and remembers what's at stake in the gaps that it hasn't reached.
+//
+// Gap n is just before place n. A step leaves off at one gap, and takes up again at an earlier one.
+import ./hymns { Line, max_syllables }
+import ./tunes { max_beats, Phrase }
+import ./underlay { Setting }
+
+// A setting's cost is one number. Its lowest bits say which syllables are sung, so a later syllable
+// outweighs all the earlier ones. An awkward stress outweighs those, and a split outweighs the
+// rest.
+const awkward_cost = 1 << max_syllables
+const split_cost = (max_beats + 1) * awkward_cost
+const impossible = (max_beats + 1) * split_cost
+
+// For each gap, the steps that take up again there, having left off between words. They're the
+// splits that it would add if it were inside a word.
+type Stakes = [u8; max_beats + 1]
+
+// `row[dropped]` is the least cost at which the first `filled + dropped` syllables can fill the
+// first `filled` places, if the next syllable is sung.
+type Row = [Int; max_syllables + 1]
+
+// The rows that have been found, by `filled` and the stakes. A step's number takes that many of a
+// phrase's beats, so few steps can overlap, and there are only some dozens of rows.
+type Rows = Map<(Int, Stakes), Row>
+
+pub fn set_line(line: Line, phrase: Phrase) -> Setting? {
+  length = phrase.length()
+  if length > line.size { return none }
+
+  var known = Rows()
+  cost = find_row(edit known, line, phrase, length, [0; max_beats + 1])[line.size - length]
+  if cost >= impossible { return none }
+  Setting {
+    sung: positions_in(cost % awkward_cost, length),
+    awkward: cost % split_cost / awkward_cost,
+    splits: cost / split_cost,
+  }
+}
+
+fn find_row(edit known: Rows, line: Line, phrase: Phrase, filled: Int, stakes: Stakes) -> Row {
+  if filled == 0 { return first_row(line) }
+  if known.get((filled, stakes)) is some(row) { return row }
+
+  place = survey(phrase, filled, stakes)
+  if_apart = find_row(edit known, line, phrase, filled - 1, place.stakes_if_apart)
+  if_joined = find_row(edit known, line, phrase, filled - 1, place.stakes_if_joined)
+  row = next_row(line, line.size - phrase.length(), filled, place, if_apart, if_joined)
+  known[(filled, stakes)] = row
+  row
+}
+
+// With no place to fill, every syllable has to be dropped.
+fn first_row(line: Line) -> Row {
+  var row: Row = [impossible; max_syllables + 1]
+  row[0] = 0
+  for position, syllable in line {
+    if not syllable.is_optional { break }
+    row[position + 1] = 0
+  }
+
+  row
+}
+
+// What the phrase does at one place, and at the gap after it. That gap is joined if it's inside a
+// word, and otherwise apart.
+data Place {
+  weak_beats: Int,
+  strong_beats: Int,
+  splits_if_joined: Int,
+  stakes_if_joined: Stakes,
+  stakes_if_apart: Stakes,
+}
+
+// Looks at the last of `filled` places.
+fn survey(phrase: Phrase, filled: Int, stakes: Stakes) -> Place {
+  var weak_beats = 0, strong_beats = 0, leaving = 0, earlier = stakes
+  earlier[filled] = 0
+
+  var raised = earlier
+  for at, place in phrase.places {
+    if place != filled - 1 { continue }
+    if phrase.beats[at] is :weak { weak_beats += 1 } else { strong_beats += 1 }
+    if phrase.places.get(at + 1) is some(next) and next <= place {
+      leaving += 1
+      raised[next] += 1
+    }
+  }
+
+  // No word goes on past the last place.
+  is_last = filled == phrase.length()
+  Place {
+    weak_beats,
+    strong_beats,
+    splits_if_joined: if is_last { 0 } else { leaving + stakes[filled] },
+    stakes_if_joined: if is_last { raised } else { earlier },
+    stakes_if_apart: raised,
+  }
+}
+
+// Each syllable in turn either takes the last of `filled` places, or is dropped.
+fn next_row(
+  line: Line,
+  spare: Int,
+  filled: Int,
+  place: Place,
+  if_apart: Row,
+  if_joined: Row,
+) -> Row {
+  var row: Row = [impossible; max_syllables + 1]
+
+  // The least costs so far, if a word ends before the next syllable that's sung, and if none does.
+  var apart = impossible, joined = impossible
+  for dropped in 0..spare + 1 {
+    position = filled + dropped - 1
+    syllable = line[position]
+    awkward = match syllable.stress {
+      :stressed => place.weak_beats
+      :unstressed => place.strong_beats
+      :either => 0
+    }
+
+    own = awkward * awkward_cost + (1 << position)
+    if not syllable.is_optional { (apart, joined) = (impossible, impossible) }
+    apart = min(apart, own + if_apart[dropped])
+    joined = if syllable.ends_word {
+      apart
+    } else {
+      min(joined, own + place.splits_if_joined * split_cost + if_joined[dropped])
+    }
+
+    row[dropped] = joined
+  }
+
+  row
+}
+
+// Returns the positions of the bits that are set.
+fn positions_in(bits: Int, count: Size) -> List<Int> {
+  var sung = List.filled(count, 0), filled = count, rest = bits
+  for position in reverse 0..max_syllables {
+    if rest >= 1 << position {
+      rest -= 1 << position
+      filled -= 1
+      sung[filled] = position
+    }
+  }
+
+  sung
+}
