@@ -225,5 +225,5 @@ test "every phrase of every verse is printed as it's sung, and adds up to the sc
     }
   }
 
-  expect matching.score(words, tune(music)) == matching.Score { awkward, dropped }
+  expect matching.score(words, tune(music)) == matching.Score { awkward, dropped, splits: 0 }
 }

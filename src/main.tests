@@ -337,6 +337,50 @@ test "a tune that fails a later verse isn't auditioned" {
   })
 }
 
+// ## Steps
+
+// Selects a text of these lines, and supplies the one tune "u".
+fn select_with_tune(lines: Str, music: Str) {
+  for request in ["TEXT t T\n{lines}\nEND", "TUNE u U\n{music}\nEND", "SELECT t"] {
+    expect ask("ann", request).starts_with("OK ")
+  }
+}
+
+test "the counts end with the splits, if there are any" {
+  (music, splits) = each(
+    ("/./<3/./", ""),
+    ("/./<1/", ", 1 split"),
+    ("/<1/./", ", 1 split"),
+    ("/.<1./", ", 1 split"),
+  )
+  with_server(() => {
+    select_with_tune("*ev-er-*more", music)
+    expect ask("ann", "MATCH")
+      == "OK 1 of 1 tune for T\n  u  U  3 with repeat  0 awkward, 0 dropped{splits}"
+  })
+}
+
+test "a misfit's reason gives the phrase's length" {
+  with_server(() => {
+    select_with_tune("O my *Lord\na-*men", "|: ./<2./ :| 2=./<1/")
+    expect ask("ann", "AUDITION u") == "ERR misfit verse 1 line 1 has 3 syllables for 2 beats"
+  })
+}
+
+test "a tune with a bad step isn't saved" {
+  with_server(() => {
+    for phrase in [
+      "<1./", "./<2", "./</", "./<0/", "./<3././", "./<1<1./", "././<3/",
+      "././././././<12././././././.",
+    ] {
+      expect ask("ann", "TUNE u U\n{phrase}\nEND").starts_with("ERR notation phrase 1 ")
+    }
+
+    expect ask("ann", "TUNES") == "OK 0 tunes"
+    expect ask("ann", "TUNE u U\n././././././<12././././././\nEND") == "OK tune u: 12 with repeat"
+  })
+}
+
 // ## Dashes
 
 // Supplies a text of one line and three tunes, and selects the text.
@@ -784,6 +828,7 @@ test "any difference in the text or the tune stops a plain ADOPT, but not one th
     ("/. ", "// "),
     ("1=", "2="),
     (" 1=..", ""),
+    ("1=..", "1=.<1.."),
   )
   (upload, changed) = if text.contains(written) { (text, "text t") } else { (tune, "tune u") }
   with_server(() => {

@@ -42,7 +42,7 @@ pub spec fn dropped_in_hymn(hymn: Hymn, tune: Tune) -> Int {
 // Says why a text can't be sung to a tune.
 pub data Misfit { reason: Text }
 
-pub data Score { awkward: Int, dropped: Int }
+pub data Score { awkward: Int, dropped: Int, splits: Int }
 
 // Returns a setting for each of the tune's phrases.
 pub fn set_verse(verse: Verse, tune: Tune) -> List<Setting> fails Misfit {
@@ -101,7 +101,7 @@ pub fn score(hymn: Hymn, tune: Tune) -> Score fails Misfit {
   claim if succeeds { result.awkward == awkward_in_hymn(hymn, tune) }
   claim if succeeds { result.dropped == dropped_in_hymn(hymn, tune) }
 
-  var awkward = 0, dropped = 0
+  var awkward = 0, dropped = 0, splits = 0
   for index, verse in hymn.verses {
     settings = set_verse(verse, tune) catch misfit {
       fail Misfit { reason: "verse {index + 1} {misfit.reason}" }
@@ -109,9 +109,10 @@ pub fn score(hymn: Hymn, tune: Tune) -> Score fails Misfit {
 
     awkward += settings.sum(setting => setting.awkward)
     dropped += tune.phrases.sum(phrase => verse[phrase.line].size - phrase.length())
+    splits += settings.sum(setting => setting.splits)
   }
 
-  Score { awkward, dropped }
+  Score { awkward, dropped, splits }
 }
 
 // ## Ranking
@@ -125,7 +126,9 @@ pub spec fn is_by_id(supplied: [(Id, Tune)]) -> Bool {
 }
 
 pub spec fn ranks_above(first: Offer, second: Offer) -> Bool {
-  if first.score.awkward != second.score.awkward {
+  if first.score.splits != second.score.splits {
+    first.score.splits < second.score.splits
+  } else if first.score.awkward != second.score.awkward {
     first.score.awkward < second.score.awkward
   } else if first.score.dropped != second.score.dropped {
     first.score.dropped < second.score.dropped
@@ -134,8 +137,8 @@ pub spec fn ranks_above(first: Offer, second: Offer) -> Bool {
   }
 }
 
-// Returns the tunes that fit, best first. Ties in awkward stresses go to the tune that drops fewer
-// syllables, and any that remain keep their order.
+// Returns the tunes that fit, best first. They go by fewest splits, then awkward stresses, then
+// dropped syllables, and any that still tie keep their order.
 pub fn rank(hymn: Hymn, supplied: [(Id, Tune)]) -> List<Offer> {
   // A supplied tune is offered exactly when every verse fits it.
   claim is_permutation(
@@ -143,7 +146,12 @@ pub fn rank(hymn: Hymn, supplied: [(Id, Tune)]) -> List<Offer> {
     supplied.filter(entry => fits(hymn, entry.1)),
   )
   claim every offer in result { offer.score.awkward == awkward_in_hymn(hymn, offer.tune) }
-  claim every at in 1..result.size { result[at - 1].score.awkward <= result[at].score.awkward }
+  claim every at in 1..result.size {
+    if result[at - 1].score.splits == result[at].score.splits {
+      result[at - 1].score.awkward <= result[at].score.awkward
+    }
+  }
+
   claim every offer in result { offer.score.dropped == dropped_in_hymn(hymn, offer.tune) }
   claim if is_by_id(supplied) {
     every at in 1..result.size { ranks_above(result[at - 1], result[at]) }
@@ -166,7 +174,7 @@ pub fn rank(hymn: Hymn, supplied: [(Id, Tune)]) -> List<Offer> {
     offers.push(Offer { id, tune, score: score(hymn, tune) catch _ { continue } })
   }
 
-  offers.sort_by(offer => (offer.score.awkward, offer.score.dropped))
+  offers.sort_by(offer => (offer.score.splits, offer.score.awkward, offer.score.dropped))
   offers
 }
 

@@ -38,6 +38,16 @@ test "a repeated line has to fit each time that it's sung, and counts each time"
   expect ranking("a *b (c)", ["./. 1=/./", "./. 1=./", "./. 1=/"]) == ["t1 0 1", "t0 3 0"]
 }
 
+test "a tune that splits a word goes below any that doesn't, however awkward that is" {
+  expect ranking("*ev-(er)-y *day", ["/<1/<1/./", "/<1/./", "././", "./.<3./."])
+    == ["t2 2 0", "t3 6 1", "t1 0 1", "t0 0 1"]
+}
+
+test "splits count in every verse and each time that a line is sung, and drops once a phrase" {
+  expect score(hymn("*ev-(er)-y\n\n*my (own) God\n\n*pow-er (O)"), tune("/<1/. 1=/.<1.<1."))
+    == Score { awkward: 0, dropped: 6, splits: 6 }
+}
+
 test "with no tunes, nothing is offered" { expect ranking("a", []).is_empty() }
 
 // ## A model that tries every way to drop syllables

@@ -213,7 +213,10 @@ fn rank(book: Book, text: Id, limit: Count?) -> Text {
   )
 }
 
-fn describe(score: Score) -> Text { "{score.awkward} awkward, {score.dropped} dropped" }
+fn describe(score: Score) -> Text {
+  splits = if score.splits > 0 { ", {score.splits} split" } else { "" }
+  "{score.awkward} awkward, {score.dropped} dropped{splits}"
+}
 
 fn print_index(book: Book, index: pure fn(Book) -> List<Text>) -> Text {
   claim any replies.ok(_, lines) returned reply { reply == result and lines == index(book) }
