@@ -1,5 +1,6 @@
 import sim
 import ./hymns { Hymn }
+import ./tunes { Beat }
 
 fn hymn(written: Str) -> Hymn { hymns.parse("Hymn", written.lines().map(line => "{line}")) }
 
@@ -34,6 +35,51 @@ test "a dropped syllable is named, and a hyphen only joins what's sung of one wo
 
 test "wide and combining characters stay under their beats" {
   expect printed("*主 Re\u{301} *la", "/./") == "line 1\n  /   .   /\n  主  Re\u{301}  la"
+}
+
+test "a step has a column of its own, with an x if it splits a word" {
+  expect printed("*ev-er-*more", "/./<3/./ 1=/./<1/ 1=/<1/./ 1=/.<1./") == """
+    line 1
+      /    .    /     <3  /    .    /
+      ev-  er-  more      ev-  er-  more
+    line 1 again
+      /    .    /     <1  /
+      ev-  er-  more      more
+                      x
+    line 1 again
+      /    <1  /    .    /
+      ev-      ev-  er-  more
+           x
+    line 1 again
+      /    .    <1  .    /
+      ev-  er-      er-  more
+                x
+    """
+}
+
+test "a syllable is flagged on each singing that's awkward, and named once if it's dropped" {
+  expect printed("*crown him\n(*O) (my) *God", "/.<2./ /<1.<1./") == """
+    line 1
+      /      .    <2  .      /
+      crown  him      crown  him
+                      !      !
+    line 2, dropping (O)
+      /   <1  .   <1  .   /
+      my      my      my  God
+      !
+    """
+}
+
+test "a step changes which syllable is dropped, if that saves a split" {
+  expect printed("(O) *pow-(er) *come", "/./ 1=/<1/./") == """
+    line 1, dropping (O)
+      /     .   /
+      pow-  er  come
+    line 1 again, dropping (er)
+      /  <1  /  .    /
+      O      O  pow  come
+      !      !  !
+    """
 }
 
 type Mark = plain | stressed | either | optional | optional_stressed
@@ -89,7 +135,7 @@ table Padding | text: Str {
 
 // A syllable as it was written, and a phrase as it's played.
 data Written { spelling: Text, mark: Mark, ends_word: Bool }
-data Played { line: Int, beats: Text }
+data Played { line: Int, beats: Text }  // The beats have any steps among them.
 
 fn Written.is_optional(self) -> Bool { @mark is :optional | :optional_stressed }
 
@@ -109,7 +155,8 @@ fn Written.is_awkward_on(self, beat: Str) -> Bool {
   @mark is not :either and (@mark is :stressed | :optional_stressed) != (beat == "/")
 }
 
-// The line fits any phrase of 2 to 4 beats. Its syllables' first two letters say where they belong.
+// The line fits any phrase of length 2 to 4. Its syllables' first two letters say where they
+// belong.
 fn random_line(number: Int) -> List<Written> {
   size = 4 + Sim.below(4)
   var line = List<Written>()
@@ -130,7 +177,20 @@ fn random_line(number: Int) -> List<Written> {
 }
 
 fn random_beats() -> Text {
-  List.filled_by(2 + Sim.below(3), _ => sim.one_of(["/", "."])).join("")
+  length = 2 + Sim.below(3)
+  var beats = "", next = 0, steps = Sim.below(4)
+  loop {
+    beats.add(sim.one_of(["/", "."]))
+    next += 1
+    if steps > 0 and Sim.below(3) == 0 {
+      back = 1 + Sim.below(next)
+      beats.add("<{back}")
+      next -= back
+      steps -= 1
+    } else if next == length {
+      return beats
+    }
+  }
 }
 
 type Passage = phrase | line_again | between_signs | between_signs_with_line_again
@@ -171,31 +231,44 @@ fn by_column(row: Str) -> Map<Int, Text> {
   words
 }
 
-// Checks one phrase's heading and rows, and returns how many syllables it flags and drops.
-fn read_phrase(rows: [Text], heading: Str, line: [Written], beats: Str) -> (Int, Int) {
+// Checks one phrase's heading and rows, and returns its flags and how many syllables it drops.
+fn read_phrase(rows: [Text], heading: Str, line: [Written], beats: Str) -> (List<Text>, Int) {
   (above, words) = (by_column(rows[1]), by_column(rows[2]))
-  expect above.values().join("") == beats and words.keys() == above.keys()
+  expect above.values().join("") == beats
+  expect words.keys() == above.keys().filter(column => above[column] == "/" or above[column] == ".")
 
-  positions = words.values().map(word => Int(word[1]) - 'a')
-  expect every at in 1..positions.size { positions[at - 1] < positions[at] }
-  var flags = Map<Int, Text>()
-  for at, column in words.keys() {
-    syllable = line[positions[at]]
+  // These are in the line's order. The loop below finds each one under its own beats.
+  positions = Set.of(words.values().map(word => Int(word[1]) - 'a')).keys().sorted()
+  is_joined = List.filled_by(positions.size, at => {
     last_of_word = positions[at] + (line[positions[at]..].find_where(each => each.ends_word) else 0)
-    is_joined = positions.get(at + 1) is some(next) and next <= last_of_word
-    expect words[column] == syllable.spelling + if is_joined { "-" } else { "" }
-    if syllable.is_awkward_on(above[column]) { flags[column] = "!" }
+    positions.get(at + 1) is some(next) and next <= last_of_word
+  })
+
+  var flags = Map<Int, Text>(), at = 0
+  for column, mark in above {
+    if mark.strip_prefix("<")?.to_int() is some(back) {
+      if is_joined[at - 1] or is_joined.get(at - back - 1) == true { flags[column] = "x" }
+      at -= back
+    } else {
+      syllable = line[positions[at]]
+      expect words[column] == syllable.spelling + if is_joined[at] { "-" } else { "" }
+      if syllable.is_awkward_on(mark) { flags[column] = "!" }
+      at += 1
+    }
   }
 
+  expect at == positions.size
   expect by_column(rows.get(3) else "") == flags
     and rows.size == if flags.is_empty() { 3 } else { 4 }
 
-  dropped =
-    List.filled_by(line.size, at => at).filter(at => not positions.has(at)).map(at => line[at])
+  dropped = List
+    .filled_by(line.size, position => position)
+    .filter(position => not positions.has(position))
+    .map(position => line[position])
   expect dropped.all(syllable => syllable.is_optional())
   named = dropped.map(syllable => " ({syllable.spelling})").join("")
   expect rows[0] == if dropped.is_empty() { "{heading}" } else { "{heading}, dropping{named}" }
-  (flags.size, dropped.size)
+  (flags.values(), dropped.size)
 }
 
 test "every phrase of every verse is printed as it's sung, and adds up to the score" (
@@ -209,7 +282,7 @@ test "every phrase of every verse is printed as it's sung, and adds up to the sc
       .join("\n\n")
   )
 
-  var awkward = 0, dropped = 0
+  var awkward = 0, dropped = 0, splits = 0
   for number, verse in verses {
     rows = print_verse(words.verses[number], tune(music))
     starts = List.filled_by(rows.size, at => at).filter(at => rows[at].starts_with("line "))
@@ -220,10 +293,11 @@ test "every phrase of every verse is printed as it's sung, and adds up to the sc
       heading = "line {phrase.line + 1}" + if sung.add(phrase.line) { "" } else { " again" }
       own_rows = rows[starts[at]..starts.get(at + 1) else rows.size]
       (flags, drops) = read_phrase(own_rows, heading, verse[phrase.line], phrase.beats)
-      awkward += flags
+      awkward += flags.count(flag => flag == "!")
+      splits += flags.count(flag => flag == "x")
       dropped += drops
     }
   }
 
-  expect matching.score(words, tune(music)) == matching.Score { awkward, dropped, splits: 0 }
+  expect matching.score(words, tune(music)) == matching.Score { awkward, dropped, splits }
 }

@@ -360,6 +360,40 @@ test "the counts end with the splits, if there are any" {
   })
 }
 
+test "a step may be between repeat signs, or in a numbered phrase" {
+  with_server(() => {
+    select_with_tune("a-*men\nO *Lord", "|: ./<2./ :| 2=./<1/")
+    expect ask("ann", "MATCH").ends_with("  2.2 with repeat  0 awkward, 0 dropped")
+    supply_again("TEXT t T\nO *Lord\na-*men\nEND")
+    expect ask("ann", "AUDITION u") == """
+      OK verse 1 of 1 to U (in all verses: 0 awkward, 0 dropped, 1 split)
+        line 1
+          .  /     <2  .  /
+          O  Lord      O  Lord
+        line 2
+          .   /    <2  .   /
+          a-  men      a-  men
+        line 2 again
+          .   /    <1  /
+          a-  men      men
+                   x
+      """
+  })
+}
+
+test "an audition with steps counts each singing's stress, and each drop once" {
+  (line, music, counts) = each(
+    ("*crown him", "/.<2./", "2 awkward, 0 dropped"),
+    ("(*O) (my) *God", "/<1.<1./", "1 awkward, 1 dropped"),
+    ("(O) *pow-(er) *come", "/./", "0 awkward, 1 dropped"),
+    ("(O) *pow-(er) *come", "/<1/./", "3 awkward, 1 dropped"),
+  )
+  with_server(() => {
+    select_with_tune(line, music)
+    expect ask("ann", "AUDITION u").starts_with("OK verse 1 of 1 to U (in all verses: {counts})\n")
+  })
+}
+
 test "a misfit's reason gives the phrase's length" {
   with_server(() => {
     select_with_tune("O my *Lord\na-*men", "|: ./<2./ :| 2=./<1/")

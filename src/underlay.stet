@@ -42,6 +42,22 @@ pub spec fn clashes(line: [Syllable], beats: [Beat], position: Int, at: Int) -> 
       or (syllable.stress is :unstressed and beat is :strong))
 }
 
+// Whether the syllables that are sung on both sides of a gap are of one word. Gap n is just before
+// place n.
+pub spec fn is_in_word(line: [Syllable], sung: [Int], gap: Int) -> Bool {
+  sung.get(gap - 1) is some(before)
+    and sung.get(gap) is some(after)
+    and every position in before..after { line.get(position)?.ends_word == false }
+}
+
+// Whether there's a step just before the beat at `at` that leaves off, or takes up again, in a
+// word.
+pub spec fn splits_word(line: [Syllable], phrase: Phrase, sung: [Int], at: Int) -> Bool {
+  phrase.step_before(at) > 0
+    and (is_in_word(line, sung, phrase.place(at - 1) + 1)
+      or is_in_word(line, sung, phrase.place(at)))
+}
+
 // The awkward stresses of the best setting. `set_line` reaches this number, and
 // `no_setting_is_better` shows that nothing beats it.
 pub spec fn fewest_awkward(line: [Syllable], beats: [Beat]) -> Int {
