@@ -16,10 +16,11 @@ There's no sign-in, so anyone who can reach that address can change the book. Co
 
 Among the replies are these. Beats are `/` (strong) and `.` (weak), and `!` flags an awkward accent.
 
-    OK 3 of 6 tunes for O God, our help in ages past
+    OK 4 of 7 tunes for O God, our help in ages past
       coronation  Coronation  8.6.8.6 (CM) with repeat  2 awkward, 0 dropped
       st-anne     St Anne     8.6.8.6 (CM)              2 awkward, 0 dropped
       richmond    Richmond    8.6.8.6 (CM)              6 awkward, 0 dropped
+      miles-lane  Miles Lane  8.6.8.6 (CM) with repeat  2 awkward, 0 dropped, 6 split
 
     OK verse 2 of 2 to St Anne (in all verses: 2 awkward, 0 dropped)
       line 1
@@ -70,11 +71,25 @@ In verses, a typeset hyphen (U+2010) or a no-break hyphen (U+2011) reads as `-`,
 | In a tune | Means |
 |-|-|
 | `./././` | A phrase for the next line of the verse. Each beat takes one syllable |
+| `./.<2/././` | A phrase with a step: the words go back 2 syllables, and carry on from there |
 | `4=./././` | A phrase that sings line 4 again |
 | `\|: /./. /./ :\|` | Phrases that are played twice, for new lines |
 
-A stressed syllable on a weak beat is awkward, and so is an unstressed one on a strong beat. Where
-there's a choice of optional syllables to drop, the server takes the least awkward.
+A step needs a beat directly before and after it, and can't go back past the line's start. A phrase
+has to end on the furthest syllable that it reaches. Its length, which decides the fit and the meter,
+is its beats less its steps' numbers. A tune with any step is "with repeat".
+
+A step splits a word if it leaves off, or takes up again, between two kept syllables of that word.
+The tune still fits, but it's ranked below any that splits fewer, and an audition flags the step:
+
+      line 4
+        .    /    .   <2  /    .   <2  /    .   <2  /    .   /     .    /
+        And  our  e-      our  e-      our  e-      our  e-  ter-  nal  home.
+                      x            x            x
+
+A stressed syllable on a weak beat is awkward, and so is an unstressed one on a strong beat, each time
+that it's sung. The optional syllables to drop are chosen once for a whole phrase. The server takes
+the choice with the fewest splits, and then the least awkward.
 
 ## Limits
 The book holds 5,000 texts, 5,000 tunes and 10,000 pairings. A text has up to 40 verses, a verse 24

@@ -14,6 +14,11 @@ TUNE coronation Coronation
 3=././././  4=./././
 END
 
+TUNE miles-lane Miles Lane
+././././  ./././
+././././  ./.<2/.<2/.<2/././
+END
+
 TUNE old-100th Old Hundredth
 ././././  ././././
 ././././  ././././

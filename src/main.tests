@@ -415,6 +415,75 @@ test "a tune with a bad step isn't saved" {
   })
 }
 
+const samples: [u8] = embed "../samples.txt"
+
+fn send_samples() {
+  replies = write_bytes("clerk", samples, 10s).bytes().utf8_lossy()
+  expect replies.contains("\nOK tune miles-lane: 8.6.8.6 (CM) with repeat\n")
+  expect not replies.contains("ERR")
+}
+
+test "Miles Lane is offered for its own hymn, and indexed with the other tunes that repeat" {
+  with_server(() => {
+    send_samples()
+    _ = ask("ann", "SELECT all-hail")
+    expect ask("ann", "MATCH") == """
+      OK 4 of 7 tunes for All hail the power of Jesus' name
+        coronation  Coronation  8.6.8.6 (CM) with repeat  0 awkward, 3 dropped
+        miles-lane  Miles Lane  8.6.8.6 (CM) with repeat  0 awkward, 3 dropped
+        st-anne     St Anne     8.6.8.6 (CM)              0 awkward, 3 dropped
+        richmond    Richmond    8.6.8.6 (CM)              8 awkward, 3 dropped
+      """
+    audition = ask("ann", "AUDITION miles-lane")
+    expect audition.ends_with("""
+        line 4
+          .    /      .    <2  /      .    <2  /      .    <2  /      .    /     .   /
+          And  crown  him      crown  him      crown  him      crown  him  Lord  of  all.
+      """)
+    for request in ["ADOPT", "ADOPT coronation"] { expect ask("ann", request).starts_with("OK ") }
+    index = """
+      OK 2 pairings
+        8.6.8.6 (CM) with repeat
+          Coronation [coronation]
+            All hail the power of Jesus' name [all-hail]
+          Miles Lane [miles-lane]
+            All hail the power of Jesus' name [all-hail]
+      """
+    expect ask("ann", "INDEX METER") == index
+    power_loss()
+    start([])
+    expect ask("bob", "INDEX METER") == index
+    _ = ask("bob", "SELECT all-hail")
+    expect ask("bob", "AUDITION miles-lane") == audition
+  })
+}
+
+test "Miles Lane comes last for a text whose words it splits, but can still be adopted" {
+  with_server(() => {
+    send_samples()
+    _ = ask("ann", "SELECT our-help")
+    best = """
+      OK 4 of 7 tunes for O God, our help in ages past
+        coronation  Coronation  8.6.8.6 (CM) with repeat  2 awkward, 0 dropped
+        st-anne     St Anne     8.6.8.6 (CM)              2 awkward, 0 dropped
+        richmond    Richmond    8.6.8.6 (CM)              6 awkward, 0 dropped
+      """
+    expect ask("ann", "MATCH")
+      == "{best}\n  miles-lane  Miles Lane  8.6.8.6 (CM) with repeat  2 awkward, 0 dropped, 6 split"
+    expect ask("ann", "MATCH 3") == best
+    audition = ask("ann", "AUDITION miles-lane")
+    expect audition.lines()[0]
+      == "OK verse 1 of 2 to Miles Lane (in all verses: 2 awkward, 0 dropped, 6 split)"
+    expect audition.ends_with("""
+        line 4
+          .    /    .   <2  /    .   <2  /    .   <2  /    .   /     .    /
+          And  our  e-      our  e-      our  e-      our  e-  ter-  nal  home.
+                        x            x            x
+      """)
+    expect ask("ann", "ADOPT") == "OK our-help is sung to miles-lane"
+  })
+}
+
 // ## Dashes
 
 // Supplies a text of one line and three tunes, and selects the text.
