@@ -95,7 +95,8 @@ the choice with the fewest splits, and then the least awkward.
 The book holds 5,000 texts, 5,000 tunes and 10,000 pairings. A text has up to 40 verses, a verse 24
 lines and a line 24 syllables. A tune has up to 24 phrases, counting repeats, of 24 beats. A request's
 lines may have 1,024 bytes each, and an upload 32,768. With all of that at its worst, MATCH takes
-about 5 s while other editors are still served, and the texts take 4 GB of memory.
+about 5 s, or 30 s if every phrase has steps, while other editors are still served. The texts then
+take 4 GB of memory.
 
 Three words need a mark or punctuation to be sung, as in `*End` or `Text,`. In any case of letters:
 - A line that's just "End" ends the upload, and the lines after it are taken for commands.

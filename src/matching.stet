@@ -117,7 +117,8 @@ pub fn score(hymn: Hymn, tune: Tune) -> Score fails Misfit {
 
 // ## Ranking
 
-pub data Offer { id: Id, tune: Tune, score: Score }
+// The tune is borrowed, since copies of a full book's tunes would double a ranking's memory.
+pub data Offer { id: Id, tune: read Tune, score: Score }
 
 pub spec fn is_by_id(supplied: [(Id, Tune)]) -> Bool {
   every later in 0..supplied.size {

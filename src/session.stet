@@ -10,7 +10,7 @@ import ./audition
 import ./book { Book, database }
 import ./hymns { Hymn }
 import ./indexes
-import ./matching { Misfit, Score }
+import ./matching { Misfit, Offer, Score }
 import ./names { Id }
 import ./protocol { Command, Count, Request }
 import ./replies { ok, Refusal, refusal }
@@ -201,16 +201,19 @@ fn rank(book: Book, text: Id, limit: Count?) -> Text {
 
   hymn = book.hymn(text)
   supplied = book.tunes.all().to_list()
-  offers = cores.compute(() => matching.rank(hymn, supplied))
-    else fail refusal(:full, "the server is busy")
-  rows: List<List<Text>> = offers.first_items(limit else offers.size).map(offer => {
-    [offer.id, offer.tune.name, offer.tune.meter().label(), describe(offer.score)]
-  })
+  (count, rows) = cores.compute(() => {
+    offers = matching.rank(hymn, supplied)
+    (offers.size, offers.first_items(limit else offers.size).map(row_for))
+  }) else fail refusal(:full, "the server is busy")
 
   ok(
-    "{offers.size.with_commas()} of {supplied.size.with_noun("tune", "tunes")} for {hymn.title}",
+    "{count.with_commas()} of {supplied.size.with_noun("tune", "tunes")} for {hymn.title}",
     columns(rows),
   )
+}
+
+fn row_for(offer: Offer) -> List<Text> {
+  [offer.id, offer.tune.name, offer.tune.meter().label(), describe(offer.score)]
 }
 
 fn describe(score: Score) -> Text {

@@ -41,6 +41,9 @@ pub fn set_line(line: Line, phrase: Phrase) -> Setting? {
 }
 
 fn find_row(edit known: Rows, line: Line, phrase: Phrase, filled: Int, stakes: Stakes) -> Row {
+  require 0 <= filled <= phrase.length() <= line.size
+  decreases filled
+
   if filled == 0 { return first_row(line) }
   if known.get((filled, stakes)) is some(row) { return row }
 

@@ -24,8 +24,8 @@ pub const options: listener.Options = listener.Options {
   files_per_connection: 0,
   memory_per_connection: 4 * max_upload_size,
 
-  // The costliest MATCH that the limits allow takes about 5 s, off the core that serves editors.
-  limits: tasks.Limits { cpu: :per_slice(60s), memory: 128 << 20 },
+  // The costliest MATCH that the limits allow takes about 30 s, off the core that serves editors.
+  limits: tasks.Limits { cpu: :per_slice(5m), memory: 128 << 20 },
 }
 
 pub fn handle_connection(edit connection: listener.Connection) {
