@@ -2,7 +2,7 @@
 import ./hymns { Hymn, Line, Verse }
 import ./names { Id }
 import ./tunes { Tune }
-import ./underlay { awkward_count, fewest_awkward, is_setting, line_fits, Setting }
+import ./underlay { fewest_awkward, fewest_splits, is_counted, line_fits, Setting }
 
 // ## What it means to fit
 
@@ -18,12 +18,22 @@ pub spec fn fits(hymn: Hymn, tune: Tune) -> Bool {
 // A line that's sung twice counts twice.
 pub spec fn awkward_in_verse(verse: [Line], tune: Tune) -> Int {
   tune.phrases.sum(phrase => {
-    if verse.get(phrase.line) is some(line) { fewest_awkward(line, phrase.beats) } else { 0 }
+    if verse.get(phrase.line) is some(line) { fewest_awkward(line, phrase) } else { 0 }
   })
 }
 
 pub spec fn awkward_in_hymn(hymn: Hymn, tune: Tune) -> Int {
   hymn.verses.sum(verse => awkward_in_verse(verse, tune))
+}
+
+pub spec fn splits_in_verse(verse: [Line], tune: Tune) -> Int {
+  tune.phrases.sum(phrase => {
+    if verse.get(phrase.line) is some(line) { fewest_splits(line, phrase) } else { 0 }
+  })
+}
+
+pub spec fn splits_in_hymn(hymn: Hymn, tune: Tune) -> Int {
+  hymn.verses.sum(verse => splits_in_verse(verse, tune))
 }
 
 // `underlay.spare_syllables_go_unsung` shows that these are the syllables that get no beat.
@@ -56,8 +66,18 @@ pub fn set_verse(verse: Verse, tune: Tune) -> List<Setting> fails Misfit {
   }
 
   claim if succeeds {
+    result.sum(setting => setting.splits) == splits_in_verse(verse, tune)
+  }
+
+  claim if succeeds {
     every at, phrase in tune.phrases {
-      underlay.drops_latest(verse[phrase.line], phrase.beats, result[at].sung)
+      underlay.wins_ties(verse[phrase.line], phrase, result[at].sung)
+    }
+  }
+
+  claim if succeeds {
+    every at, phrase in tune.phrases {
+      phrase.has_steps() or underlay.drops_latest(verse[phrase.line], phrase, result[at].sung)
     }
   }
 
@@ -85,8 +105,7 @@ pub spec fn are_settings(settings: [Setting], verse: [Line], tune: Tune) -> Bool
   every at, setting in settings {
     tune.phrases.get(at) is some(phrase)
       and verse.get(phrase.line) is some(line)
-      and is_setting(line, phrase.length(), setting.sung)
-      and setting.awkward == awkward_count(line, phrase.beats, setting.sung)
+      and is_counted(line, phrase, setting)
   }
 }
 
@@ -100,6 +119,7 @@ pub fn score(hymn: Hymn, tune: Tune) -> Score fails Misfit {
   claim succeeds == fits(hymn, tune)
   claim if succeeds { result.awkward == awkward_in_hymn(hymn, tune) }
   claim if succeeds { result.dropped == dropped_in_hymn(hymn, tune) }
+  claim if succeeds { result.splits == splits_in_hymn(hymn, tune) }
 
   var awkward = 0, dropped = 0, splits = 0
   for index, verse in hymn.verses {
@@ -154,6 +174,13 @@ pub fn rank(hymn: Hymn, supplied: [(Id, Tune)]) -> List<Offer> {
   }
 
   claim every offer in result { offer.score.dropped == dropped_in_hymn(hymn, offer.tune) }
+  claim every offer in result { offer.score.splits == splits_in_hymn(hymn, offer.tune) }
+
+  // No tune that splits a word is anywhere above one that doesn't.
+  claim every later in 0..result.size {
+    every earlier in 0..later { result[earlier].score.splits <= result[later].score.splits }
+  }
+
   claim if is_by_id(supplied) {
     every at in 1..result.size { ranks_above(result[at - 1], result[at]) }
   }

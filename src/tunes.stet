@@ -45,6 +45,19 @@ pub fn Phrase.step_before(self, at: Int) -> Int {
   if 0 < at < @places.size { @place(at - 1) + 1 - @place(at) } else { 0 }
 }
 
+// The words start at the first place and skip none, so every syllable that's kept gets a beat. From
+// one beat to the next, they go on by one syllable, less any step.
+pub proof fn every_place_is_sung(phrase: Phrase, place: Int) {
+  require 0 <= place < phrase.length()
+  claim any at in 0..phrase.beats.size { phrase.place(at) == place }
+  claim phrase.place(0) == 0 and every at in 1..phrase.beats.size {
+    phrase.step_before(at) >= 0
+      and phrase.place(at) == phrase.place(at - 1) + 1 - phrase.step_before(at)
+  }
+
+  place_is_reached(phrase, place, phrase.beats.size - 1)
+}
+
 // The phrases are in the order that they're sung, with all repeats written out. They sing every
 // line of a verse of `line_count` lines, and may sing some of them again.
 pub data Tune { name: Title, line_count: Size, phrases: List<Phrase> }
@@ -348,8 +361,17 @@ fn parse_music(symbols: [u8], line: Size) -> Phrase {
 
   beats = symbols.filter(is_beat).map(c => if c == '/' { Beat.strong } else { Beat.weak })
   has_steps = symbols.has('<')
+  proof marks_are_the_rest(symbols)
   if not (1 <= beats.size <= max_beats) or (beats.size != symbols.size and not has_steps) {
     fail refusal(:notation, "isn't 1 to {max_beats} beats, each / or .")
+  }
+
+  prove every at in 0..beats.size {
+    place_of(marks_in(symbols), at)
+      == (if at == 0 { 0 } else { place_of(marks_in(symbols), at - 1) + 1 })
+        - (step_of(marks_in(symbols)[at]) else 0)
+  } by {
+    place_follows(marks_in(symbols), at)
   }
 
   if not has_steps { return Phrase { line, beats } }
@@ -371,7 +393,15 @@ fn parse_places(marks: [[u8]]) -> List<u8> {
   }
 
   var places = List<u8>(), next = 0
-  for mark in marks[..marks.size - 1] {
+  for at, mark in marks[..marks.size - 1] {
+    invariant places.size == at and next == at - marks[..at].sum(each => step_of(each) else 0)
+    invariant every done in 0..at {
+      step_of(marks[done]) is not none and places[done] == place_of(marks, done)
+    }
+
+    invariant if at > 0 { next == places[at - 1] + 1 }
+
+    proof place_follows(marks, at)
     back = parse_step(mark)
       else fail refusal(:notation, "has something other than one step, such as <2, between beats")
     if back > next {

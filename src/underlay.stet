@@ -30,8 +30,13 @@ pub spec fn is_setting(line: [Syllable], length: Int, sung: [Int]) -> Bool {
     and every position in 0..line.size { line[position].is_optional or sung.has(position) }
 }
 
-pub spec fn awkward_count(line: [Syllable], beats: [Beat], sung: [Int]) -> Int {
-  range_list(0, sung.size).count(at => clashes(line, beats, sung[at], at))
+// Every beat counts, so a syllable that's sung twice may be awkward twice.
+pub spec fn awkward_count(line: [Syllable], phrase: Phrase, sung: [Int]) -> Int {
+  range_list(0, phrase.beats.size).count(at => is_awkward_at(line, phrase, sung, at))
+}
+
+pub spec fn is_awkward_at(line: [Syllable], phrase: Phrase, sung: [Int], at: Int) -> Bool {
+  sung.get(phrase.place(at)) is some(position) and clashes(line, phrase.beats, position, at)
 }
 
 // Whether the syllable at `position` is awkward on the beat at `at`.
@@ -58,36 +63,83 @@ pub spec fn splits_word(line: [Syllable], phrase: Phrase, sung: [Int], at: Int) 
       or is_in_word(line, sung, phrase.place(at)))
 }
 
-// The awkward stresses of the best setting. `set_line` reaches this number, and
-// `no_setting_is_better` shows that nothing beats it.
-pub spec fn fewest_awkward(line: [Syllable], beats: [Beat]) -> Int {
-  prefix_cost(line, beats, beats.size, line.size - beats.size) else 0
+pub spec fn split_count(line: [Syllable], phrase: Phrase, sung: [Int]) -> Int {
+  range_list(0, phrase.beats.size).count(at => splits_word(line, phrase, sung, at))
 }
 
-pub proof fn no_setting_is_better(line: [Syllable], beats: [Beat], sung: [Int]) {
-  require is_setting(line, beats.size, sung)
-  claim line_fits(line, beats.size)
-  claim fewest_awkward(line, beats) <= awkward_count(line, beats, sung)
-
-  prefix_cost_is_least(line, beats, sung, beats.size, line.size)
-  prefix_cost_exists(line, beats, beats.size, line.size - beats.size)
+// The splits and the awkward stresses of the best setting. `set_line` reaches these numbers, and
+// `no_setting_is_better` shows that nothing beats them.
+pub spec fn fewest_splits(line: [Syllable], phrase: Phrase) -> Int {
+  if phrase.has_steps() { stepping.fewest_splits(line, phrase) } else { 0 }
 }
 
-// No setting that's as good gives any beat an earlier syllable.
-pub spec fn drops_latest(line: [Syllable], beats: [Beat], sung: [Int]) -> Bool {
+pub spec fn fewest_awkward(line: [Syllable], phrase: Phrase) -> Int {
+  if phrase.has_steps() {
+    stepping.fewest_awkward(line, phrase)
+  } else {
+    fewest_straight(line, phrase.beats)
+  }
+}
+
+pub proof fn no_setting_is_better(line: Line, phrase: Phrase, sung: [Int]) {
+  require is_setting(line, phrase.length(), sung)
+  claim line_fits(line, phrase.length())
+  claim fewest_splits(line, phrase) <= split_count(line, phrase, sung)
+  claim if fewest_splits(line, phrase) == split_count(line, phrase, sung) {
+    fewest_awkward(line, phrase) <= awkward_count(line, phrase, sung)
+  }
+
+  if phrase.has_steps() {
+    stepping.no_setting_costs_less(line, phrase, sung)
+  } else {
+    straight_counts(line, phrase, sung)
+    prefix_cost_is_least(line, phrase.beats, sung, phrase.beats.size, line.size)
+    prefix_cost_exists(line, phrase.beats, phrase.beats.size, line.size - phrase.beats.size)
+  }
+}
+
+// Going back from the end of the line, the first syllable that only one of them drops is dropped by
+// `sung`.
+pub spec fn drops_later(sung: [Int], other: [Int]) -> Bool {
+  sung.size == other.size and every at in 0..sung.size {
+    sung[at] <= other[at] or any later in at + 1..sung.size { sung[later] < other[later] }
+  }
+}
+
+// No setting that's as good drops later syllables.
+pub spec fn wins_ties(line: [Syllable], phrase: Phrase, sung: [Int]) -> Bool {
   every other: List<Int> {
-    if is_setting(line, beats.size, other)
-        and awkward_count(line, beats, other) <= awkward_count(line, beats, sung) {
-      every at in 0..sung.size { sung[at] <= other[at] }
+    if is_setting(line, phrase.length(), other)
+        and split_count(line, phrase, other) <= split_count(line, phrase, sung)
+        and awkward_count(line, phrase, other) <= awkward_count(line, phrase, sung) {
+      drops_later(sung, other)
     }
   }
 }
 
-pub proof fn spare_syllables_go_unsung(line: [Syllable], beats: [Beat], sung: [Int]) {
-  require is_setting(line, beats.size, sung)
-  claim range_list(0, line.size).count(position => not sung.has(position)) == line.size - beats.size
+// No setting that's as good gives any beat an earlier syllable. That's more than `wins_ties` says,
+// and a phrase with steps may have no such setting.
+pub spec fn drops_latest(line: [Syllable], phrase: Phrase, sung: [Int]) -> Bool {
+  every other: List<Int> {
+    if is_setting(line, phrase.length(), other)
+        and awkward_count(line, phrase, other) <= awkward_count(line, phrase, sung) {
+      sung.size == other.size and every at in 0..sung.size { sung[at] <= other[at] }
+    }
+  }
+}
 
-  unsung_in_prefix(line, beats, sung, beats.size, line.size)
+pub proof fn spare_syllables_go_unsung(line: [Syllable], length: Int, sung: [Int]) {
+  require is_setting(line, length, sung)
+  claim range_list(0, line.size).count(position => not sung.has(position)) == line.size - length
+
+  unsung_in_prefix(line, sung, length, line.size)
+}
+
+// It's a setting, and its counts are its own.
+pub spec fn is_counted(line: [Syllable], phrase: Phrase, setting: Setting) -> Bool {
+  is_setting(line, phrase.length(), setting.sung)
+    and setting.splits == split_count(line, phrase, setting.sung)
+    and setting.awkward == awkward_count(line, phrase, setting.sung)
 }
 
 // ## Finding the best one
@@ -97,11 +149,19 @@ pub data Setting { sung: List<Int>, awkward: Size, splits: Size = 0 }
 // Returns the setting with the fewest splits, and then the fewest awkward stresses. In a tie, it
 // drops later syllables.
 pub fn set_line(line: Line, phrase: Phrase) -> Setting? {
-  if phrase.has_steps() {
-    stepping.set_line(line, phrase)
-  } else {
-    set_straight(line, phrase.beats)
+  claim (result is not none) == line_fits(line, phrase.length())
+  claim if result is some(setting) {
+    is_counted(line, phrase, setting)
+      and setting.splits == fewest_splits(line, phrase)
+      and setting.awkward == fewest_awkward(line, phrase)
   }
+
+  claim if result is some(setting) { wins_ties(line, phrase, setting.sung) }
+  claim if result is some(setting) and not phrase.has_steps() {
+    drops_latest(line, phrase, setting.sung)
+  }
+
+  if phrase.has_steps() { stepping.set_line(line, phrase) } else { set_straight(line, phrase) }
 }
 
 // ## A phrase without steps
@@ -111,22 +171,25 @@ pub fn set_line(line: Line, phrase: Phrase) -> Setting? {
 type Costs = [[u8?; max_syllables + 1]; max_syllables + 1]
 
 // Nothing can be split here, so one small table is enough.
-fn set_straight(line: Line, beats: [Beat]) -> Setting? {
-  claim (result is not none) == line_fits(line, beats.size)
+fn set_straight(line: Line, phrase: Phrase) -> Setting? {
+  proved require not phrase.has_steps()
+  claim (result is not none) == line_fits(line, phrase.length())
   claim if result is some(setting) {
-    is_setting(line, beats.size, setting.sung)
-      and setting.awkward == awkward_count(line, beats, setting.sung)
-      and setting.awkward == fewest_awkward(line, beats)
+    is_counted(line, phrase, setting)
+      and setting.splits == 0
+      and setting.awkward == fewest_straight(line, phrase.beats)
   }
 
-  claim if result is some(setting) { drops_latest(line, beats, setting.sung) }
+  claim if result is some(setting) { drops_latest(line, phrase, setting.sung) }
 
+  beats = phrase.beats
   if beats.size > line.size { return none }
   proof prefix_cost_exists(line, beats, beats.size, line.size - beats.size)
   costs = find_costs(line, beats)
   awkward = try costs[beats.size][line.size - beats.size]
   sung = trace_back(line, beats, costs)
-  proof eager_drops_are_latest(line, beats, sung)
+  proof straight_counts(line, phrase, sung)
+  proof eager_drops_are_latest(line, phrase, sung)
   Setting { sung, awkward }
 }
 
@@ -161,7 +224,7 @@ fn trace_back(line: Line, beats: [Beat], costs: Costs) -> List<Int> {
   proved require beats.size <= line.size and has_costs(costs, line, beats, beats.size + 1)
   proved require costs[beats.size][line.size - beats.size] is not none
   claim is_setting(line, beats.size, result)
-  claim awkward_count(line, beats, result) == fewest_awkward(line, beats)
+  claim straight_awkward(line, beats, result) == fewest_straight(line, beats)
   claim every at in 0..result.size { must_sing(line, beats, result[at], at) }
 
   var sung = List.filled(beats.size, 0), filled = beats.size
@@ -179,7 +242,7 @@ fn trace_back(line: Line, beats: [Beat], costs: Costs) -> List<Int> {
 
     invariant prefix_cost(line, beats, filled, position - filled) is some(rest)
       and rest + range_list(filled, sung.size).count(at => clashes(line, beats, sung[at], at))
-        == fewest_awkward(line, beats)
+        == fewest_straight(line, beats)
 
     dropped = position + 1 - filled
     is_dropped = dropped > 0

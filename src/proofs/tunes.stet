@@ -1,4 +1,4 @@
-// What's true partway through playing a tune's repeats.
+// What's true partway through playing a tune's repeats, or singing a phrase.
 part of tunes
 
 // The words before `at` have been played, and the rest can be played by themselves.
@@ -20,4 +20,31 @@ spec fn is_in_repeat(words: [[u8]], at: Int, before: [[u8]], passage: [[u8]]) ->
     and words[opening + 1..at] == passage
     and (every word in passage { not is_sign(word) })
     and is_played_to(words, opening, before)
+}
+
+proof fn place_is_reached(phrase: Phrase, place: Int, last: Int) {
+  require 0 <= last < phrase.beats.size, 0 <= place <= phrase.place(last)
+  decreases last
+  claim any at in 0..last + 1 { phrase.place(at) == place }
+
+  if place < phrase.place(last) { place_is_reached(phrase, place, last - 1) }
+}
+
+proof fn marks_are_the_rest(symbols: [u8]) {
+  decreases symbols.size
+  claim marks_in(symbols).size == beats_in(symbols).size + 1
+  claim (any mark in marks_in(symbols) { mark.size > 0 })
+    == (beats_in(symbols).size != symbols.size)
+  claim every mark in marks_in(symbols) { mark.size == 0 or symbols.has(mark[0]) }
+
+  if symbols.find_where(symbol => symbol is '/' | '.') is some(end) {
+    marks_are_the_rest(symbols[end + 1..])
+    prove symbols == symbols[..end] + [symbols[end]] + symbols[end + 1..]
+  }
+}
+
+proof fn place_follows(marks: [[u8]], at: Int) {
+  require 0 <= at < marks.size
+  claim place_of(marks, at)
+    == (if at == 0 { 0 } else { place_of(marks, at - 1) + 1 }) - (step_of(marks[at]) else 0)
 }

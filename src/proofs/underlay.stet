@@ -1,5 +1,20 @@
-// Why the table of costs leads to the best setting.
+// Why the table of costs leads to the best setting of a phrase without steps.
 part of underlay
+
+// Each beat sings the place of the same number.
+spec fn straight_awkward(line: [Syllable], beats: [Beat], sung: [Int]) -> Int {
+  range_list(0, sung.size).count(at => clashes(line, beats, sung[at], at))
+}
+
+spec fn fewest_straight(line: [Syllable], beats: [Beat]) -> Int {
+  prefix_cost(line, beats, beats.size, line.size - beats.size) else 0
+}
+
+proof fn straight_counts(line: [Syllable], phrase: Phrase, sung: [Int]) {
+  require not phrase.has_steps(), sung.size == phrase.length()
+  claim awkward_count(line, phrase, sung) == straight_awkward(line, phrase.beats, sung)
+  claim split_count(line, phrase, sung) == 0
+}
 
 // What the table holds. The last syllable of a prefix is either sung to its last beat or dropped.
 spec fn prefix_cost(line: [Syllable], beats: [Beat], filled: Int, dropped: Int) -> Int? {
@@ -74,18 +89,18 @@ proof fn count_with_one_more(
       + if clashes(line, beats, sung[first], first) { 1 } else { 0 }
 }
 
-// Of the syllables before `end`, those that don't fill the first `filled` beats go unsung.
-proof fn unsung_in_prefix(line: [Syllable], beats: [Beat], sung: [Int], filled: Int, end: Int) {
-  require is_setting(line, beats.size, sung), 0 <= filled <= sung.size, 0 <= end <= line.size
+// Of the syllables before `end`, those that don't fill the first `filled` places go unsung.
+proof fn unsung_in_prefix(line: [Syllable], sung: [Int], filled: Int, end: Int) {
+  require is_setting(line, sung.size, sung), 0 <= filled <= sung.size, 0 <= end <= line.size
   require every at in 0..sung.size { (sung[at] < end) == (at < filled) }
   decreases end
   claim range_list(0, end).count(position => not sung.has(position)) == end - filled
 
   if end > 0 {
     if filled > 0 and sung[filled - 1] == end - 1 {
-      unsung_in_prefix(line, beats, sung, filled - 1, end - 1)
+      unsung_in_prefix(line, sung, filled - 1, end - 1)
     } else {
-      unsung_in_prefix(line, beats, sung, filled, end - 1)
+      unsung_in_prefix(line, sung, filled, end - 1)
     }
   }
 }
@@ -103,7 +118,7 @@ spec fn must_sing(line: [Syllable], beats: [Beat], position: Int, at: Int) -> Bo
 // Every prefix of a best setting is a best one too.
 proof fn best_prefix(line: [Syllable], beats: [Beat], sung: [Int], filled: Int, end: Int) {
   require is_setting(line, beats.size, sung), 0 <= filled <= sung.size, 0 <= end <= line.size
-  require awkward_count(line, beats, sung) <= fewest_awkward(line, beats)
+  require straight_awkward(line, beats, sung) <= fewest_straight(line, beats)
   require every at in 0..sung.size { (sung[at] < end) == (at < filled) }
   decreases line.size - end
   claim prefix_cost(line, beats, filled, end - filled) is some(cost)
@@ -125,7 +140,7 @@ proof fn no_earlier_from(line: [Syllable], beats: [Beat], sung: [Int], other: [I
     is_setting(line, beats.size, other),
     0 <= at <= sung.size
   require every each in 0..sung.size { must_sing(line, beats, sung[each], each) }
-  require awkward_count(line, beats, other) <= fewest_awkward(line, beats)
+  require straight_awkward(line, beats, other) <= fewest_straight(line, beats)
   decreases sung.size - at
   claim every each in at..sung.size { sung[each] <= other[each] }
 
@@ -138,18 +153,20 @@ proof fn no_earlier_from(line: [Syllable], beats: [Beat], sung: [Int], other: [I
   }
 }
 
-proof fn eager_drops_are_latest(line: [Syllable], beats: [Beat], sung: [Int]) {
-  require is_setting(line, beats.size, sung),
-    awkward_count(line, beats, sung) == fewest_awkward(line, beats)
-  require every at in 0..sung.size { must_sing(line, beats, sung[at], at) }
-  claim drops_latest(line, beats, sung)
+proof fn eager_drops_are_latest(line: [Syllable], phrase: Phrase, sung: [Int]) {
+  require not phrase.has_steps(), is_setting(line, phrase.length(), sung)
+  require straight_awkward(line, phrase.beats, sung) == fewest_straight(line, phrase.beats)
+  require every at in 0..sung.size { must_sing(line, phrase.beats, sung[at], at) }
+  claim drops_latest(line, phrase, sung)
 
+  straight_counts(line, phrase, sung)
   prove every other: List<Int> {
-    if is_setting(line, beats.size, other)
-        and awkward_count(line, beats, other) <= awkward_count(line, beats, sung) {
+    if is_setting(line, phrase.length(), other)
+        and awkward_count(line, phrase, other) <= awkward_count(line, phrase, sung) {
       every at in 0..sung.size { sung[at] <= other[at] }
     }
   } by {
-    no_earlier_from(line, beats, sung, other, 0)
+    straight_counts(line, phrase, other)
+    no_earlier_from(line, phrase.beats, sung, other, 0)
   }
 }
