@@ -127,23 +127,32 @@ nothing of a request that runs out of memory or time.
 **Reading a tune** (src/tunes.stet), once a library has split it at its spaces:
 - It's accepted exactly when it follows the notation and its limits. Phrases are played in the order
   written, those between repeat signs twice, and each has its written beats and sings the right line.
-- Its meter has each line's length when it's first sung, and says whether any is sung again.
+- A phrase's words start at the first syllable, and go on by one at each beat. They go back only at a
+  written step, by just its number, and skip none. Its length is its beats less those numbers.
+- Its meter has each line's length when it's first sung, and says whether any line is sung again or
+  any phrase has a step.
 
-**The ranking** (src/matching.stet and src/underlay.stet), up to the list that MATCH prints from:
+**The ranking** (src/matching.stet, underlay.stet and stepping.stet), up to the list that MATCH prints:
 - It has a tune of the book exactly when every verse fits it: the verse has the tune's number of
-  lines, and each phrase has a syllable for every beat and a beat for every required syllable.
-- Each beat gets one syllable, in the line's order. Only optional syllables are dropped, and no line
-  goes unsung.
-- A tune's awkward and dropped counts are the totals over all its phrases in all verses. No other
-  choice of syllables to drop is less awkward, and none that's as good gives a beat an earlier one.
-- Tunes are in order of their awkward counts, then their dropped counts, and then their ids.
+  lines, and each line can be brought to its phrase's length by dropping optional syllables.
+- Each beat gets one syllable, in the line's order but for the steps. Only optional syllables are
+  dropped, and no line goes unsung.
+- A tune's split, awkward and dropped counts are the totals over all its phrases in all verses. A
+  phrase has no split exactly when no word is broken off, or taken up partway through.
+- No other choice of syllables to drop has fewer splits, or as few and is less awkward. Of equally good
+  choices, it's the one that drops later syllables, going by the last that only one of them drops.
+  In a phrase without steps, none that's as good gives any beat an earlier syllable.
+- Tunes are in order of their splits, then their awkward counts, their dropped counts and their ids.
+  So none that splits a word is above one that doesn't.
 
 **An audition** (src/audition.stet), up to the reply, but for the lining up of its columns:
 - A verse is printed exactly when the text has it and every verse fits the tune.
 - Every phrase is printed in the order that it's sung. Its heading gives the line, says if it's
   sung again, and names just the syllables that are dropped.
-- Each column has a beat and the syllable that's sung to it, with a hyphen exactly when the next one
-  sung is of the same word, and a flag exactly when it's awkward.
+- Each beat has a column with the syllable that's sung to it, with a hyphen exactly when the line's
+  next kept syllable is of the same word, and a `!` exactly when it's awkward.
+- Each step has a column between its two beats, with its mark, no syllable, and an `x` exactly when
+  it splits a word. There are no other columns.
 
 **A plain ADOPT** (src/session.stet), which compares fingerprints made by SHA-256:
 - An audition keeps the fingerprints of the text and the tune that it printed. A plain ADOPT gets
@@ -165,12 +174,13 @@ nothing of a request that runs out of memory or time.
 - Reading requests, and passing them to the code above: commands, ids and titles, and which text,
   tune and verse an editor has chosen. Drawn sessions of two editors are compared with a plain model.
 - Lining up an audition's columns, which a library does. Drawn verses are read back from the page,
-  with both kinds of repeat, and with wide and combining characters.
+  with steps and both kinds of repeat, and with wide and combining characters.
 - Printing a ranking, the lists of texts and tunes, a meter's label, each reply's first line and the
   reasons for refusals.
 - The order of the indexes, on drawn names with any case, accents, punctuation and numbers.
 - That the limits are the numbers given above. The claims take them from the code.
 - That unfinished uploads, open auditions or a book that fills the memory don't shut editors out
   (test/short_of_memory.py).
-- Editors who act at once, the connection's limits, and a full book (test/largest.py).
+- Editors who act at once, the connection's limits, and a full book (test/largest.py and
+  test/largest_with_steps.py).
 - That a confirmed change survives a crash, a power failure or a bad disk, for each kind of change.

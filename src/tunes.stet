@@ -223,6 +223,7 @@ spec fn is_sung_as(phrase: Phrase, symbols: [u8]) -> Bool {
   marks = marks_in(symbols)
   are_beats_of(phrase.beats, beats_in(symbols))
     and marks.size == phrase.beats.size + 1
+    and phrase.length() == phrase.beats.size - marks.sum(mark => step_of(mark) else 0)
     and phrase.has_steps() == (any mark in marks { mark.size > 0 })
     and every at in 0..phrase.beats.size {
       phrase.place(at) == place_of(marks, at) and step_of(marks[at]) == phrase.step_before(at)

@@ -135,6 +135,25 @@ pub proof fn spare_syllables_go_unsung(line: [Syllable], length: Int, sung: [Int
   unsung_in_prefix(line, sung, length, line.size)
 }
 
+// No split is reported exactly when the singers never break off a word that they've begun, or come
+// in partway through one.
+pub proof fn splits_are_broken_words(line: [Syllable], phrase: Phrase, sung: [Int]) {
+  require is_setting(line, phrase.length(), sung)
+  claim (split_count(line, phrase, sung) == 0) == every at in 1..phrase.beats.size {
+    (last, next) = (phrase.place(at - 1), phrase.place(at))
+    next == last + 1
+      or (not are_of_one_word(line, sung, last, last + 1)
+        and not are_of_one_word(line, sung, next - 1, next))
+  }
+}
+
+spec fn are_of_one_word(line: [Syllable], sung: [Int], first: Int, second: Int) -> Bool {
+  sung.get(first) is some(start)
+    and sung.get(second) is some(end)
+    and 0 <= start <= end <= line.size
+    and line[start..end].count(syllable => syllable.ends_word) == 0
+}
+
 // It's a setting, and its counts are its own.
 pub spec fn is_counted(line: [Syllable], phrase: Phrase, setting: Setting) -> Bool {
   is_setting(line, phrase.length(), setting.sung)
