@@ -121,8 +121,6 @@ fn lay_out(line: Line, phrase: Phrase, sung: [Int]) -> List<Column> {
 
   var columns = List<Column>()
   for at, beat in phrase.beats {
-    invariant shows(columns, line, phrase, sung, at)
-
     (place, back) = (phrase.place(at), phrase.step_before(at))
     if back > 0 {
       is_split = word_goes_on(line, sung, place + back - 1) or word_goes_on(line, sung, place - 1)

@@ -55,8 +55,6 @@ pub fn set_line(line: Line, phrase: Phrase) -> Setting? {
 
   var known = Rows()
   cost = find_row(edit known, line, phrase, length, [0; max_beats + 1])[line.size - length]
-  prove as_ints([u8(0); max_beats + 1]) == no_stakes()
-  prove cost == least_cost(line, phrase)
   proof cost_exists(line, phrase)
   if cost >= impossible { return none }
   proof best_is_best(line, phrase, best(line, phrase))
@@ -93,11 +91,6 @@ fn first_row(line: Line) -> Row {
   var row: Row = [impossible; max_syllables + 1]
   row[0] = 0
   for position, syllable in line {
-    invariant can_drop_all(line, position)
-    invariant every end in 0..line.size + 1 {
-      row[end] == if end <= position { 0 } else { impossible }
-    }
-
     if not syllable.is_optional { break }
     row[position + 1] = 0
   }

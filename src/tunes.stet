@@ -54,8 +54,6 @@ pub proof fn every_place_is_sung(phrase: Phrase, place: Int) {
     phrase.step_before(at) >= 0
       and phrase.place(at) == phrase.place(at - 1) + 1 - phrase.step_before(at)
   }
-
-  place_is_reached(phrase, place, phrase.beats.size - 1)
 }
 
 // The phrases are in the order that they're sung, with all repeats written out. They sing every
@@ -400,9 +398,6 @@ fn parse_places(marks: [[u8]]) -> List<u8> {
       step_of(marks[done]) is not none and places[done] == place_of(marks, done)
     }
 
-    invariant if at > 0 { next == places[at - 1] + 1 }
-
-    proof place_follows(marks, at)
     back = parse_step(mark)
       else fail refusal(:notation, "has something other than one step, such as <2, between beats")
     if back > next {

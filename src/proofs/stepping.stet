@@ -187,30 +187,10 @@ proof fn prefix_cost_is_least(
     is_joined = is_open and not line[end - 1].ends_word
     if sung[sung.size - 1] == end - 1 {
       earlier = stakes_before(phrase, sung.size, is_joined, stakes)
-      prove no_word_ends(line, end - 1, end) == not line[end - 1].ends_word
       prefix_cost_is_least(line, phrase, sung[..sung.size - 1], end - 1, true, earlier)
     } else {
-      dropping_is_free(line, phrase, sung, end, is_open, stakes)
       prefix_cost_is_least(line, phrase, sung, end - 1, is_joined, stakes)
     }
-  }
-}
-
-proof fn dropping_is_free(
-  line: [Syllable],
-  phrase: Phrase,
-  sung: [Int],
-  end: Int,
-  is_open: Bool,
-  stakes: [Int],
-) {
-  require 0 < end <= line.size, are_before(sung, end - 1)
-  claim choice_cost(line, phrase, sung, end, is_open, stakes)
-    == choice_cost(line, phrase, sung, end - 1, is_open and not line[end - 1].ends_word, stakes)
-
-  if sung.last() is some(last) {
-    prove no_word_ends(line, last, end)
-      == (no_word_ends(line, last, end - 1) and not line[end - 1].ends_word)
   }
 }
 
@@ -263,13 +243,10 @@ proof fn prefix_cost_is_reached(
         and prefix_cost(line, phrase, filled, end - 1, is_joined, stakes)
           == prefix_cost(line, phrase, filled, end, is_open, stakes) {
       prefix_cost_is_reached(line, phrase, filled, end - 1, is_joined, stakes, sung)
-      dropping_is_free(line, phrase, sung, end, is_open, stakes)
     } else {
       earlier = stakes_before(phrase, filled, is_joined, stakes)
       rest = best_choice(line, phrase, filled - 1, end - 1, true, earlier)
       prefix_cost_is_reached(line, phrase, filled - 1, end - 1, true, earlier, rest)
-      prove sung == rest + [end - 1] and sung[..sung.size - 1] == rest
-      prove no_word_ends(line, end - 1, end) == not line[end - 1].ends_word
     }
   }
 }
@@ -417,20 +394,14 @@ proof fn prefix_adds_up(line: Line, phrase: Phrase, sung: [Int], filled: Int, en
     last = sung[filled - 1]
     is_joined = no_word_ends(line, last, end)
     stakes = stakes_at(line, phrase, sung, filled)
-    prove is_in_word(line, sung, filled) == (is_joined and filled != phrase.length())
     prefix_adds_up(line, phrase, sung, filled - 1, last)
     stakes_grow(line, phrase, sung, filled, is_joined)
     splits_grow(line, phrase, sung, filled, beats)
     awkward_grows(line, phrase, sung, filled - 1, beats)
-    prove sung[..filled][..filled - 1] == sung[..filled - 1]
-    prove stakes[filled] == stake(line, phrase, sung, filled, filled, beats)
     prove splits_at(phrase, filled, is_joined, stakes)
       == splits_up_to(line, phrase, sung, filled, beats)
         - splits_up_to(line, phrase, sung, filled - 1, beats)
     prove weight(sung[..filled]) == weight(sung[..filled - 1]) + bit(last)
-  } else {
-    prove splits_up_to(line, phrase, sung, 0, beats) == 0
-    prove awkward_up_to(line, phrase, sung, 0, beats) == 0
   }
 }
 

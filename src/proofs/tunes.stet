@@ -1,4 +1,4 @@
-// What's true partway through playing a tune's repeats, or singing a phrase.
+// What's true partway through playing a tune's repeats, and of the marks between a phrase's beats.
 part of tunes
 
 // The words before `at` have been played, and the rest can be played by themselves.
@@ -20,14 +20,6 @@ spec fn is_in_repeat(words: [[u8]], at: Int, before: [[u8]], passage: [[u8]]) ->
     and words[opening + 1..at] == passage
     and (every word in passage { not is_sign(word) })
     and is_played_to(words, opening, before)
-}
-
-proof fn place_is_reached(phrase: Phrase, place: Int, last: Int) {
-  require 0 <= last < phrase.beats.size, 0 <= place <= phrase.place(last)
-  decreases last
-  claim any at in 0..last + 1 { phrase.place(at) == place }
-
-  if place < phrase.place(last) { place_is_reached(phrase, place, last - 1) }
 }
 
 proof fn marks_are_the_rest(symbols: [u8]) {
