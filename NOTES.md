@@ -2,8 +2,8 @@
 
 ## Open questions
 - **Which choice drops "later syllables" when each drops one that's later than one of the other's?**
-  With steps, dropping the first and the fourth can tie with dropping the second and the third. The
-  line is read from its end, as it always was, so the choice that drops the fourth is taken.
+  Rarely, with steps, dropping the second and the sixth ties with dropping the fourth and the fifth.
+  The choice is made from the line's end, as it always was, so the one that drops the sixth is taken.
 - **What if a file ends in END and a space, with no line ending?** The next file's heading then
   makes the line `END TEXT b Second`. Its first word is neither TEXT nor ENDTEXT, so the two texts
   are merged and get `OK`. That line could be refused too.

@@ -31,6 +31,12 @@ test "a split is avoided even at the cost of awkward stresses" {
   expect setting("(O) *pow-(er) *come", "/<1/./") == Setting { sung: [0, 1, 3], awkward: 3 }
 }
 
+// Dropping (d) and (e) is just as good, and would give the second place an earlier syllable.
+test "a tie goes by the last syllable that only one of the choices drops" {
+  expect setting("a-(~b) (~c)-(*d)-(~e) (*f)", "/<1///<1..")
+    == Setting { sung: [0, 2, 3, 4], awkward: 3, splits: 1 }
+}
+
 test "the longest line can be set" {
   expect setting("(la) ".repeat(23) + "(la)", "/<1".repeat(23) + "/")
     == Setting { sung: [0], awkward: 24 }
