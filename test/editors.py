@@ -19,11 +19,17 @@ class Editor:
     def __init__(self):
         self.file = socket.create_connection(("127.0.0.1", PORT), timeout=300).makefile("rw")
 
-    def ask(self, request, expected="OK "):
-        """Returns the lines of the reply, whose status has to begin as expected."""
+    def send(self, request):
         self.file.write(request + "\n")
         self.file.flush()
-        lines = list(iter(lambda: self.file.readline().rstrip("\n"), ""))
+
+    def read_reply(self):
+        return list(iter(lambda: self.file.readline().rstrip("\n"), ""))
+
+    def ask(self, request, expected="OK "):
+        """Returns the lines of the reply, whose status has to begin as expected."""
+        self.send(request)
+        lines = self.read_reply()
         assert lines and lines[0].startswith(expected), (request[:60], lines[:1])
         return lines
 

@@ -9,6 +9,7 @@ from editors import Editor, start
 
 MEMORY = "128M"
 MAX_UPLOAD_SIZE = 32_768
+NO_ROOM = "ERR full the server hasn't the memory for more"
 
 
 @contextmanager
@@ -53,6 +54,28 @@ def check_open_auditions():
         listeners[0].ask("ADOPT")
 
 
+def check_uploads_that_end_at_once():
+    """Far more large texts arrive than fit. Each is saved or refused, and no editor is cut off."""
+    words = (("a " * 24 + "\n") * 24 + "\n") * 27
+    with small_server("at-once"):
+        typists = [Editor() for _ in range(480)]
+        for number, typist in enumerate(typists):
+            typist.send(f"TEXT {number} T\n{words}")
+        for typist in typists:
+            typist.send("END")
+
+        saved = 0
+        for number, typist in enumerate(typists):
+            [status] = typist.read_reply()
+            assert status in [f"OK text {number}: 27 verses", NO_ROOM], status
+            saved += status != NO_ROOM
+        assert 0 < saved < len(typists), saved
+
+        for typist in typists:
+            typist.ask("QUIT")
+        Editor().ask("TEXTS", f"OK {saved} texts")
+
+
 def check_book_that_fills_memory(editors, verses):
     """However it was filled, the book can still be read and corrected, even after a restart."""
     words = (("a " * 24 + "\n") * 24 + "\n") * verses
@@ -80,7 +103,7 @@ def check_book_that_fills_memory(editors, verses):
         with ThreadPoolExecutor(editors) as pool:
             counts, refusals = zip(*pool.map(supply_until_full, range(editors)))
         check_reads()
-        assert set(refusals) == {"ERR full the server hasn't the memory for more"}, refusals
+        assert set(refusals) == {NO_ROOM}, refusals
 
         # At about 28 KB a verse, this is a quarter of the memory.
         assert sum(counts) * verses > 1_150, counts
@@ -98,5 +121,6 @@ def check_book_that_fills_memory(editors, verses):
 for size in [0, 1, 3, 15, 127, 1_024]:
     check_unfinished_uploads("a" * size)
 check_open_auditions()
+check_uploads_that_end_at_once()
 for editors, verses in itertools.product([1, 100], [1, 27]):
     check_book_that_fills_memory(editors, verses)
