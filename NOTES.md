@@ -69,5 +69,7 @@
   ADOPT uses the new one, and checks the fit again.
 - A plain ADOPT compares the whole text and tune as they were read, titles included. So typing one
   again with other spacing is no change. If one is gone and the other changed, it's `ERR missing`.
+- An upload that's refused for lack of memory leaves the connection open. That can happen a little
+  before the book is full, while many other uploads are waiting their turn.
 - Each reply is sent as soon as it's ready, even if more requests have arrived.
 - A connection is closed after two idle hours, or if a request takes half an hour to arrive.

@@ -179,8 +179,8 @@ nothing of a request that runs out of memory or time.
   reasons for refusals.
 - The order of the indexes, on drawn names with any case, accents, punctuation and numbers.
 - That the limits are the numbers given above. The claims take them from the code.
-- That unfinished uploads, open auditions or a book that fills the memory don't shut editors out
-  (test/short_of_memory.py).
+- That unfinished uploads, many that end at once, open auditions or a book that fills the memory
+  don't shut editors out (test/short_of_memory.py).
 - Editors who act at once, the connection's limits, and a full book (test/largest.py and
   test/largest_with_steps.py).
 - That a confirmed change survives a crash, a power failure or a bad disk, for each kind of change.

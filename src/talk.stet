@@ -65,12 +65,12 @@ fn read_request(edit connection: listener.Connection, command: Command, line: [u
 }
 
 // The book stops growing while there's still the memory to read it. The reservation makes uploads
-// take turns near that point, or many could pass the test before any of them was saved.
+// take turns near that point, or many could pass the test before any of them was saved. It fails if
+// the uploads in line hold the memory themselves, and refusing this one then makes room for them.
 fn require_room_to_grow(edit connection: listener.Connection) {
-  connection.reserve_memory(upload_memory)
-  if not config.has_memory_for_growth(whole_book_memory) {
-    fail refusal(:full, "the server hasn't the memory for more")
-  }
+  no_room = refusal(:full, "the server hasn't the memory for more")
+  connection.reserve_memory(upload_memory) catch :full { fail no_room }
+  if not config.has_memory_for_growth(whole_book_memory) { fail no_room }
 }
 
 // The lines are kept in one piece, since a list of short ones would take far more memory than
