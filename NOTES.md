@@ -1,12 +1,13 @@
 # Notes
 
 ## Open questions
-- **Which choice drops "later syllables" when each drops one that's later than one of the other's?**
-  Rarely, with steps, dropping the second and the sixth ties with dropping the fourth and the fifth.
-  The choice is made from the line's end, as it always was, so the one that drops the sixth is taken.
-- **What if a file ends in END and a space, with no line ending?** The next file's heading then
-  makes the line `END TEXT b Second`. Its first word is neither TEXT nor ENDTEXT, so the two texts
-  are merged and get `OK`. That line could be refused too.
+- **What if a correction no longer fits one of its pairings?** The ticket says that the new version
+  takes the old one's place and its pairings stay, but every pairing has to be singable (rule 5), and
+  none may be lost (rule 14). So it gets `ERR misfit`, which names the pairing, and nothing changes.
+  To change the meter of a text and its tune together, WITHDRAW that pairing first.
+- **May a line of verse begin with "Correct text"?** After a forgotten END, `CORRECT TEXT` would merge
+  two texts (rule 9), so such a line is refused as one that begins with `TEXT` is. Any other line that
+  begins with "Correct" is still verse, so a CORRECT that also leaves out the word TEXT isn't noticed.
 
 ## Rules that must always hold
 1. I'm offered a tune only if every verse of my text fits it, and I'm offered every tune that does.
@@ -28,6 +29,8 @@
     or without soft hyphens.
 12. Every split in every verse is counted in MATCH and flagged in the audition, and nothing else is.
 13. No tune that splits a word of my text is ranked above one that doesn't.
+14. A correction changes only the text or tune that I name, and neither adds nor loses a pairing.
+15. A correction that's refused leaves the book just as it was.
 
 ## Other rules
 - The tune marks the repeats, even of part of a line, and a marked repeat is always taken.
@@ -53,7 +56,8 @@
   up to 200 bytes.
 - A forgotten END is reported before any other fault in a text's verses. The one refusal covers all
   that was sent up to the next END, so both texts have to be sent again. A byte-order mark on the
-  second TEXT doesn't hide it, and an END that runs into that TEXT, as ENDTEXT, counts as forgotten.
+  second TEXT doesn't hide it. An END that runs into the next heading counts as forgotten, as in
+  ENDTEXT, END TEXT, ENDCORRECT TEXT and END CORRECT TEXT.
 - Any Unicode space, such as a tab or a no-break space, counts as a space everywhere.
 - In a text, `*`, `~`, `-` and parentheses are always marks. Every syllable needs a letter, so verse
   numbers and punctuation that stands alone are refused.
@@ -64,12 +68,15 @@
   quotes a word with plain hyphens and no soft ones.
 - The limits on a line's and an upload's bytes count all that's sent, even what's then ignored.
 - A saved text stays as it was read, and so do its pairings, even if it has two words in one
-  syllable. To have it read afresh, WITHDRAW its pairings, REMOVE it and supply it again.
-- A selection is by id. If another editor replaces the text or the tune, any request but a plain
-  ADOPT uses the new one, and checks the fit again.
+  syllable. To have it read afresh, CORRECT it.
+- If a correction would spoil several pairings, its refusal names the first by id. More awkward
+  stresses, drops or splits don't stop one.
+- A selection is by id. If any editor corrects or replaces the text or the tune, any request but a
+  plain ADOPT uses the new one, and checks the fit again.
 - A plain ADOPT compares the whole text and tune as they were read, titles included. So typing one
   again with other spacing is no change. If one is gone and the other changed, it's `ERR missing`.
 - An upload that's refused for lack of memory leaves the connection open. That can happen a little
-  before the book is full, while many other uploads are waiting their turn.
+  before the book is full, while many other uploads are waiting their turn. A correction is
+  refused then too, since it may be larger than what it replaces.
 - Each reply is sent as soon as it's ready, even if more requests have arrived.
 - A connection is closed after two idle hours, or if a request takes half an hour to arrive.
