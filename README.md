@@ -102,7 +102,8 @@ Three words need a mark or punctuation to be sung, as in `*End` or `Text,`. In a
 - A line that's just "End" ends the upload, and the lines after it are taken for commands.
 - A line of verse whose first word is just "Text" is taken for the next text, after a forgotten `END`.
   The upload gets `ERR notation`, and none of it is saved.
-- So is one whose first word is just "Endtext", as when a file's last line has no line ending.
+- So is one that begins with just "Endtext" or "End text", as when a file's last line has no line
+  ending.
 
 The server needs at least 128 MB, and uses up to the machine's memory, or `STET_MEMORY` if that's set
 (as in `STET_MEMORY=2G`). It keeps enough free to read the book, so where memory is short, an upload

@@ -80,11 +80,10 @@ fn is_heading(line: Text) -> Bool {
   claim result == notation.is_heading(notation.chars_of(line))
 
   chars = chars_of(line).filter(c => c != '\u{feff}')  // The next file may have a byte-order mark.
-  word = split_words(chars).first() else return false
+  words = split_words(chars).first_items(2).map(word => Text.from_chars(word).lower_ascii())
 
-  // If a file's last line has no line ending, its END runs into the next file's first word.
-  word is ['T' | 't', 'E' | 'e', 'X' | 'x', 'T' | 't']
-    | ['E' | 'e', 'N' | 'n', 'D' | 'd', 'T' | 't', 'E' | 'e', 'X' | 'x', 'T' | 't']
+  // If a file's last line has no line ending, its END runs into the next file's first line.
+  words is ["text", ..] | ["endtext", ..] | ["end", "text", ..]
 }
 
 fn parse_verse(written: [Text], number: Int) -> Verse {

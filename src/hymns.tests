@@ -84,6 +84,20 @@ test "an END that runs into the next text's heading is refused in the same way" 
     == "verse 1 line 2: END is missing before this TEXT"
 }
 
+test "so is an END with a space between it and the next text's heading" {
+  (end, text) = each(("END", "TEXT"), ("end", "text"), ("End", "tExT"))
+  between = each(" ", " \t", "\u{a0}", " \u{feff}", "\u{ad} \u{ad}")
+  rest = each("", " b Second")
+  expect problem("a*men\n {end}{between}{text}{rest}\nla")
+    == "verse 1 line 2: END is missing before this TEXT"
+}
+
+test "the words end and text are sung unless they're the first two, and bare" {
+  expect problem(
+    each("End *all *strife", "*End text", "End *text", "End, text", "End texts", "My end text")
+  ) == "none"
+}
+
 test "the word endtext is sung if it has a mark or punctuation, or isn't first" {
   expect problem(each("*Endtext", "ENDTEXT, me", "End-text", "Endtexts", "My endtext")) == "none"
 }

@@ -224,11 +224,12 @@ test "a text whose END is forgotten is refused, along with the next one" {
 }
 
 test "a text whose END runs into the next one's heading is refused, along with that one" {
-  mark = each("", "\u{feff}")
+  between = each("", "\u{feff}", " ", " \u{feff}")
   with_server(() => {
-    expect ask("ann", "TEXT a First\na-*men\nEND{mark}TEXT b Second\n*shel-ter\nEND")
+    expect ask("ann", "TEXT a First\na-*men\nEND{between}TEXT b Second\n*shel-ter\nEND")
       == "ERR notation verse 1 line 2: END is missing before this TEXT"
     expect ask("ann", "TEXTS") == "OK 0 texts"
+    expect ask("ann", "TEXT c Third\nEnd *all *strife\nEND") == "OK text c: 1 verse"
   })
 }
 

@@ -141,9 +141,14 @@ pub spec fn verses_in(lines: [Text]) -> List<List<Text>> {
 // Such a line begins another text, and so is never a line of this one. If it's the first of a file,
 // it may have a byte-order mark, and the END of the file before it may have run into it.
 pub spec fn is_heading(line: [Char]) -> Bool {
-  words_in(line.filter(c => c != '\u{feff}')).first() is some(word)
-    and (word is ['T' | 't', 'E' | 'e', 'X' | 'x', 'T' | 't']
-      or word is ['E' | 'e', 'N' | 'n', 'D' | 'd', 'T' | 't', 'E' | 'e', 'X' | 'x', 'T' | 't'])
+  words = words_in(line.filter(c => c != '\u{feff}'))
+  word_is(words, 0, "text")
+    or word_is(words, 0, "endtext")
+    or (word_is(words, 0, "end") and word_is(words, 1, "text"))
+}
+
+spec fn word_is(words: [[Char]], at: Int, lower: Str) -> Bool {
+  words.get(at) is some(word) and Text.from_chars(word).lower_ascii() == lower
 }
 
 pub spec fn is_text(lines: [Text]) -> Bool {
