@@ -190,8 +190,8 @@ pub fn Book.withdraw(edit self, text: Id, tune: Id) {
 fn Book.can_sing(self, text: Id, tune: Id) -> Bool {
   claim result == @text_fits(text, tune)
 
-  _ = matching.score(@hymn(text), @tune(tune)) catch _ { return false }
-  true
+  music = @tunes.get(tune) else return false
+  @texts.read(text, words => matching.can_sing(words, music)) else false
 }
 
 pub fn Book.pairing_count(self) -> Size { @pairings.size() }

@@ -54,6 +54,17 @@ pub data Misfit { reason: Text }
 
 pub data Score { awkward: Int, dropped: Int, splits: Int }
 
+// This only counts syllables. A score also chooses which to drop, which can take far longer.
+pub fn can_sing(hymn: Hymn, tune: Tune) -> Bool {
+  claim result == fits(hymn, tune)
+
+  hymn.verses.all(verse => {
+    verse.size == tune.line_count and tune.phrases.all(phrase => {
+      count_required(verse[phrase.line]) <= phrase.length() <= verse[phrase.line].size
+    })
+  })
+}
+
 // Returns a setting for each of the tune's phrases.
 pub fn set_verse(verse: Verse, tune: Tune) -> List<Setting> fails Misfit {
   claim succeeds == verse_fits(verse, tune)
@@ -109,8 +120,10 @@ pub spec fn are_settings(settings: [Setting], verse: [Line], tune: Tune) -> Bool
   }
 }
 
+fn count_required(line: Line) -> Size { line.count(syllable => not syllable.is_optional) }
+
 fn count_syllables(line: Line) -> Text {
-  required = line.count(syllable => not syllable.is_optional)
+  required = count_required(line)
   most = line.size.with_noun("syllable", "syllables")
   if required == line.size { most } else { "{required} to {most}" }
 }

@@ -93,5 +93,6 @@ test "scores agree with the model" (has_repeat: Bool) {
     music = tune("{random_phrase()} {random_phrase()} {repeat}")
     awkward = rank(words, [("t", music)]).first()?.score.awkward
     expect awkward == model_awkward(words, music)
+    expect can_sing(words, music) == (awkward is not none)
   }
 }
