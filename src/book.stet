@@ -45,16 +45,16 @@ pub Book is saved_state.Stored {
     kept_fit = tx.keeps_rule("every verse of an adopted text fits its tune", pairings_fit)
     proved require kept_fit
 
-    texts_stay = after.texts.all_changes(before.texts, (id, previous, _) => {
-      previous is none or after.pairings.count_under(id) == 0
+    texts_fit = after.texts.all_changes(before.texts, (text, previous, _) => {
+      previous is none or after.tunes_for(text).all(tune => after.can_sing(text, tune))
     })
 
-    tunes_stay = after.tunes.all_changes(before.tunes, (id, previous, _) => {
-      previous is none or after.pairings.count_by(it => it.tune, id) == 0
+    tunes_fit = after.tunes.all_changes(before.tunes, (tune, previous, _) => {
+      previous is none or after.texts_sung_to(tune).all(text => after.can_sing(text, tune))
     })
 
     kept_adopted =
-      tx.keeps_rule("an adopted text or tune isn't changed or removed", texts_stay and tunes_stay)
+      tx.keeps_rule("an adopted text or tune stays, and still fits", texts_fit and tunes_fit)
     proved require kept_adopted
 
     // The rules only look at the rows that changed. This says that they're enough.
@@ -107,6 +107,24 @@ pub fn Book.add_text(edit self, id: Id, hymn: Hymn) {
   @texts.insert(id, hymn)
 }
 
+pub fn Book.correct_text(edit self, id: Id, hymn: Hymn) {
+  claim succeeds
+    == old (@texts.row(id) is not none and every tune: Id {
+      if @has_pairing(id, tune) {
+        @tunes.row(tune) is some(music) and matching.fits(hymn, music)
+      }
+    })
+
+  claim if succeeds { @texts.row(id) == hymn }
+  claim if fails { identical(self, old self) }
+  claim @texts.differs_only_at(old @texts, id)
+  claim identical(@tunes, old @tunes) and identical(@pairings, old @pairings)
+
+  if not @texts.has(id) { fail refusal(:missing, "there's no text {id}") }
+  for tune in @tunes_for(id) { require_still_fits(id, hymn, tune, @tune(tune)) }
+  @texts.put(id, hymn)
+}
+
 pub fn Book.remove_text(edit self, id: Id) {
   claim succeeds
     == old (@texts.row(id) is not none and every tune: Id { not @has_pairing(id, tune) })
@@ -137,6 +155,28 @@ pub fn Book.add_tune(edit self, id: Id, tune: Tune) {
   if @tunes.has(id) { fail refusal(:exists, "there's already a tune {id}") }
   if @tunes.size() >= max_tunes { fail refusal(:full, "there are already {max_tunes} tunes") }
   @tunes.insert(id, tune)
+}
+
+pub fn Book.correct_tune(edit self, id: Id, tune: Tune) {
+  claim succeeds
+    == old (@tunes.row(id) is not none and every text: Id {
+      if @has_pairing(text, id) {
+        @texts.row(text) is some(words) and matching.fits(words, tune)
+      }
+    })
+
+  claim if succeeds { @tunes.row(id) == tune }
+  claim if fails { identical(self, old self) }
+  claim @tunes.differs_only_at(old @tunes, id)
+  claim identical(@texts, old @texts) and identical(@pairings, old @pairings)
+
+  if not @tunes.has(id) { fail refusal(:missing, "there's no tune {id}") }
+  for text in @texts_sung_to(id) {
+    @texts.read(text, words => require_still_fits(text, words, id, tune))
+      else panic("a pairing's text is never removed")
+  }
+
+  @tunes.put(id, tune)
 }
 
 pub fn Book.remove_tune(edit self, id: Id) {
@@ -194,7 +234,25 @@ fn Book.can_sing(self, text: Id, tune: Id) -> Bool {
   @texts.read(text, words => matching.can_sing(words, music)) else false
 }
 
+// A correction may neither lose a pairing nor leave one that can't be sung.
+fn require_still_fits(text: Id, words: Hymn, tune: Id, music: Tune) {
+  claim succeeds == matching.fits(words, music)
+
+  if matching.can_sing(words, music) { return }
+
+  // Scoring is slow, so it's only used to get the reason.
+  _ = matching.score(words, music) catch Misfit(misfit) {
+    fail refusal(:misfit, "{text} is sung to {tune}, and would no longer fit: {misfit.reason}")
+  }
+}
+
 pub fn Book.pairing_count(self) -> Size { @pairings.size() }
+
+fn Book.tunes_for(self, text: Id) -> List<Id> {
+  claim every tune: Id { result.has(tune) == @has_pairing(text, tune) }
+
+  @pairings.all().under(text).keys().map(key => key.1)
+}
 
 pub fn Book.texts_sung_to(self, tune: Id) -> List<Id> {
   claim every text: Id { result.has(text) == @has_pairing(text, tune) }
