@@ -33,6 +33,7 @@ Among the replies are these. Beats are `/` (strong) and `.` (weak), and `!` flag
 |-|-|
 | `TEXT id title` | Supplies a text. Its verses follow, with blank lines between them, and then `END` |
 | `TUNE id name` | Supplies a tune. Its phrases follow, and then `END` |
+| `CORRECT TEXT id title`, `CORRECT TUNE id name` | Replaces one, and keeps its pairings. The whole new version follows, and then `END` |
 | `TEXTS`, `TUNES` | Lists what has been supplied |
 | `SELECT text` | Chooses the text that this connection works on |
 | `MATCH [count]` | Ranks the tunes that fit every verse of it, or just the best few |
@@ -41,11 +42,14 @@ Among the replies are these. Beats are `/` (strong) and `.` (weak), and `!` flag
 | `ADOPT [tune]` | Puts the text in the book with this tune, or with the one being auditioned |
 | `INDEX TUNE`, `INDEX METER` | Prints an index of the book |
 | `WITHDRAW text tune` | Takes a pairing out of the book |
-| `REMOVE TEXT id`, `REMOVE TUNE id` | Removes one that's in no pairing, so that it can be corrected |
+| `REMOVE TEXT id`, `REMOVE TUNE id` | Removes one that's in no pairing |
 | `HELP`, `QUIT` | Lists the commands, or closes the connection |
 
 A plain `ADOPT` takes only what you last saw. It gets `ERR order` if your last `AUDITION` was refused,
 or if the text or the tune has changed since your last `AUDITION` or `NEXT` printed it.
+
+A correction has to fit every pairing that it's in. Otherwise it gets `ERR misfit`, which names one
+that it doesn't, and nothing changes. `WITHDRAW` that pairing if you mean to give it up.
 
 Requests are lines of UTF-8. A reply is `OK summary` or `ERR code message` (src/replies.stet lists the
 codes), then any indented lines, and then an empty line. The server closes the connection after

@@ -10,6 +10,8 @@ pub type Count = Int where it >= 1
 pub type Request =
   | add_text(id: Id, hymn: Hymn)
   | add_tune(id: Id, tune: Tune)
+  | correct_text(id: Id, hymn: Hymn)
+  | correct_tune(id: Id, tune: Tune)
   | list_texts
   | list_tunes
   | select(text: Id)
@@ -25,21 +27,22 @@ pub type Request =
   | help
   | quit
 
-pub table Command | usage: Str              | purpose: Str {
-  text            | "TEXT id title"         | "supply a text: its verses follow, and then END"
-  tune            | "TUNE id name"          | "supply a tune: its phrases follow, and then END"
-  texts           | "TEXTS"                 | "list the texts"
-  tunes           | "TUNES"                 | "list the tunes"
-  select          | "SELECT text"           | "choose the text to work on"
-  match           | "MATCH [count]"         | "rank the tunes that fit it, or just the best few"
-  audition        | "AUDITION tune [verse]" | "print a verse beneath the tune's beats"
-  next            | "NEXT"                  | "go on to the next verse"
-  adopt           | "ADOPT [tune]"          | "put the text in the book with this tune, or the auditioned one"
-  index           | "INDEX TUNE|METER"      | "print the book's index by tune or by meter"
-  withdraw        | "WITHDRAW text tune"    | "take a pairing out of the book"
-  remove          | "REMOVE TEXT|TUNE id"   | "remove a text or a tune that's in no pairing"
-  help            | "HELP"                  | "list the commands"
-  quit            | "QUIT"                  | "close the connection"
+pub table Command | usage: Str                   | purpose: Str {
+  text            | "TEXT id title"              | "supply a text: its verses follow, and then END"
+  tune            | "TUNE id name"               | "supply a tune: its phrases follow, and then END"
+  correct         | "CORRECT TEXT|TUNE id title" | "replace one, keeping its pairings: the new version follows, and then END"
+  texts           | "TEXTS"                      | "list the texts"
+  tunes           | "TUNES"                      | "list the tunes"
+  select          | "SELECT text"                | "choose the text to work on"
+  match           | "MATCH [count]"              | "rank the tunes that fit it, or just the best few"
+  audition        | "AUDITION tune [verse]"      | "print a verse beneath the tune's beats"
+  next            | "NEXT"                       | "go on to the next verse"
+  adopt           | "ADOPT [tune]"               | "put the text in the book with this tune, or the auditioned one"
+  index           | "INDEX TUNE|METER"           | "print the book's index by tune or by meter"
+  withdraw        | "WITHDRAW text tune"         | "take a pairing out of the book"
+  remove          | "REMOVE TEXT|TUNE id"        | "remove a text or a tune that's in no pairing"
+  help            | "HELP"                       | "list the commands"
+  quit            | "QUIT"                       | "close the connection"
 }
 
 // Some programs begin a file with this mark, and files may be sent one after another.
@@ -60,7 +63,19 @@ pub fn parse_command(line: [u8]) -> Command {
   Command.from_name(word.lower_ascii()) else fail refusal(:unknown, "HELP lists the commands")
 }
 
-pub fn Command.is_upload(self) -> Bool { self is :text | :tune }
+// What the lines of an upload hold.
+pub type Upload = verses | phrases
+
+// `line` begins with the command. Even a CORRECT that will be refused for its form has an upload.
+pub fn upload_after(command: Command, line: [u8]) -> Upload? {
+  match command {
+    :text => :verses
+    :tune => :phrases
+    :correct if words_of(line) is [_, kind, ..] and kind.equals_no_case_ascii("TUNE") => :phrases
+    :correct => :verses
+    else => none
+  }
+}
 
 // Whether the reply, or the work behind it, grows with the size of the book.
 pub fn Request.reads_whole_book(self) -> Bool {
@@ -68,8 +83,8 @@ pub fn Request.reads_whole_book(self) -> Bool {
 }
 
 // A soft hyphen doesn't turn a text's END into a line of verse.
-pub fn ends_upload(command: Command, line: [u8]) -> Bool {
-  words = if command is :text {
+pub fn ends_upload(upload: Upload, line: [u8]) -> Bool {
+  words = if upload is :verses {
     words_of(Text.from_chars(hymns.chars_of(line.utf8_lossy())))
   } else {
     words_of(line)
@@ -86,6 +101,10 @@ pub fn parse(command: Command, line: [u8], body: [u8]) -> Request {
       :add_text(parse_id(id), hymns.parse(parse_title(words[2..]), decode(body)))
     (:tune, [id, _, ..]) =>
       :add_tune(parse_id(id), tunes.parse(parse_title(words[2..]), decode(body)))
+    (:correct, [kind, id, _, ..]) if kind.equals_no_case_ascii("TEXT") =>
+      :correct_text(parse_id(id), hymns.parse(parse_title(words[3..]), decode(body)))
+    (:correct, [kind, id, _, ..]) if kind.equals_no_case_ascii("TUNE") =>
+      :correct_tune(parse_id(id), tunes.parse(parse_title(words[3..]), decode(body)))
     (:texts, []) => :list_texts
     (:tunes, []) => :list_tunes
     (:select, [id]) => :select(parse_id(id))

@@ -42,6 +42,8 @@ pub fn Session.begin(edit self, command: Command) {
 spec fn is_change(request: Request) -> Bool {
   request is :add_text(_, _)
     | :add_tune(_, _)
+    | :correct_text(_, _)
+    | :correct_tune(_, _)
     | :adopt(_)
     | :withdraw(_, _)
     | :remove_text(_)
@@ -64,6 +66,14 @@ pub fn Session.run(edit self, request: Request) -> Text {
     :add_tune(id, tune) => {
       save(book => book.add_tune(id, tune))
       ok("tune {id}: {tune.meter().label()}")
+    }
+    :correct_text(id, hymn) => {
+      save(book => book.correct_text(id, hymn))
+      ok("corrected text {id}: {count_verses(hymn)}")
+    }
+    :correct_tune(id, tune) => {
+      save(book => book.correct_tune(id, tune))
+      ok("corrected tune {id}: {tune.meter().label()}")
     }
     :list_texts => list_texts(database.state())
     :list_tunes => list_tunes(database.state())

@@ -3,7 +3,7 @@ import net
 import tasks
 import server/config
 import server/listener
-import ./protocol { Command, Request }
+import ./protocol { Command, Request, Upload }
 import ./replies { Refusal, refusal }
 import ./session { Session }
 
@@ -57,9 +57,8 @@ pub fn handle_connection(edit connection: listener.Connection) {
 // An upload is read to its end before anything in it is judged, so that the lines of one that's
 // refused aren't taken for commands.
 fn read_request(edit connection: listener.Connection, command: Command, line: [u8]) -> Request {
-  if not command.is_upload() { return protocol.parse(command, line, []) }
-
-  body = read_upload(edit connection, command)
+  upload = protocol.upload_after(command, line) else return protocol.parse(command, line, [])
+  body = read_upload(edit connection, upload)
   require_room_to_grow(edit connection)
   protocol.parse(command, line, body)
 }
@@ -75,11 +74,11 @@ fn require_room_to_grow(edit connection: listener.Connection) {
 
 // The lines are kept in one piece, since a list of short ones would take far more memory than
 // `options` allows for.
-fn read_upload(edit connection: listener.Connection, command: Command) -> List<u8> {
+fn read_upload(edit connection: listener.Connection, upload: Upload) -> List<u8> {
   var body = List<u8>()
   loop {
     line = connection.read_line(max_line_size)
-    if protocol.ends_upload(command, line) { return body }
+    if protocol.ends_upload(upload, line) { return body }
     if body.size + line.size + 1 > max_upload_size { fail listener.EndReason.too_long }
     body.extend(line)
     body.push('\n')
