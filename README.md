@@ -102,12 +102,12 @@ lines may have 1,024 bytes each, and an upload 32,768. With all of that at its w
 about 5 s, or 30 s if every phrase has steps, while other editors are still served. The texts then
 take 4 GB of memory.
 
-Three words need a mark or punctuation to be sung, as in `*End` or `Text,`. In any case of letters:
+A few words need a mark or punctuation to be sung, as in `*End` or `Text,`. In any case of letters:
 - A line that's just "End" ends the upload, and the lines after it are taken for commands.
-- A line of verse whose first word is just "Text" is taken for the next text, after a forgotten `END`.
-  The upload gets `ERR notation`, and none of it is saved.
-- So is one that begins with just "Endtext" or "End text", as when a file's last line has no line
-  ending.
+- A line of verse that begins with just "Text" or "Correct text" is taken for the next text, after a
+  forgotten `END`. The upload gets `ERR notation`, and none of it is saved.
+- So is one that has "End" before either, as in "Endtext" or "End text". That happens when a file's
+  last line has no line ending.
 
 The server needs at least 128 MB, and uses up to the machine's memory, or `STET_MEMORY` if that's set
 (as in `STET_MEMORY=2G`). It keeps enough free to read the book, so where memory is short, an upload

@@ -80,10 +80,11 @@ fn is_heading(line: Text) -> Bool {
   claim result == notation.is_heading(notation.chars_of(line))
 
   chars = chars_of(line).filter(c => c != '\u{feff}')  // The next file may have a byte-order mark.
-  words = split_words(chars).first_items(2).map(word => Text.from_chars(word).lower_ascii())
+  words = split_words(chars).first_items(3).map(word => Text.from_chars(word).lower_ascii())
 
   // If a file's last line has no line ending, its END runs into the next file's first line.
   words is ["text", ..] | ["endtext", ..] | ["end", "text", ..]
+    or words is ["correct", "text", ..] | ["endcorrect", "text", ..] | ["end", "correct", "text"]
 }
 
 fn parse_verse(written: [Text], number: Int) -> Verse {

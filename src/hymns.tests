@@ -92,6 +92,28 @@ test "so is an END with a space between it and the next text's heading" {
     == "verse 1 line 2: END is missing before this TEXT"
 }
 
+test "so is the heading of a text's correction, with or without an END that runs into it" {
+  heading =
+    each("CORRECT TEXT b Second", "\u{feff}correct\u{a0}Text\tb Hymn 23 *", " CORRECT  TEXT")
+  line = protocol.skip_byte_order_marks(heading)
+  expect protocol.upload_after(protocol.parse_command(line), line) == :verses
+  expect problem("a*men\n{each("", "END", "end ")}{heading}\nla")
+    == "verse 1 line 2: END is missing before this TEXT"
+}
+
+test "the word correct is sung unless it begins such a heading" {
+  expect problem(
+    each(
+      "Correct",
+      "Correct me",
+      "*Correct text",
+      "Correct *text",
+      "End correct",
+      "My correct text",
+    )
+  ) == "none"
+}
+
 test "the words end and text are sung unless they're the first two, and bare" {
   expect problem(
     each("End *all *strife", "*End text", "End *text", "End, text", "End texts", "My end text")

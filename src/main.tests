@@ -902,6 +902,19 @@ test "a correction that's refused gets one reply, and changes nothing" {
   })
 }
 
+test "a forgotten END merges no text into a correction, and no correction into a text" {
+  first = each("TEXT a", "CORRECT TEXT guide-me")
+  end = each("", "END", "END ")
+  second = each("TEXT b", "CORRECT TEXT all-hail")
+  with_server(() => {
+    adopt_samples("our-help", ["st-anne"])
+    before = read_book()
+    expect ask("ann", "{first} First\na-*men\n{end}{second} Second\n*shel-ter\nEND")
+      == "ERR notation verse 1 line 2: END is missing before this TEXT"
+    expect read_book() == before
+  })
+}
+
 test "a soft hyphen hides a correction's END just where it hides a plain upload's" {
   with_server(() => {
     supply_amen()

@@ -138,13 +138,16 @@ pub spec fn verses_in(lines: [Text]) -> List<List<Text>> {
   lines.split_where(line => chars_of(line).all(c => c.is_space())).filter(verse => verse.size > 0)
 }
 
-// Such a line begins another text, and so is never a line of this one. If it's the first of a file,
-// it may have a byte-order mark, and the END of the file before it may have run into it.
+// Such a line begins another text, or a correction of one, and so is never a line of this one. If
+// it's the first of a file, it may have a byte-order mark, and the END of the file before it may
+// have run into it.
 pub spec fn is_heading(line: [Char]) -> Bool {
   words = words_in(line.filter(c => c != '\u{feff}'))
-  word_is(words, 0, "text")
+  start = if word_is(words, 0, "end") { 1 } else { 0 }
+  word_is(words, start, "text")
+    or (word_is(words, start, "correct") and word_is(words, start + 1, "text"))
     or word_is(words, 0, "endtext")
-    or (word_is(words, 0, "end") and word_is(words, 1, "text"))
+    or (word_is(words, 0, "endcorrect") and word_is(words, 1, "text"))
 }
 
 spec fn word_is(words: [[Char]], at: Int, lower: Str) -> Bool {
