@@ -924,6 +924,35 @@ test "a soft hyphen hides a correction's END just where it hides a plain upload'
   })
 }
 
+// Each request fits the book as it was, but the shorter text fits neither of the others.
+test "when editors correct a text, correct its tune and adopt at once, every pairing still fits" {
+  with_server(() => {
+    select_with_tune("a b (c)", "./")
+    for request in ["ADOPT u", "TUNE v V\n./.\nEND"] {
+      expect ask("ann", request).starts_with("OK ")
+    }
+
+    (text, tune, adopted) = simulate(only: [], () => {
+      tasks.all(
+        () => ask("bob", "CORRECT TEXT t Short\na b\nEND"),
+        () => ask("clerk", "CORRECT TUNE u Long\n/./\nEND"),
+        () => ask("ann", "ADOPT v"),
+      )
+    })
+
+    index = ask("dee", "INDEX TUNE")
+    if text.starts_with("OK ") {
+      expect tune.starts_with("ERR misfit ") and adopted.starts_with("ERR misfit ")
+      expect index == "OK 1 pairing\n  U [u], 2\n    Short [t]"
+    } else {
+      expect text.starts_with("ERR misfit ")
+        and tune.starts_with("OK ")
+        and adopted.starts_with("OK ")
+      expect index == "OK 2 pairings\n  Long [u], 3\n    T [t]\n  V [v], 3\n    T [t]"
+    }
+  })
+}
+
 test "HELP lists CORRECT" {
   with_server(() => {
     expect ask("ann", "HELP").contains("\n  CORRECT TEXT|TUNE id title  ")
@@ -993,6 +1022,8 @@ test "whatever fails, a change is made whole or not at all, and a confirmed one 
   (request, listing, changed) = each(
     ("TEXT amen Amen\na-*men\nEND", "SELECT amen", "OK Amen: 1 verse"),
     ("TUNE c C\n./\nEND", "TUNES", "OK 3 tunes\n  a  A  1\n  b  B  1\n  c  C  2"),
+    ("CORRECT TEXT a New\n*la\nEND", "INDEX TUNE", "OK 1 pairing\n  A [a], 1\n    New [a]"),
+    ("CORRECT TUNE a New\n/\nEND", "INDEX TUNE", "OK 1 pairing\n  New [a], 1\n    A [a]"),
     ("WITHDRAW a a", "INDEX TUNE", "OK 0 pairings"),
     ("REMOVE TEXT b", "TEXTS", "OK 1 text\n  a  A  1 verse"),
     ("REMOVE TUNE b", "TUNES", "OK 1 tune\n  a  A  1"),
@@ -1075,6 +1106,21 @@ test "a text or a tune that's replaced has to be auditioned again" {
     expect ask("ann", "INDEX TUNE") == "OK 0 pairings"
     expect ask("ann", "AUDITION fall").starts_with("OK ")
     expect ask("ann", "ADOPT") == "OK amen is sung to fall"
+  })
+}
+
+test "a correction stops a plain ADOPT, even its own editor's, unless it changes nothing" {
+  editor = each("ann", "bob")
+  (upload, reply) = each(
+    ("TUNE fall Fall\n..", "ERR order tune fall has changed, so AUDITION again"),
+    ("TEXT amen Amen!\na-*men", "ERR order text amen has changed, so AUDITION again"),
+    ("TUNE fall Fall\n/.", "OK amen is sung to fall"),
+    ("TEXT amen Amen\na-*men", "OK amen is sung to fall"),
+  )
+  with_server(() => {
+    begin_audition("fall")
+    expect ask(editor, "CORRECT {upload}\nEND").starts_with("OK corrected ")
+    expect ask("ann", "ADOPT") == reply
   })
 }
 
@@ -1198,6 +1244,8 @@ type Pick = a | ab | b
 type Action =
   | supply_text(Pick, Words)
   | supply_tune(Pick, Music)
+  | correct_text(Pick, Words)
+  | correct_tune(Pick, Music)
   | remove_text(Pick)
   | remove_tune(Pick)
   | select(Pick)
@@ -1225,6 +1273,8 @@ fn Action.request(self) -> Text {
   match self {
     :supply_text(id, words) => "TEXT {id.name} {words.name}\n{words.typed}\nEND"
     :supply_tune(id, music) => "TUNE {id.name} {music.name}\n{music.typed}\nEND"
+    :correct_text(id, words) => "CORRECT TEXT {id.name} {words.name}\n{words.typed}\nEND"
+    :correct_tune(id, music) => "CORRECT TUNE {id.name} {music.name}\n{music.typed}\nEND"
     :remove_text(id) => "REMOVE TEXT {id.name}"
     :remove_tune(id) => "REMOVE TUNE {id.name}"
     :select(id) => "SELECT {id.name}"
@@ -1246,6 +1296,22 @@ fn Model.run(edit self, editor: Editor, action: Action) -> Text {
     }
     :supply_tune(id, music) => {
       if @tunes.has(id) { return "ERR exists " }
+      @tunes[id] = music
+    }
+    :correct_text(id, words) => {
+      if not @texts.has(id) { return "ERR missing " }
+      if @pairings.any(((text, tune)) => text == id and model_score(words, @tunes[tune]) is none) {
+        return "ERR misfit "
+      }
+
+      @texts[id] = words
+    }
+    :correct_tune(id, music) => {
+      if not @tunes.has(id) { return "ERR missing " }
+      if @pairings.any(((text, tune)) => tune == id and model_score(@texts[text], music) is none) {
+        return "ERR misfit "
+      }
+
       @tunes[id] = music
     }
     :remove_text(id) => {
@@ -1401,4 +1467,13 @@ test "a plain ADOPT takes what the model says was last printed" {
     [(:bob, :remove_tune(:b)), (:bob, :supply_tune(:b, :iamb))],
   ]
   compare_with_model(each(steps) + each(steps) + each(steps) + [(:ann, :adopt(none))])
+}
+
+test "corrections do what the model says, to a book whose texts and tunes share pairings" {
+  steps: List<(Editor, Action)> = Words.all.map(
+    words => (Editor.bob, Action.correct_text(:a, words))
+  )
+    + Music.all.map(music => (Editor.bob, Action.correct_tune(:ab, music)))
+    + [(:bob, :adopt(:ab)), (:ann, :adopt(none)), (:ann, :next), (:bob, :withdraw(:a, :ab))]
+  compare_with_model([each(steps), each(steps), (:ann, :adopt(none)), (:bob, :lose_power)])
 }
