@@ -42,6 +42,10 @@ def fill_book():
     editor.ask(text("extra", "a", 1), "ERR full ")
     editor.ask(f"ADOPT {7:040}", "ERR full ")
 
+    # A correction adds nothing, so it works in a full book.
+    editor.timed("CORRECT " + text("longest", flexible, 22), "OK corrected text ")
+    editor.timed("CORRECT " + tune(1).replace("nnn", "mmm"), "OK corrected tune ")
+
     listings = {
         "TEXTS": TEXTS,
         "TUNES": TUNES,

@@ -118,9 +118,29 @@ def check_book_that_fills_memory(editors, verses):
             editor.ask(request)
 
 
+def check_corrections_that_fill_memory():
+    """Old versions take no room, and corrections that grow the book stop while it can be read."""
+    words = (("a " * 24 + "\n") * 24 + "\n") * 27
+    with small_server("corrected"):
+        editor = Editor()
+        for number in range(300):
+            editor.ask(f"TEXT {number} Short\nla\nEND")
+        for number in range(300):
+            editor.ask(f"CORRECT TEXT 0 Version {number}\n{words}END")
+
+        for number in range(300):
+            [status] = editor.ask(f"CORRECT TEXT {number} Long\n{words}END", "")
+            if not status.startswith("OK "):
+                break
+        assert status == NO_ROOM and number > 30, (number, status)
+        editor.ask(f"SELECT {number}", "OK Short: 1 verse")
+        editor.ask("TEXTS", "OK 300 texts")
+
+
 for size in [0, 1, 3, 15, 127, 1_024]:
     check_unfinished_uploads("a" * size)
 check_open_auditions()
 check_uploads_that_end_at_once()
+check_corrections_that_fill_memory()
 for editors, verses in itertools.product([1, 100], [1, 27]):
     check_book_that_fills_memory(editors, verses)
