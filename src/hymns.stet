@@ -80,11 +80,21 @@ fn is_heading(line: Text) -> Bool {
   claim result == notation.is_heading(notation.chars_of(line))
 
   chars = chars_of(line).filter(c => c != '\u{feff}')  // The next file may have a byte-order mark.
-  words = split_words(chars).first_items(3).map(word => Text.from_chars(word).lower_ascii())
+  words = split_words(chars)
 
   // If a file's last line has no line ending, its END runs into the next file's first line.
-  words is ["text", ..] | ["endtext", ..] | ["end", "text", ..]
-    or words is ["correct", "text", ..] | ["endcorrect", "text", ..] | ["end", "correct", "text"]
+  begins_with(words, ["text"])
+    or begins_with(words, ["endtext"])
+    or begins_with(words, ["end", "text"])
+    or begins_with(words, ["correct", "text"])
+    or begins_with(words, ["endcorrect", "text"])
+    or begins_with(words, ["end", "correct", "text"])
+}
+
+// The words may be in any case.
+fn begins_with(words: [[Char]], first: [Str]) -> Bool {
+  first.size <= words.size
+    and every at, lower in first { words[at].map(c => c.lower_ascii()) == lower.char_list() }
 }
 
 fn parse_verse(written: [Text], number: Int) -> Verse {

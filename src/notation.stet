@@ -151,7 +151,7 @@ pub spec fn is_heading(line: [Char]) -> Bool {
 }
 
 spec fn word_is(words: [[Char]], at: Int, lower: Str) -> Bool {
-  words.get(at) is some(word) and Text.from_chars(word).lower_ascii() == lower
+  words.get(at) is some(word) and word.map(c => c.lower_ascii()) == lower.chars.remaining()
 }
 
 pub spec fn is_text(lines: [Text]) -> Bool {
