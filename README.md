@@ -100,7 +100,8 @@ The book holds 5,000 texts, 5,000 tunes and 10,000 pairings. A text has up to 40
 lines and a line 24 syllables. A tune has up to 24 phrases, counting repeats, of 24 beats. A request's
 lines may have 1,024 bytes each, and an upload 32,768. With all of that at its worst, MATCH takes
 about 5 s, or 30 s if every phrase has steps, while other editors are still served. The texts then
-take 4 GB of memory.
+take 4 GB of memory. A correction that has 5,000 pairings to check keeps other editors waiting for
+about half a second.
 
 A few words need a mark or punctuation to be sung, as in `*End` or `Text,`. In any case of letters:
 - A line that's just "End" ends the upload, and the lines after it are taken for commands.
@@ -111,7 +112,7 @@ A few words need a mark or punctuation to be sung, as in `*End` or `Text,`. In a
 
 The server needs at least 128 MB, and uses up to the machine's memory, or `STET_MEMORY` if that's set
 (as in `STET_MEMORY=2G`). It keeps enough free to read the book, so where memory is short, an upload
-gets `ERR full` before the counts above are reached.
+gets `ERR full` before the counts above are reached, even if it's a correction.
 
 ## What's proved
 These hold for every text and tune. They take the libraries and the store at their word, and say
@@ -123,8 +124,9 @@ nothing of a request that runs out of memory or time.
   it ends a word. Nothing is left out of the spelling but spaces, hyphens and marks.
 - A line is read or refused in the same way with any of the three visible hyphens, and with or
   without soft ones. That a soft hyphen doesn't hide the upload's `END` is only tested.
-- It's refused if any line's first word is just `TEXT` or `ENDTEXT`, in any case. That this covers
-  every line that would start a text as a command is only tested.
+- It's refused if any line begins with just `TEXT` or `CORRECT TEXT`, in any case, or with `END`
+  before either, with or without a space. That this covers every line that would start a text or its
+  correction as a command is only tested.
 - No syllable that's read has a dash between two letters. A line is read or refused in the same way
   with a space after the dashes that end a word. In `God—”—my`, that's the first dash alone. Texts
   that were saved before this rule stay as they were.
@@ -166,11 +168,15 @@ nothing of a request that runs out of memory or time.
   way, are only tested.
 
 **The book** (src/book.stet and src/indexes.stet):
-- Every pairing can be sung: that's true of a new book, and no command can make it false. An adopted
-  text or tune isn't changed or removed. Both are also checked on every change, before it's saved.
+- Every pairing can be sung: that's true of a new book, and no command can make it false. So an
+  adopted text or tune isn't removed, or changed to one that doesn't fit. That's also checked on
+  every change, before it's saved.
 - While there's room, the book takes any text or tune with a new id, and any new pairing that fits.
   It removes a text or a tune exactly when it has it and it's in no pairing. Adding or removing a
   text, a tune or a pairing leaves all the others alone.
+- The book takes a correction exactly when it has that id and the new version fits each of its
+  pairings, however many texts and tunes it has. The id then has the new version, and every other
+  text and tune, and every pairing, is as it was. A correction that the book refuses changes nothing.
 - Each index prints every pairing once, and no other, with the text's title beneath its tune's name
   and meter, and the reply has all of those lines.
 - A command that changes the book gets `OK` only after the store has confirmed a change.
@@ -178,6 +184,7 @@ nothing of a request that runs out of memory or time.
 ## What's only tested
 - Reading requests, and passing them to the code above: commands, ids and titles, and which text,
   tune and verse an editor has chosen. Drawn sessions of two editors are compared with a plain model.
+- That a `CORRECT` that's refused for its form, its notation or lack of memory changes nothing.
 - Lining up an audition's columns, which a library does. Drawn verses are read back from the page,
   with steps and both kinds of repeat, and with wide and combining characters.
 - Printing a ranking, the lists of texts and tunes, a meter's label, each reply's first line and the
@@ -186,6 +193,6 @@ nothing of a request that runs out of memory or time.
 - That the limits are the numbers given above. The claims take them from the code.
 - That unfinished uploads, many that end at once, open auditions or a book that fills the memory
   don't shut editors out (test/short_of_memory.py).
-- Editors who act at once, the connection's limits, and a full book (test/largest.py and
-  test/largest_with_steps.py).
+- Editors who act at once, the connection's limits, and a full book (test/largest.py,
+  test/largest_with_steps.py and test/largest_corrections.py).
 - That a confirmed change survives a crash, a power failure or a bad disk, for each kind of change.
