@@ -93,6 +93,8 @@ fn is_heading(line: Text) -> Bool {
 
 // The words may be in any case.
 fn begins_with(words: [[Char]], first: [Str]) -> Bool {
+  claim result == every at, lower in first { notation.word_is(words, at, lower) }
+
   first.size <= words.size
     and every at, lower in first { words[at].map(c => c.lower_ascii()) == lower.char_list() }
 }

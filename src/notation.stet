@@ -142,6 +142,7 @@ pub spec fn verses_in(lines: [Text]) -> List<List<Text>> {
 // it's the first of a file, it may have a byte-order mark, and the END of the file before it may
 // have run into it.
 pub spec fn is_heading(line: [Char]) -> Bool {
+  opaque
   words = words_in(line.filter(c => c != '\u{feff}'))
   start = if word_is(words, 0, "end") { 1 } else { 0 }
   word_is(words, start, "text")
@@ -150,7 +151,7 @@ pub spec fn is_heading(line: [Char]) -> Bool {
     or (word_is(words, 0, "endcorrect") and word_is(words, 1, "text"))
 }
 
-spec fn word_is(words: [[Char]], at: Int, lower: Str) -> Bool {
+pub spec fn word_is(words: [[Char]], at: Int, lower: Str) -> Bool {
   words.get(at) is some(word) and word.map(c => c.lower_ascii()) == lower.chars.remaining()
 }
 
