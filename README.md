@@ -116,7 +116,8 @@ gets `ERR full` before the counts above are reached, even if it's a correction.
 
 ## What's proved
 These hold for every text and tune. They take the libraries and the store at their word, and say
-nothing of a request that runs out of memory or time.
+nothing of a request that runs out of memory or time. That each command is carried out as it was
+typed, on the text, tune and verse that you chose, is only tested.
 
 **Reading a text** (src/notation.stet), from the lines of its upload on:
 - It's accepted exactly when it follows the notation and the limits on verses, lines and syllables.
@@ -124,12 +125,12 @@ nothing of a request that runs out of memory or time.
   it ends a word. Nothing is left out of the spelling but spaces, hyphens and marks.
 - A line is read or refused in the same way with any of the three visible hyphens, and with or
   without soft ones. That a soft hyphen doesn't hide the upload's `END` is only tested.
-- It's refused if any line begins with just `TEXT` or `CORRECT TEXT`, in any case, or with `END`
-  before either, with or without a space. That this covers every line that would start a text or its
-  correction as a command is only tested.
-- No syllable that's read has a dash between two letters. A line is read or refused in the same way
-  with a space after the dashes that end a word. In `God—”—my`, that's the first dash alone. Texts
-  that were saved before this rule stay as they were.
+- It's refused if a line begins with the word `TEXT` or the words `CORRECT TEXT`, in any case, even
+  with `END` in front. That these are all the ways to begin a text's heading is only tested. A heading
+  that runs on from a line of verse isn't noticed, so a forgotten `END` can still merge two texts.
+- No syllable has a dash between two letters, though a text that was saved before this rule may.
+- A space after the dashes that end a word makes no difference. In `God—”—my`, only the first dash
+  ends a word.
 
 **Reading a tune** (src/tunes.stet), once a library has split it at its spaces:
 - It's accepted exactly when it follows the notation and its limits. Phrases are played in the order
@@ -139,20 +140,20 @@ nothing of a request that runs out of memory or time.
 - Its meter has each line's length when it's first sung, and says whether any line is sung again or
   any phrase has a step.
 
-**The ranking** (src/matching.stet, underlay.stet and stepping.stet), up to the list that MATCH prints:
-- It has a tune of the book exactly when every verse fits it: the verse has the tune's number of
-  lines, and each line can be brought to its phrase's length by dropping optional syllables.
+**The ranking** (src/matching.stet, underlay.stet and stepping.stet). That MATCH then prints it in
+this order, with these counts, is only tested.
+- It includes a tune of the book exactly when every verse fits it: the verse has the tune's number
+  of lines, and each line can be brought to its phrase's length by dropping optional syllables.
 - Each beat gets one syllable, in the line's order but for the steps. Only optional syllables are
   dropped, and no line goes unsung.
 - A tune's split, awkward and dropped counts are the totals over all its phrases in all verses. A
   phrase has no split exactly when no word is broken off, or taken up partway through.
-- No other choice of syllables to drop has fewer splits, or as few and is less awkward. Of equally good
-  choices, it's the one that drops later syllables, going by the last that only one of them drops.
-  In a phrase without steps, none that's as good gives any beat an earlier syllable.
+- The syllables to drop are chosen for the fewest splits, and then the fewest awkward stresses. In a
+  tie, later syllables are dropped: the last syllable on which two choices differ is left out.
 - Tunes are in order of their splits, then their awkward counts, their dropped counts and their ids.
   So none that splits a word is above one that doesn't.
 
-**An audition** (src/audition.stet), up to the reply, but for the lining up of its columns:
+**An audition** (src/audition.stet), apart from its first line and the lining up of its columns:
 - A verse is printed exactly when the text has it and every verse fits the tune.
 - Every phrase is printed in the order that it's sung. Its heading gives the line, says if it's
   sung again, and names just the syllables that are dropped.
@@ -162,10 +163,11 @@ nothing of a request that runs out of memory or time.
   it splits a word. There are no other columns.
 
 **A plain ADOPT** (src/session.stet), which compares fingerprints made by SHA-256:
-- An audition keeps the fingerprints of the text and the tune that it printed. A plain ADOPT gets
-  `OK` only if both are still in the book with the fingerprints of the audition under way.
-- That any difference changes a fingerprint, and that a refused AUDITION ends the audition under
-  way, are only tested.
+- An audition keeps a fingerprint of its text and one of its tune. A plain ADOPT gets `OK` only if
+  both are still in the book with those fingerprints.
+- The rest of "takes only what you last saw" is only tested: that the fingerprint is of the tune that
+  was printed, that any difference changes a fingerprint, and that a refused AUDITION ends the one
+  under way.
 
 **The book** (src/book.stet and src/indexes.stet):
 - Every pairing can be sung: that's true of a new book, and no command can make it false. So an
@@ -179,7 +181,7 @@ nothing of a request that runs out of memory or time.
   text and tune, and every pairing, is as it was. A correction that the book refuses changes nothing.
 - Each index prints every pairing once, and no other, with the text's title beneath its tune's name
   and meter, and the reply has all of those lines.
-- A command that changes the book gets `OK` only after the store has confirmed a change.
+- A command that changes the book gets `OK` only after the store has said that it saved a change.
 
 ## What's only tested
 - Reading requests, and passing them to the code above: commands, ids and titles, and which text,
