@@ -64,3 +64,72 @@ Each of these was seen. README.md or NOTES.md gives the rule behind all but the 
    whole memory, the others were answered at once.
 7. **A last `END` with no line ending gets no reply,** if the sender then closes its side. The upload
    isn't finished, so it's dropped.
+
+## 2027-01-07, at f39aae7
+A second review of the same code, which looked where the first didn't. Two bugs were found, both in
+the order of the indexes. The first review's bug is still open. All of this was tried on the built
+server, over real sockets.
+
+- **Text:** each of Unicode 14's 144,000 visible and format characters in a title and in a syllable,
+  all 66 sets of digits, 79 more names in an index, and odd repeats, counts and line lengths.
+  Nothing panicked, and only the marks of text direction were refused.
+- **Editors:** a whole book sent before any reply is read (25,000 requests, 3.5 s), senders that close
+  early, a failed SELECT in a batch, and eight of the slowest MATCHes abandoned at once. Those didn't
+  delay an ordinary MATCH, and a stop during another took 3.5 s.
+- **Saved data:** writes that fail and then work again, a folder reached through a link, and one
+  that's removed, moved or overwritten while in use. Failed writes got `ERR down`, and lost nothing
+  that was confirmed.
+- **Size:** 5,000 ordinary texts in 10,000 pairings fit in 128 MB. With that memory filled by the
+  longest names and then 10,000 pairings, each list and index took about a second at most, also after
+  a restart. A search found no phrase with steps that has more cases to work out than the tests' slowest.
+
+### Bug: names in Hindi or Tamil are indexed without their vowel signs
+**Input.** Supply `TUNE t T` with the phrase `/`. Supply four texts with the one line `la`, titled
+`जय`, `जाग`, `जीवन` and `जो` (jay, jāg, jīvan, jo), and adopt `t` for each. Ask for either index.
+
+**Right answer.** `जय`, `जाग`, `जीवन`, `जो`. NOTES.md says "Names are alphabetical, ignoring case,
+accents and punctuation". A vowel sign is none of those: it's how these scripts write a vowel after a
+consonant. The order needs no one language's rules, since it's also that of the characters' codes.
+
+**What it did.** It listed `जो`, `जाग`, `जय`, `जीवन`, which is the order of j, jg, jy and jvn. In Tamil,
+`கடல்`, `காலை`, `கிருபை`, `கோ` came out as `கோ`, `கடல்`, `கிருபை`, `காலை`. Both indexes do it, for
+tunes' names as well as titles. Nearly every name in such a book has a vowel sign.
+
+### Bug: most scripts' digits aren't indexed as numbers
+**Input.** In the same way, adopt texts titled `Psalm ௯`, `Psalm ௨௩`, `Psalm 24`, `Psalm ௧௦௦` and
+`Psalm of praise`. The Tamil numbers are 9, 23 and 100.
+
+**Right answer.** That order. NOTES.md says that a run of digits goes by its value, that "Another
+script's digits count as 0 to 9", and that numbers come before letters. The same titles with
+Devanagari digits do come out in that order.
+
+**What it did.** It listed `Psalm 24`, `Psalm of praise`, `Psalm ௧௦௦`, `Psalm ௨௩`, `Psalm ௯`, so 100 is
+before 23 and 9, and all three are after the letters. Both indexes do it, for tunes' names as well.
+Only 8 of the 66 sets of digits work: 0 to 9, the two Arabic sets, Devanagari, Bengali, Thai, Myanmar
+and full-width. Those that don't include Telugu, Kannada, Malayalam, Gujarati, Gurmukhi, Khmer and Lao.
+
+### For the owner to decide
+Each of these was seen. They're numbered on from the first review's.
+
+8. **After a mistyped SELECT, `ADOPT tune` takes the text that was selected before.** Send
+   `SELECT our-help`, `SELECT all-hial` and `ADOPT st-anne` in one batch. The second gets `ERR missing`,
+   and the third `OK our-help is sung to st-anne`. So the book gains a pairing that nobody meant.
+9. **In a title, a dash with no space joins two words,** though in a verse it separates them. The index
+   has `Jesus, thou joy`, `Jesus wept`, and then `Jesus—the name high over all`. With a space after the
+   dash, that title comes before `Jesus wept`. `Hark—the herald` is after `Harken`.
+10. **A sender that doesn't read its replies gets only part of its file in.**
+    `cat samples.txt > /dev/tcp/127.0.0.1/7000` saved 2 of the 7 tunes and no texts, three times out
+    of three. Nothing had been confirmed to it, and README.md's way of sending works.
+11. **A manual line break after a title takes the first line of verse into the title.** With U+2028
+    between `TEXT c Amen` and `a-*men`, and then the lines `*shel-ter` and `END`, the reply is OK and
+    the title is `Amen a-*men`. It's the same rule as in item 3.
+12. **Restoring a backup while the server runs loses confirmed changes.** If the folder is moved aside
+    and a copy put in its place, the next change gets OK but is only in the old folder, and later ones
+    get `ERR down`. If older files are copied over the live ones, changes still get OK, and then the
+    server won't start again, as "the journal is damaged". README.md says nothing of backups, or of
+    stopping the server first.
+13. **With little memory, a sender that closes its side is refused if it has to wait at all.** With
+    `STET_MEMORY=128M` and an ordinary book, two editors each send SELECT, MATCH and INDEX at once, and
+    close their side as `nc -N` does. One gets `ERR full the server is busy`, though the wait would
+    have been a fraction of a second. Like item 6, it's how the listener holds off callers. Eight such
+    editors were all served with 256 MB.
