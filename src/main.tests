@@ -235,6 +235,16 @@ test "a text whose END runs into the next one's heading is refused, along with t
   })
 }
 
+test "a text whose last word runs into the next one's heading is refused, along with that one" {
+  heading = each("TEXT", " text", "CORRECT TEXT")
+  with_server(() => {
+    send_samples()
+    expect ask("ann", "TEXT a First\na-*men{heading} b Second\n*shel-ter\nEND")
+      == "ERR notation verse 1 line 1: END is missing before this TEXT"
+    expect ask("ann", "TEXTS").starts_with("OK 3 texts\n")
+  })
+}
+
 test "a tune that can't be saved isn't listed" {
   with_server(() => {
     set_disk_fault(:full)
@@ -912,6 +922,18 @@ test "a forgotten END merges no text into a correction, and no correction into a
     expect ask("ann", "{first} First\na-*men\n{end}{second} Second\n*shel-ter\nEND")
       == "ERR notation verse 1 line 2: END is missing before this TEXT"
     expect read_book() == before
+  })
+}
+
+test "a correction whose last word runs into the next one's heading leaves the text as it was" {
+  first = "CORRECT TEXT our-help O God, our help\n{sample("our-help").trim_suffix("\nEND")}"
+  second = "CORRECT TEXT all-hail All hail the power of Jesus' name\n{sample("all-hail")}"
+  with_server(() => {
+    send_samples()
+    expect ask("ann", first + second)
+      == "ERR notation verse 2 line 4: END is missing before this TEXT"
+    expect ask("ann", "SELECT our-help") == "OK O God, our help in ages past: 2 verses"
+    expect ask("ann", "MATCH").starts_with("OK 4 of 7 tunes ")
   })
 }
 
