@@ -31,6 +31,9 @@ pub Hymn is Bytes
 pub fn parse(title: Title, lines: [Text]) -> Hymn {
   claim succeeds == notation.is_text(lines)
   claim if succeeds { result.title == title and notation.is_hymn_of(result, lines) }
+  claim if succeeds {
+    every line in lines { not notation.runs_into_heading(notation.chars_of(line)) }
+  }
 
   var verses = List<Verse>()
   paragraphs = lines.split_where(is_blank).filter(written => not written.is_empty())

@@ -1,3 +1,4 @@
+import sim
 import ./protocol
 
 fn hymn(written: Str) -> Hymn { parse("Hymn", written.lines().map(line => "{line}")) }
@@ -185,6 +186,31 @@ test "a line is read as the syllables that it was written from" (
   spelling = "{previous.with_second}la"
   meant.push(Syllable { spelling, stress: :unstressed, is_optional: false, ends_word: true })
   expect parse_line("{written}la") == meant
+}
+
+// A file's last line may have no line ending, or only part of one.
+test "a text that runs into a heading is refused, whatever its last word is" (
+  drawn: List<(Marks, Letters, Joint)>,
+  marks: Marks,
+  letters: Letters,
+) {
+  words = drawn.first_items(max_syllables - 1).map(((earlier, spelled, joint)) => {
+    "{earlier.opening}{spelled.spelling}{earlier.closing}{joint.typed}"
+  })
+
+  punctuation = sim.one_of(["", ".", ",", "!”", "—", "’", "…", "1", "\u{ad}", "\u{200b}"])
+  first = "la\n\n{words.join("")}{marks.opening}{letters.spelling}{marks.closing}{punctuation}"
+  expect problem(first) == "none"
+
+  for (ending, line) in [("", 1), (" ", 1), ("\r", 1), ("\n", 2), ("\r\n", 2), ("\nEND", 2)] {
+    for opening in ["", "\u{feff}", "\t", "CORRECT ", "\u{feff}correct\u{a0}"] {
+      heading = opening + sim.one_of(["TEXT b Second", "text\tb Hymn 23 *", "Text"])
+      command_line = protocol.skip_byte_order_marks(heading)
+      expect protocol.upload_after(protocol.parse_command(command_line), command_line) == :verses
+      expect problem("{first}{ending}{heading}\nla")
+        == "verse 2 line {line}: END is missing before this TEXT"
+    }
+  }
 }
 
 // Every string of up to `count` pieces, whether or not it's good notation.

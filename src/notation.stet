@@ -184,6 +184,24 @@ pub proof fn hyphens_are_alike(before: [Char], after: [Char]) {
   claim as_seen(before + ['\u{ad}'] + after) == as_seen(before + after)
 }
 
+// `line[..cut]` is whole words of verse, or nothing, and the rest may be a heading, with its word
+// TEXT at `at`. What's between, such as END, CORRECT or a byte-order mark, has no hyphens or marks.
+spec fn is_heading_after_words(line: [Char], cut: Int, at: Int) -> Bool {
+  0 <= cut <= at <= line.size - 4
+    and (cut == 0 or is_line(line[..cut]))
+    and not line[cut..at].any(c => c == '-' or is_mark(c))
+    and line[at..at + 4].map(c => c.lower_ascii()) == ['t', 'e', 'x', 't']
+    and (at + 4 == line.size or line[at + 4].is_space())
+}
+
+// To accept such a line would merge two texts.
+pub spec fn runs_into_heading(line: [Char]) -> Bool {
+  opaque
+  any at in 0..line.size {
+    any cut in 0..at + 1 { is_heading_after_words(line, cut, at) }
+  }
+}
+
 pub spec fn has_dash_between_letters(chars: [Char]) -> Bool {
   any dash in 0..chars.size {
     is_dash(chars[dash])
