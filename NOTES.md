@@ -1,13 +1,7 @@
 # Notes
 
 ## Open questions
-- **What if a correction no longer fits one of its pairings?** The ticket says that the new version
-  takes the old one's place and its pairings stay, but every pairing has to be singable (rule 5), and
-  none may be lost (rule 14). So it gets `ERR misfit`, which names the pairing, and nothing changes.
-  To change the meter of a text and its tune together, WITHDRAW that pairing first.
-- **May a line of verse begin with "Correct text"?** After a forgotten END, `CORRECT TEXT` would merge
-  two texts (rule 9), so such a line is refused as one that begins with `TEXT` is. Any other line that
-  begins with "Correct" is still verse, so a CORRECT that also leaves out the word TEXT isn't noticed.
+None.
 
 ## Rules that must always hold
 1. I'm offered a tune only if every verse of my text fits it, and I'm offered every tune that does.
@@ -22,7 +16,8 @@
    their text was already saved that way.
 8. A text gets the same tunes and auditions whether or not I type a space after a dash that ends a
    word. Of two dashes with only punctuation between, as in `God—”—my`, just the first ends a word.
-9. A forgotten END never merges one text into another.
+9. A text that runs into a `TEXT` or `CORRECT TEXT` heading after its last whole word is refused,
+   with or without a line ending between them.
 10. A plain ADOPT puts in the book only the text and the tune that my last audition showed me, as
     they were then.
 11. A text gets the same tunes and auditions whichever of the three visible hyphens I use, and with
@@ -55,9 +50,8 @@
 - Commands, ids and END may be in either case. An id is 1 to 40 of a-z, 0-9 and -, and a title has
   up to 200 bytes.
 - A forgotten END is reported before any other fault in a text's verses. The one refusal covers all
-  that was sent up to the next END, so both texts have to be sent again. A byte-order mark on the
-  second TEXT doesn't hide it. An END that runs into the next heading counts as forgotten, as in
-  ENDTEXT, END TEXT, ENDCORRECT TEXT and END CORRECT TEXT.
+  that was sent up to the next END, so both texts have to be sent again. Byte-order marks are
+  ignored in looking for the second TEXT.
 - Any Unicode space, such as a tab or a no-break space, counts as a space everywhere.
 - In a text, `*`, `~`, `-` and parentheses are always marks. Every syllable needs a letter, so verse
   numbers and punctuation that stands alone are refused.

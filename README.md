@@ -103,12 +103,18 @@ about 5 s, or 30 s if every phrase has steps, while other editors are still serv
 take 4 GB of memory. A correction that has 5,000 pairings to check keeps other editors waiting for
 about half a second.
 
-A few words need a mark or punctuation to be sung, as in `*End` or `Text,`. In any case of letters:
-- A line that's just "End" ends the upload, and the lines after it are taken for commands.
-- A line of verse that begins with just "Text" or "Correct text" is taken for the next text, after a
-  forgotten `END`. The upload gets `ERR notation`, and none of it is saved.
-- So is one that has "End" before either, as in "Endtext" or "End text". That happens when a file's
-  last line has no line ending.
+A line that's just "End", in any case, ends the upload, and the lines after it are taken for commands.
+To sing it, give it a mark or punctuation, as in `*End`.
+
+In a verse, a word that ends in the letters `text`, in any case, is taken for the next heading after a
+forgotten `END`, unless `*`, `~` or a hyphen comes directly before those letters. The upload gets
+`ERR notation`, which names that line, and none of it is saved. So to sing the word "text", write
+`*text`, `~text` or `*con-text`, or put punctuation after it, as in `Text,`.
+
+The server guesses no further, so after a forgotten `END`, these still get through:
+- A `CORRECT` that leaves out `TEXT`, or any other command that reads as verse, such as `MATCH`.
+- A heading that runs on from a word that's cut off after `*`, `~` or a hyphen, as in `a-*TEXT b Second`.
+- A heading that runs on from another heading, as in `TEXT a FirstTEXT b Second`. It's read as a title.
 
 The server needs at least 128 MB, and uses up to the machine's memory, or `STET_MEMORY` if that's set
 (as in `STET_MEMORY=2G`). It keeps enough free to read the book, so where memory is short, an upload
@@ -125,9 +131,9 @@ typed, on the text, tune and verse that you chose, is only tested.
   it ends a word. Nothing is left out of the spelling but spaces, hyphens and marks.
 - A line is read or refused in the same way with any of the three visible hyphens, and with or
   without soft ones. That a soft hyphen doesn't hide the upload's `END` is only tested.
-- It's refused if a line begins with the word `TEXT` or the words `CORRECT TEXT`, in any case, even
-  with `END` in front. That these are all the ways to begin a text's heading is only tested. A heading
-  that runs on from a line of verse isn't noticed, so a forgotten `END` can still merge two texts.
+- It's refused if a word ends in `text`, in any case, with no `*`, `~` or hyphen directly before that.
+  So it's refused if it has a `TEXT` or `CORRECT TEXT` heading, on a line of its own or run on from
+  whole words. That these are all the ways to begin a text's heading is only tested.
 - No syllable has a dash between two letters, though a text that was saved before this rule may.
 - A space after the dashes that end a word makes no difference. In `God—”—my`, only the first dash
   ends a word.

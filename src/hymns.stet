@@ -53,6 +53,7 @@ pub fn parse(title: Title, lines: [Text]) -> Hymn {
   }
 
   if verses.is_empty() { fail refusal(:notation, "the text has no verses") }
+  proof no_line_runs_on(lines)
   Hymn { title, verses }
 }
 
@@ -70,36 +71,29 @@ fn is_blank(line: Text) -> Bool { chars_of(line).all(c => c.is_space()) }
 // A forgotten END is reported before any other fault, since it may be the cause of them.
 fn require_no_heading(verses: [[Text]]) {
   claim succeeds == every verse in verses {
-    every line in verse { not notation.is_heading(notation.chars_of(line)) }
+    every line in verse { not notation.has_heading(notation.chars_of(line)) }
   }
 
   for at, verse in verses {
-    index = verse.find_where(is_heading) else continue
+    index = verse.find_where(has_heading) else continue
     fail refusal(:notation, "verse {at + 1} line {index + 1}: END is missing before this TEXT")
   }
 }
 
-fn is_heading(line: Text) -> Bool {
-  claim result == notation.is_heading(notation.chars_of(line))
+fn has_heading(line: Text) -> Bool {
+  claim result == notation.has_heading(notation.chars_of(line))
 
   chars = chars_of(line).filter(c => c != '\u{feff}')  // The next file may have a byte-order mark.
-  words = split_words(chars)
-
-  // If a file's last line has no line ending, its END runs into the next file's first line.
-  begins_with(words, ["text"])
-    or begins_with(words, ["endtext"])
-    or begins_with(words, ["end", "text"])
-    or begins_with(words, ["correct", "text"])
-    or begins_with(words, ["endcorrect", "text"])
-    or begins_with(words, ["end", "correct", "text"])
+  split_words(chars).any(is_heading_word)
 }
 
-// The words may be in any case.
-fn begins_with(words: [[Char]], first: [Str]) -> Bool {
-  claim result == every at, lower in first { notation.word_is(words, at, lower) }
+// If a file's last line has no line ending, its last word runs into the next file's TEXT. No whole
+// word ends in a stress mark or a hyphen, so after one of those, "text" is meant to be sung.
+fn is_heading_word(word: [Char]) -> Bool {
+  claim result == notation.is_heading_word(word)
 
-  first.size <= words.size
-    and every at, lower in first { words[at].map(c => c.lower_ascii()) == lower.char_list() }
+  word.last_items(4).map(c => c.lower_ascii()) == ['t', 'e', 'x', 't']
+    and word.get(word.size - 5) is not some('*' | '~' | '-')
 }
 
 fn parse_verse(written: [Text], number: Int) -> Verse {

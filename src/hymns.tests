@@ -102,33 +102,57 @@ test "so is the heading of a text's correction, with or without an END that runs
     == "verse 1 line 2: END is missing before this TEXT"
 }
 
-test "the word correct is sung unless it begins such a heading" {
+test "so is any word that ends in text, wherever it is in a line" {
+  line = each(
+    "the text is *plain",
+    "My text",
+    "“Text me",
+    "*God—text",
+    "*context",
+    "*con\u{ad}text",
+    "My endtext",
+    "*Endtext",
+    "*End text",
+    "End, text",
+    "My end text",
+    "*Correct text",
+    "My correct text",
+  )
+  expect problem(line) == "verse 1 line 1: END is missing before this TEXT"
+}
+
+test "the word text is sung after a stress mark or a hyphen" {
   expect problem(
     each(
-      "Correct",
-      "Correct me",
-      "*Correct text",
+      "the *text in *con-text, ~text or *pre-text",
+      "*Text me",
       "Correct *text",
-      "End correct",
-      "My correct text",
+      "End *text",
+      "End-text",
+      "*con\u{2011}text",
+      "“*\u{ad}TEXT",
     )
   ) == "none"
 }
 
-test "the words end and text are sung unless they're the first two, and bare" {
+test "the word text is sung if anything follows it in its word" {
   expect problem(
-    each("End *all *strife", "*End text", "End *text", "End, text", "End texts", "My end text")
+    each(
+      "Text, and *tune",
+      "(text)",
+      "TEXT, me",
+      "ENDTEXT, me",
+      "Text—me",
+      "Text-ile",
+      "Texts",
+      "Endtexts",
+      "End texts",
+    )
   ) == "none"
 }
 
-test "the word endtext is sung if it has a mark or punctuation, or isn't first" {
-  expect problem(each("*Endtext", "ENDTEXT, me", "End-text", "Endtexts", "My endtext")) == "none"
-}
-
-test "the word text is sung if it has a mark or punctuation, or isn't first" {
-  expect problem(
-    each("*Text me", "(text)", "TEXT, me", "“Text me", "Text—me", "Text-ile", "Texts", "My text")
-  ) == "none"
+test "the words correct and end are sung like any other" {
+  expect problem(each("Correct", "Correct me", "End correct", "End *all *strife")) == "none"
 }
 
 // ## Where words and syllables end

@@ -245,6 +245,15 @@ test "a text whose last word runs into the next one's heading is refused, along 
   })
 }
 
+test "the word text needs a mark before it or punctuation after it" {
+  (line, reply) = each(
+    ("the *text in *con-text, ~text or *pre-text", "OK text t: 1 verse"),
+    ("Text, and *tune", "OK text t: 1 verse"),
+    ("the text is *plain", "ERR notation verse 1 line 1: END is missing before this TEXT"),
+  )
+  with_server(() => { expect ask("ann", "TEXT t T\n{line}\nEND") == reply })
+}
+
 test "a tune that can't be saved isn't listed" {
   with_server(() => {
     set_disk_fault(:full)

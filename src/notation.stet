@@ -138,26 +138,26 @@ pub spec fn verses_in(lines: [Text]) -> List<List<Text>> {
   lines.split_where(line => chars_of(line).all(c => c.is_space())).filter(verse => verse.size > 0)
 }
 
-// Such a line begins another text, or a correction of one, and so is never a line of this one. If
-// it's the first of a file, it may have a byte-order mark, and the END of the file before it may
-// have run into it.
-pub spec fn is_heading(line: [Char]) -> Bool {
-  opaque
-  words = words_in(line.filter(c => c != '\u{feff}'))
-  start = if word_is(words, 0, "end") { 1 } else { 0 }
-  word_is(words, start, "text")
-    or (word_is(words, start, "correct") and word_is(words, start + 1, "text"))
-    or word_is(words, 0, "endtext")
-    or (word_is(words, 0, "endcorrect") and word_is(words, 1, "text"))
+// Such a word is taken for the TEXT that begins another text, or a correction of one.
+pub spec fn is_heading_word(word: [Char]) -> Bool {
+  at = word.size - 4
+  is_text_at(word, at)
+    and (at == 0 or not (word[at - 1] == '*' or word[at - 1] == '~' or word[at - 1] == '-'))
 }
 
-pub spec fn word_is(words: [[Char]], at: Int, lower: Str) -> Bool {
-  words.get(at) is some(word) and word.map(c => c.lower_ascii()) == lower.chars.remaining()
+spec fn is_text_at(chars: [Char], at: Int) -> Bool {
+  0 <= at <= chars.size - 4 and chars[at..at + 4].map(c => c.lower_ascii()) == ['t', 'e', 'x', 't']
+}
+
+// A byte-order mark doesn't hide a heading.
+pub spec fn has_heading(line: [Char]) -> Bool {
+  opaque
+  words_in(line.filter(c => c != '\u{feff}')).any(is_heading_word)
 }
 
 pub spec fn is_text(lines: [Text]) -> Bool {
   1 <= verses_in(lines).size <= max_verses and every verse in verses_in(lines) {
-    is_verse(verse) and every line in verse { not is_heading(chars_of(line)) }
+    is_verse(verse) and every line in verse { not has_heading(chars_of(line)) }
   }
 }
 
@@ -187,10 +187,10 @@ pub proof fn hyphens_are_alike(before: [Char], after: [Char]) {
 // `line[..cut]` is whole words of verse, or nothing, and the rest may be a heading, with its word
 // TEXT at `at`. What's between, such as END, CORRECT or a byte-order mark, has no hyphens or marks.
 spec fn is_heading_after_words(line: [Char], cut: Int, at: Int) -> Bool {
-  0 <= cut <= at <= line.size - 4
+  0 <= cut <= at
+    and is_text_at(line, at)
     and (cut == 0 or is_line(line[..cut]))
     and not line[cut..at].any(c => c == '-' or is_mark(c))
-    and line[at..at + 4].map(c => c.lower_ascii()) == ['t', 'e', 'x', 't']
     and (at + 4 == line.size or line[at + 4].is_space())
 }
 

@@ -1,4 +1,5 @@
-// Why the notation loses nothing, and why a dash ends a word just as a space would.
+// Why the notation loses nothing, why a dash ends a word just as a space would, and why a heading
+// can't hide after a word.
 part of notation
 
 // ## Nothing is lost
@@ -137,5 +138,82 @@ proof fn same_words_with_space(line: [Char], spaced: [Char], letter: Int, dashes
   size = if line[0].is_space() { 1 } else { first_word_size(line, 1) }
   if size < end {
     same_words_with_space(line[size..], spaced[size..], letter - size, dashes - size, end - size)
+  }
+}
+
+// ## A heading after whole words
+
+// A letter comes after each stress mark and each hyphen, so no whole word ends in one.
+spec fn has_no_loose_end(chars: [Char]) -> Bool {
+  every at in 0..chars.size {
+    if chars[at] == '*' or chars[at] == '~' or chars[at] == '-' {
+      any after in at + 1..chars.size { is_letter(chars[after]) }
+    }
+  }
+}
+
+proof fn word_has_no_loose_end(word: [Char]) {
+  require every part in word.split_where(c => c == '-') { is_syllable(part) }
+  decreases word.size
+  claim has_no_loose_end(word) and word.any(is_letter)
+
+  if word.find_where(c => c == '-') is some(end) { word_has_no_loose_end(word[end + 1..]) }
+}
+
+proof fn line_has_no_loose_end(line: [Char]) {
+  require every word in words_in(line) { is_word(word) }
+  decreases line.size
+  claim has_no_loose_end(line)
+
+  if line.size > 0 {
+    size = if line[0].is_space() { 1 } else { first_word_size(line, 1) }
+    line_has_no_loose_end(line[size..])
+    if not line[0].is_space() { word_has_no_loose_end(line[..size]) }
+  }
+}
+
+proof fn text_ends_a_word(line: [Char], at: Int) {
+  require is_text_at(line, at), at + 4 == line.size or line[at + 4].is_space()
+  require at == 0 or not (line[at - 1] == '*' or line[at - 1] == '~' or line[at - 1] == '-')
+  decreases line.size
+  claim words_in(line).any(is_heading_word)
+
+  size = if line[0].is_space() { 1 } else { first_word_size(line, 1) }
+  if size <= at {
+    text_ends_a_word(line[size..], at - size)
+  } else {
+    prove size == at + 4
+    prove is_heading_word(line[..size])
+  }
+}
+
+const is_any_sign_a_letter: Bool = ['*', '~', '-', '\u{feff}'].any(unicode.is_letter)
+
+proof fn heading_after_words_is_noticed(line: [Char], cut: Int, at: Int) {
+  require is_heading_after_words(line, cut, at)
+  claim has_heading(line)
+
+  prove not is_any_sign_a_letter
+
+  if cut > 0 { line_has_no_loose_end(line[..cut]) }
+  prove has_no_loose_end(line[..at])
+  before = line[..at].filter(c => c != '\u{feff}')
+  after = line[at + 4..].filter(c => c != '\u{feff}')
+  prove has_no_loose_end(before)
+  prove line == line[..at] + line[at..at + 4] + line[at + 4..]
+  filter_all(line[at..at + 4], c => c != '\u{feff}')
+  prove line.filter(c => c != '\u{feff}') == before + line[at..at + 4] + after
+  text_ends_a_word(line.filter(c => c != '\u{feff}'), before.size)
+}
+
+pub proof fn run_on_heading_is_noticed(line: [Char]) {
+  claim if runs_into_heading(line) { has_heading(line) and not line.all(c => c.is_space()) }
+
+  prove every at in 0..line.size {
+    every cut in 0..at + 1 {
+      if is_heading_after_words(line, cut, at) { has_heading(line) }
+    }
+  } by {
+    if is_heading_after_words(line, cut, at) { heading_after_words_is_noticed(line, cut, at) }
   }
 }
