@@ -359,6 +359,35 @@ test "a tune that fails a later verse isn't auditioned" {
   })
 }
 
+test "a refused SELECT leaves no text selected, and ends the audition" {
+  (request, code) = each(("SELECT all-hial", "missing"), ("SELECT", "usage"))
+  with_server(() => {
+    send_samples()
+    for first in ["SELECT our-help", "AUDITION st-anne"] {
+      expect ask("ann", first).starts_with("OK ")
+    }
+
+    expect ask("ann", request).starts_with("ERR {code} ")
+    for later in ["ADOPT st-anne", "ADOPT", "MATCH", "AUDITION st-anne", "NEXT"] {
+      expect ask("ann", later) == ask("newcomer", later)
+      expect ask("ann", later).starts_with("ERR order ")
+    }
+
+    expect ask("ann", "INDEX TUNE") == "OK 0 pairings"
+    expect ask("ann", "SELECT all-hail").starts_with("OK ")
+    expect ask("ann", "ADOPT st-anne") == "OK all-hail is sung to st-anne"
+  })
+}
+
+test "a batch with a mistyped SELECT adopts nothing" {
+  with_server(() => {
+    send_samples()
+    expect ask("ann", "SELECT our-help\nSELECT all-hial\nADOPT st-anne")
+      .ends_with("ERR missing there's no text all-hial\n\nERR order SELECT a text first")
+    expect ask("ann", "INDEX TUNE") == "OK 0 pairings"
+  })
+}
+
 // ## Steps
 
 // Selects a text of these lines, and supplies the one tune "u".
