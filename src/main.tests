@@ -1210,6 +1210,15 @@ test "an AUDITION that can't even be read ends the one under way" {
   })
 }
 
+test "a SELECT that isn't UTF-8 leaves nothing to adopt" {
+  with_server(() => {
+    begin_audition("two")
+    expect write_bytes("ann", concat(["select amen", [u8(0xff)], "\n"]), 10s).bytes()
+      == "ERR usage the request isn't UTF-8\n\n"
+    expect ask("ann", each("ADOPT", "ADOPT two")) == "ERR order SELECT a text first"
+  })
+}
+
 // Each edit changes one thing, and most are in a verse that the audition didn't print.
 test "any difference in the text or the tune stops a plain ADOPT, but not one that names the tune" {
   text = "TEXT t Title\na b\nc d\n\ne *f\ng-h\nEND"
@@ -1298,6 +1307,13 @@ table model_score(words: Words, music: Music) -> (Int, Int)? {
   _       | _                 => none
 }
 
+// What may follow SELECT in place of an id.
+table Slip | typed: Str {
+  nothing  | ""
+  bad_id   | "a_b"
+  two_ids  | "a ab"
+}
+
 type Editor = ann | bob
 type Pick = a | ab | b
 
@@ -1309,6 +1325,7 @@ type Action =
   | remove_text(Pick)
   | remove_tune(Pick)
   | select(Pick)
+  | select_badly(Slip)
   | audition(Pick)
   | next
   | adopt(Pick?)
@@ -1338,6 +1355,7 @@ fn Action.request(self) -> Text {
     :remove_text(id) => "REMOVE TEXT {id.name}"
     :remove_tune(id) => "REMOVE TUNE {id.name}"
     :select(id) => "SELECT {id.name}"
+    :select_badly(slip) => "SELECT {slip.typed}"
     :audition(id) => "AUDITION {id.name}"
     :next => "NEXT"
     :adopt(id) => "ADOPT {id?.name else ""}"
@@ -1383,8 +1401,12 @@ fn Model.run(edit self, editor: Editor, action: Action) -> Text {
       if @tunes.swap_remove(id) is none { return "ERR missing " }
     }
     :select(id) => {
+      @desks[Int(editor)] = Desk { text: if @texts.has(id) { id } else { none } }
       if not @texts.has(id) { return "ERR missing " }
-      @desks[Int(editor)] = Desk { text: id }
+    }
+    :select_badly(_) => {
+      @desks[Int(editor)] = Desk {}
+      return "ERR usage "
     }
     :audition(tune) => {
       @desks[Int(editor)].audition = none
@@ -1527,6 +1549,17 @@ test "a plain ADOPT takes what the model says was last printed" {
     [(:bob, :remove_tune(:b)), (:bob, :supply_tune(:b, :iamb))],
   ]
   compare_with_model(each(steps) + each(steps) + each(steps) + [(:ann, :adopt(none))])
+}
+
+test "an editor adopts only the text that the model says their last SELECT chose" {
+  selects = Pick.all.map(id => Action.select(id)) + Slip.all.map(slip => Action.select_badly(slip))
+  compare_with_model([
+    (each(Editor.all), each(selects)),
+    (:ann, each(Action.next, Action.audition(:b), Action.select(:a))),
+    (:ann, :adopt(none)),
+    (:ann, :adopt(:b)),
+    (:bob, :adopt(:b)),
+  ])
 }
 
 test "corrections do what the model says, to a book whose texts and tunes share pairings" {

@@ -36,6 +36,8 @@ pub fn Session.new() -> Session { Session {} }
 // This comes before the rest of a request is parsed, so that an AUDITION ends the one under way
 // whatever it's refused for.
 pub fn Session.begin(edit self, command: Command) {
+  claim if command is :select { @text is none and @audition is none }
+
   if command is :audition { @audition = none }
 }
 
@@ -56,6 +58,12 @@ pub fn Session.run(edit self, request: Request) -> Text {
   claim if not is_change(request) { saved_state.Database.change never called }
   claim if succeeds and request is :adopt(none) {
     any adopt_as_shown(_, text, shown) returned _ { @text == text and @audition == shown }
+  }
+
+  // Only a SELECT that succeeds chooses a text, and nothing is adopted without one.
+  claim @text == if succeeds and request is :select(id) { id } else { old @text }
+  claim if request is :adopt(_) and old @text is none {
+    fails and saved_state.Database.change never called
   }
 
   match request {
