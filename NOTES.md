@@ -26,6 +26,7 @@ None.
 13. No tune that splits a word of my text is ranked above one that doesn't.
 14. A correction changes only the text or tune that I name, and neither adds nor loses a pairing.
 15. A correction that's refused leaves the book just as it was.
+16. After a SELECT that's refused, I can't adopt anything until one succeeds.
 
 ## Other rules
 - The tune marks the repeats, even of part of a line, and a marked repeat is always taken.
@@ -37,8 +38,8 @@ None.
   later syllables are dropped. The last syllable that only one of them drops decides.
 - A line that's sung twice is set afresh each time, and counts toward the score each time.
 - A tune that fails any verse can't be auditioned or adopted.
-- An audition is ended by a successful SELECT, or by an AUDITION that's refused for any reason. Any
-  other refusal leaves it as it was.
+- An audition is ended by any SELECT, or by an AUDITION that's refused for any reason. Any other
+  refusal leaves it as it was.
 - A text's verses needn't have the same shape, though then no tune may fit. A refrain is written
   out in each verse.
 - A pairing is indexed under its tune's meter, which has each line's length when it's first sung.

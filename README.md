@@ -45,6 +45,9 @@ Among the replies are these. Beats are `/` (strong) and `.` (weak), and `!` flag
 | `REMOVE TEXT id`, `REMOVE TUNE id` | Removes one that's in no pairing |
 | `HELP`, `QUIT` | Lists the commands, or closes the connection |
 
+A `SELECT` that's refused for any reason leaves no text selected and ends any audition, as on a new
+connection.
+
 A plain `ADOPT` takes only what you last saw. It gets `ERR order` if your last `AUDITION` was refused,
 or if the text or the tune has changed since your last `AUDITION` or `NEXT` printed it.
 
@@ -167,6 +170,11 @@ this order, with these counts, is only tested.
   next kept syllable is of the same word, and a `!` exactly when it's awkward.
 - Each step has a column between its two beats, with its mark, no syllable, and an `x` exactly when
   it splits a word. There are no other columns.
+
+**The selection** (src/session.stet):
+- A SELECT begins by forgetting the text and the audition, and only one that succeeds chooses a text.
+  With no text selected, any ADOPT is refused and saves nothing.
+- That the forgetting comes before anything can refuse the SELECT is only tested.
 
 **A plain ADOPT** (src/session.stet), which compares fingerprints made by SHA-256:
 - An audition keeps a fingerprint of its text and one of its tune. A plain ADOPT gets `OK` only if

@@ -296,8 +296,8 @@ test "the tunes that fit the selected text are ranked" {
   with_server(() => {
     supply_samples()
     expect ask("ann", "MATCH") == "ERR order SELECT a text first"
-    expect ask("ann", "SELECT our-help") == "OK O God, our help: 2 verses"
     expect ask("ann", "SELECT amen") == "ERR missing there's no text amen"
+    expect ask("ann", "SELECT our-help") == "OK O God, our help: 2 verses"
     expect ask("ann", "MATCH") == """
       OK 2 of 3 tunes for O God, our help
         st-anne  St Anne  8.6.8.6 (CM)  2 awkward, 0 dropped
@@ -1145,13 +1145,10 @@ test "a refused AUDITION ends the one under way" {
   })
 }
 
-test "a refused NEXT or SELECT leaves the audition as it was" {
+test "a refused NEXT leaves the audition as it was" {
   with_server(() => {
     begin_audition("two")
-    for request in ["NEXT", "SELECT nosuch"] {
-      expect ask("ann", request).starts_with("ERR missing ")
-    }
-
+    expect ask("ann", "NEXT").starts_with("ERR missing ")
     expect ask("ann", "ADOPT") == "OK amen is sung to two"
   })
 }

@@ -33,11 +33,12 @@ fn fingerprint<T: Bytes<bytes.Anywhere>>(value: T) -> Fingerprint {
 
 pub fn Session.new() -> Session { Session {} }
 
-// This comes before the rest of a request is parsed, so that an AUDITION ends the one under way
-// whatever it's refused for.
+// This comes before the rest of a request is parsed, so that a SELECT or an AUDITION ends the one
+// before it, whatever it's refused for.
 pub fn Session.begin(edit self, command: Command) {
   claim if command is :select { @text is none and @audition is none }
 
+  if command is :select { self = Session() }
   if command is :audition { @audition = none }
 }
 
@@ -88,7 +89,6 @@ pub fn Session.run(edit self, request: Request) -> Text {
     :select(id) => {
       hymn = database.state().hymn(id)
       @text = id
-      @audition = none
       ok("{hymn.title}: {count_verses(hymn)}")
     }
     :rank(limit) => rank(database.state(), @selected_text(), limit)
