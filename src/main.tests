@@ -634,6 +634,26 @@ test "a dash in a title is kept as it's typed" {
   })
 }
 
+// ## A missing space
+
+test "a text with two words in one syllable is refused, and the word is quoted" {
+  word = each("*God,our", "*God…our", "*God...our", "*God,”our")
+  with_server(() => {
+    send_samples()
+    before = ask("ann", "TEXTS")
+    expect ask("ann", "{each("TEXT t", "CORRECT TEXT our-help")} T\nO {word} *help\nEND")
+      == "ERR notation verse 1 line 1: {word} has two words in one syllable, so is a space missing?"
+    expect ask("ann", "TEXTS") == before
+  })
+}
+
+test "apostrophes, and punctuation at the end of a word, need no space" {
+  with_server(() => {
+    select_with_tune("*o'er *heav’n, *God,—my *King!”", "///./")
+    expect ask("ann", "AUDITION u").ends_with("\n    o'er  heav’n,  God,—  my  King!”")
+  })
+}
+
 // ## Pasted hyphens
 
 // Returns the replies to MATCH and to an audition of each short tune, for a text of these lines.
