@@ -257,6 +257,22 @@ test "whatever else is between them, two words with a dash between never share a
   }
 }
 
+test "whatever else is between them, two words with a separator between never share a syllable" {
+  separator = each(",", ";", ":", ".", "!", "?", "…", "\u{2012}", "\u{2212}", "\u{200b}")
+  (first, second) = each(("a", "b"), ("(*o’er", "Сла)"), ("“की", "主!”"))
+  others = strings_of(["-", " ", "—", "”", "1", "\u{ad}"], 2)
+  for before in others {
+    for after in others {
+      written = "{first}{before}{separator}{after}{second}"
+      line = parse_line(written) catch Refusal(_) { continue }
+      expect line.size == 2
+    }
+  }
+
+  expect problem("{first}{separator}{second}") != "none"
+  expect parse_line("{separator}a{separator}-b{separator} c").size == 3
+}
+
 test "a space after a dash between words changes nothing, not even a refusal" {
   dash = each("—", "–", "\u{2015}", "–—")
   (opening, closing) = (each("", "("), each("", ")"))

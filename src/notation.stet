@@ -11,6 +11,11 @@ spec fn is_dash(c: Char) -> Bool { c == '\u{2014}' or c == '\u{2013}' or c == '\
 
 spec fn is_mark(c: Char) -> Bool { c == '*' or c == '~' or c == '(' or c == ')' }
 
+// These come between words, and never inside one.
+spec fn is_separator(c: Char) -> Bool {
+  [',', ';', ':', '.', '!', '?', '\u{2026}', '\u{2012}', '\u{2212}', '\u{200b}'].has(c)
+}
+
 // ## Hyphens
 
 spec fn is_hyphen(c: Char) -> Bool { c == '-' or c == '\u{2010}' or c == '\u{2011}' }
@@ -48,6 +53,14 @@ pub spec fn meaning_of(written: [Char], ends_word: Bool) -> Reading {
     },
     is_optional: written.has('('),
     ends_word,
+  }
+}
+
+pub spec fn has_separator_between_letters(chars: [Char]) -> Bool {
+  any separator in 0..chars.size {
+    is_separator(chars[separator])
+      and (any before in 0..separator { is_letter(chars[before]) })
+      and (any after in separator + 1..chars.size { is_letter(chars[after]) })
   }
 }
 
@@ -219,6 +232,14 @@ pub proof fn dash_separates_words(line: [Char]) {
     every syllable in syllables_in(word) { not has_dash_between_letters(syllable.spelling) }
   } by {
     syllables_are_single(word)
+  }
+}
+
+// Nor do two words with a comma or the like between them, in any line that's accepted.
+pub proof fn separator_is_never_inside(line: [Char]) {
+  require is_line(line)
+  claim every syllable in meaning_of_line(line) {
+    not has_separator_between_letters(syllable.spelling)
   }
 }
 
