@@ -58,7 +58,7 @@ None.
   numbers and punctuation that stands alone are refused.
 - A dash is between two words if there's a letter on each side of it before any space. So the dashes
   in `God —my` and `God—” my` are punctuation, and stay where they're typed. No other punctuation
-  ends a word, so `am…with` is one syllable.
+  ends a word, so `am/with` is one syllable.
 - In a text, a line with only soft hyphens is blank, and they don't hide END or TEXT. A refusal
   quotes a word with plain hyphens and no soft ones.
 - The limits on a line's and an upload's bytes count all that's sent, even what's then ignored.

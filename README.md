@@ -65,6 +65,9 @@ em dash (`—`), an en dash (`–`) or a horizontal bar (`―`). A dash between 
 space followed it, or the last of several in a row, so it's printed with the syllable before it. A
 dash with a word on only one side is punctuation, and one that stands alone between spaces is refused.
 
+A text is refused if a syllable has any of `,` `;` `:` `.` `!` `?` `…`, a figure dash (U+2012), a minus
+sign (U+2212) or a zero-width space (U+200B) anywhere between two of its letters, as in `*God,our`.
+
 In verses, a typeset hyphen (U+2010) or a no-break hyphen (U+2011) reads as `-`, and a soft hyphen
 (U+00AD) as if it weren't there. A title keeps them as they're typed.
 
@@ -137,7 +140,8 @@ typed, on the text, tune and verse that you chose, is only tested.
 - It's refused if a word ends in `text`, in any case, with no `*`, `~` or hyphen directly before that.
   So it's refused if it has a `TEXT` or `CORRECT TEXT` heading, on a line of its own or run on from
   whole words. That these are all the ways to begin a text's heading is only tested.
-- No syllable has a dash between two letters, though a text that was saved before this rule may.
+- No syllable has a dash between two letters, or a comma or any of the other nine characters that are
+  refused there. A text that was saved before these rules may.
 - A space after the dashes that end a word makes no difference. In `God—”—my`, only the first dash
   ends a word.
 
@@ -211,4 +215,5 @@ this order, with these counts, is only tested.
   don't shut editors out (test/short_of_memory.py).
 - Editors who act at once, the connection's limits, and a full book (test/largest.py,
   test/largest_with_steps.py and test/largest_corrections.py).
+- That a book still opens if it has a text that would be refused today (test/old_book.py).
 - That a confirmed change survives a crash, a power failure or a bad disk, for each kind of change.

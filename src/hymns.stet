@@ -189,7 +189,27 @@ fn parse_word(word: [Char]) -> List<Syllable> {
     syllables.push(syllable)
   }
 
+  if parts.any(joins_words) {
+    fail refusal(
+      :notation,
+      "{Text.from_chars(word)} has two words in one syllable, so is a space missing?",
+    )
+  }
+
   syllables
+}
+
+fn joins_words(syllable: [Char]) -> Bool {
+  claim result == notation.has_separator_between_letters(syllable)
+
+  first = syllable.find_where(unicode.is_letter) else return false
+  last = syllable.find_last_where(unicode.is_letter) else return false
+  first < last and syllable[first + 1..last].any(is_separator)
+}
+
+// The last three are a figure dash, a minus sign and a zero-width space.
+fn is_separator(c: Char) -> Bool {
+  c is ',' | ';' | ':' | '.' | '!' | '?' | '…' | '\u{2012}' | '\u{2212}' | '\u{200b}'
 }
 
 // Marks go outside the letters, so a forgotten hyphen, as in "a*men", is noticed. Punctuation may

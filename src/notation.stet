@@ -77,8 +77,9 @@ pub spec fn is_syllable(written: [Char]) -> Bool {
 // ## Words
 
 pub spec fn is_word(word: [Char]) -> Bool {
-  not word.any(c => c.is_unsafe_to_print())
-    and every part in word.split_where(c => c == '-') { is_syllable(part) }
+  not word.any(c => c.is_unsafe_to_print()) and every part in word.split_where(c => c == '-') {
+    is_syllable(part) and not has_separator_between_letters(part)
+  }
 }
 
 pub spec fn syllables_in(word: [Char]) -> List<Reading> {
@@ -240,6 +241,12 @@ pub proof fn separator_is_never_inside(line: [Char]) {
   require is_line(line)
   claim every syllable in meaning_of_line(line) {
     not has_separator_between_letters(syllable.spelling)
+  }
+
+  prove every word in words_in(line) {
+    every syllable in syllables_in(word) { not has_separator_between_letters(syllable.spelling) }
+  } by {
+    syllables_have_no_separator(word)
   }
 }
 

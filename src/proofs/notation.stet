@@ -104,6 +104,19 @@ proof fn syllables_are_single(word: [Char]) {
   }
 }
 
+// ## A separator is never inside a syllable
+
+proof fn syllables_have_no_separator(word: [Char]) {
+  require is_word(word)
+  claim every syllable in syllables_in(word) {
+    not has_separator_between_letters(syllable.spelling)
+  }
+
+  prove every part in word.split_where(c => c == '-') {
+    not has_separator_between_letters(part.filter(c => not is_mark(c)))
+  }
+}
+
 // ## A space after a dash
 
 proof fn same_end_with_space(
