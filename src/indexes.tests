@@ -126,7 +126,7 @@ fn decorated(words: [List<Letter>]) -> Text {
 fn expect_plain_order(drawn: [(Text, Text)]) {
   var made = Book(), plain = List<(Text, Id)>()
   for at, (written, plain_form) in drawn {
-    id = names.parse_id("{at}")
+    id = names.parse_id(at.zero_pad(2))
     name = names.parse_title(unicode.words(written))
     made.add_text(id, hymns.parse(name, ["la"]))
     made.add_tune(id, tunes.parse(name, ["/"]))
@@ -144,6 +144,29 @@ fn expect_plain_order(drawn: [(Text, Text)]) {
     listed = lines.filter_map(line => line.split_in(ascii_set("[]")).get(1))
     expect listed.join(" ") == expected.join(" ")
   }
+}
+
+// The ids are in the opposite order to the names.
+fn expect_order(ordered: [Text]) {
+  expect_plain_order(List.filled_by(ordered.size, at => (ordered[at], at.zero_pad(2))).reversed())
+}
+
+test "Hindi and Tamil names are in the order of their vowels" {
+  last = each("க\u{bcb}", "க\u{bc7}\u{bbe}")
+  expect_order([
+    "Eden",
+    "Église",
+    "Elim",
+    "जय",
+    "जाग",
+    "जीवन",
+    "जो",
+    "கடல்",
+    "காலை",
+    "கிருபை",
+    "கை",
+    last,
+  ])
 }
 
 type NameCount = Int where 2 <= it <= 10
