@@ -169,6 +169,74 @@ test "Hindi and Tamil names are in the order of their vowels" {
   ])
 }
 
+// Unicode's blocks for the scripts of India and South-East Asia. Each range leaves out its end.
+const indic_blocks: List<(Int, Int)> = [
+  (0x900, 0x10a0),
+  (0x1700, 0x1800),
+  (0x1900, 0x1c80),
+  (0xa800, 0xac00),
+  (0x10a00, 0x10a60),
+  (0x10d00, 0x10d40),
+  (0x11000, 0x12000),
+  (0x16100, 0x16140),
+  (0x16b00, 0x16b90),
+  (0x16f00, 0x16fa0),
+  (0x1e100, 0x1e700),
+]
+
+// The marks from one code up to another, and Thai and Lao AM, vowel signs that are filed as
+// letters.
+fn signs_in(from: Int, to: Int) -> List<Char> {
+  List.filled_by(to - from, at => from + at).filter_map(code => Char.of(u32(code))).filter(c => {
+    unicode.category(c) is :nonspacing_mark | :spacing_mark or c is '\u{e33}' | '\u{eb3}'
+  })
+}
+
+test "every sign of those scripts goes by its code, whether it's typed whole or in parts" {
+  var previous = alphabetical_key("कक")
+  for (from, to) in indic_blocks {
+    for sign in signs_in(from, to) {
+      if unicode.script(sign) is :inherited { continue }  // These are accents, for any script.
+      key = alphabetical_key("कक{sign}")
+      for parts in [unicode.nfd("{sign}"), unicode.nfkd("{sign}")] {
+        expect alphabetical_key("कक{parts}") == key
+      }
+
+      if sign == '\u{fb9}' { continue }  // This is two Tibetan consonants, and goes by the first.
+      expect previous < key
+      previous = alphabetical_key("कक{sign}\u{20000}")  // Nothing that follows outweighs the sign.
+    }
+  }
+}
+
+test "a tone mark may be typed before a Thai or Lao AM, or between its parts" {
+  (whole, in_parts) = each(
+    ("น\u{e49}\u{e33}", "น\u{e49}\u{e4d}\u{e32}"),
+    ("น\u{e49}\u{e33}", "น\u{e4d}\u{e49}\u{e32}"),
+    ("ນ\u{ec9}\u{eb3}", "ນ\u{ecd}\u{ec9}\u{eb2}"),
+  )
+  expect alphabetical_key(in_parts) == alphabetical_key(whole)
+}
+
+test "accents, and Hebrew and Arabic points, are ignored" {
+  (letter, from, to) = each(
+    ("e", 0x300, 0x345),
+    ("क", 0x300, 0x345),
+    ("क", 0x951, 0x955),
+    ("и", 0x483, 0x488),
+    ("ש", 0x590, 0x600),
+    ("ب", 0x600, 0x700),
+    ("ب", 0x870, 0x900),
+  )
+  for sign in signs_in(from, to) {
+    expect alphabetical_key("{letter}{sign}{letter}") == alphabetical_key("{letter}{letter}")
+  }
+}
+
+test "Korean names come before Chinese ones, as their separate letters do" {
+  expect_order(["가", "가나", "각", "主"])
+}
+
 type NameCount = Int where 2 <= it <= 10
 
 test "names are in the order of their plain words, however they're written" (count: NameCount) {
