@@ -45,6 +45,11 @@ None.
 - A pairing is indexed under its tune's meter, which has each line's length when it's first sung.
   Meters are in numerical order. Names are alphabetical, ignoring case, accents and punctuation.
   They're compared word by word, with Ø as O and Æ as AE, and by no one language's rules.
+- In the scripts of India and South-East Asia, which here include Sinhala and Tibetan, vowel signs and
+  the virama count as letters, in the order of their codes. A vowel sign that's typed in the parts that
+  Unicode gives for it goes where the one character does.
+- Any other sign of one of those scripts, such as an anusvara, a nukta or a tone mark, counts as a
+  letter too. All other signs are ignored, such as Vedic accents and Hebrew and Arabic points.
 - In a name, a run of digits goes by its value once punctuation is left out, so "10,000" is ten
   thousand and "1.5" is fifteen. Another script's digits count as 0 to 9. Numbers come before
   letters, and names that compare equal go by id.

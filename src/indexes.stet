@@ -2,6 +2,7 @@
 import text_search
 import unicode
 import ./book { Book }
+import ./indic
 import ./names { Id, Title }
 import ./tunes { Meter }
 
@@ -154,12 +155,16 @@ fn texts_of(book: Book, tune: Id) -> List<(Id, Title)> {
 // Case, accents and punctuation are ignored, so "'Tis" goes under T and "« Ørsted »" under O.
 fn alphabetical_key(name: Str) -> Text {
   // `nfd` splits off the accents of any alphabet, and `fold` knows the letters that it can't split.
-  var plain = ""
+  var plain = List<Char>()
   for c in text_search.fold(unicode.nfd(unicode.name_key(name))).chars {
-    if c == ' ' or unicode.is_letter(c) or unicode.is_digit(c) { plain.push_char(c) }
+    if indic.is_letter(c) {
+      indic.push_letter(edit plain, c)
+    } else if c == ' ' or unicode.is_letter(c) or unicode.is_digit(c) {
+      plain.push(c)
+    }
   }
 
-  with_numbers_by_value(plain.words().list().join(" "))
+  with_numbers_by_value(Text.from_chars(plain).words().list().join(" "))
 }
 
 // Puts each number's length before it, in place of its leading zeros, so that 44 (00244) sorts

@@ -202,7 +202,8 @@ test "every sign of those scripts goes by its code, whether it's typed whole or 
         expect alphabetical_key("कक{parts}") == key
       }
 
-      if sign == '\u{fb9}' { continue }  // This is two Tibetan consonants, and goes by the first.
+      // Each of these is two Tibetan consonants, and goes where those do.
+      if sign is '\u{f93}' | '\u{f9d}' | '\u{fa2}' | '\u{fa7}' | '\u{fac}' | '\u{fb9}' { continue }
       expect previous < key
       previous = alphabetical_key("कक{sign}\u{20000}")  // Nothing that follows outweighs the sign.
     }
