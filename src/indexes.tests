@@ -268,6 +268,24 @@ test "numbers go by value, wherever they are in a name and however they're writt
   }))
 }
 
+test "numbers in Malayalam, Telugu and Tamil digits go by value" {
+  expect_order(["Psalm ൯", "Psalm ౨౩", "Psalm 24", "Psalm ௧௦௦", "Psalm of praise"])
+}
+
+// Unicode keeps each set of digits together, from 0 to 9.
+test "a number has the same place in every script's digits" {
+  digit_chars =
+    List.filled_by(0x20000, code => Char.of(u32(code)) else ' ').filter(unicode.is_digit)
+  expect digit_chars.size >= 660
+  for script_digits in digit_chars.chunks(10) {
+    for name in ["0", "Psalm 023", "10,000 Reasons", "Old 1234567890th"] {
+      written = name.char_list()
+        .map(c => if c.to_digit(10) is some(value) { script_digits[value] } else { c })
+      expect alphabetical_key(Text.from_chars(written)) == alphabetical_key(name)
+    }
+  }
+}
+
 test "a number may be as long as a whole name" {
   numbers: List<Text> = [
     "1" + "0".repeat(199),
