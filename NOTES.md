@@ -27,6 +27,7 @@ None.
 14. A correction changes only the text or tune that I name, and neither adds nor loses a pairing.
 15. A correction that's refused leaves the book just as it was.
 16. After a SELECT that's refused, I can't adopt anything until one succeeds.
+17. A number has the same place in an index whichever script's digits I write it in.
 
 ## Other rules
 - The tune marks the repeats, even of part of a line, and a marked repeat is always taken.
@@ -51,7 +52,7 @@ None.
 - Any other sign of one of those scripts, such as an anusvara, a nukta or a tone mark, counts as a
   letter too. All other signs are ignored, such as Vedic accents and Hebrew and Arabic points.
 - In a name, a run of digits goes by its value once punctuation is left out, so "10,000" is ten
-  thousand and "1.5" is fifteen. Another script's digits count as 0 to 9. Numbers come before
+  thousand and "1.5" is fifteen. Every script's decimal digits count as 0 to 9. Numbers come before
   letters, and names that compare equal go by id.
 - Commands, ids and END may be in either case. An id is 1 to 40 of a-z, 0-9 and -, and a title has
   up to 200 bytes.

@@ -209,7 +209,8 @@ this order, with these counts, is only tested.
   with steps and both kinds of repeat, and with wide and combining characters.
 - Printing a ranking, the lists of texts and tunes, a meter's label, each reply's first line and the
   reasons for refusals.
-- The order of the indexes, on drawn names with any case, accents, punctuation and numbers.
+- The order of the indexes, on drawn names with any case, accents, punctuation and numbers, on every
+  script's digits, and on every sign in the scripts of India and South-East Asia.
 - That the limits are the numbers given above. The claims take them from the code.
 - That unfinished uploads, many that end at once, open auditions or a book that fills the memory
   don't shut editors out (test/short_of_memory.py).

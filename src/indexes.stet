@@ -159,7 +159,9 @@ fn alphabetical_key(name: Str) -> Text {
   for c in text_search.fold(unicode.nfd(unicode.name_key(name))).chars {
     if indic.is_letter(c) {
       indic.push_letter(edit plain, c)
-    } else if c == ' ' or unicode.is_letter(c) or unicode.is_digit(c) {
+    } else if unicode.digit_value(c) is some(value) {
+      plain.push(Char('0' + u8(value)))
+    } else if c == ' ' or unicode.is_letter(c) {
       plain.push(c)
     }
   }
