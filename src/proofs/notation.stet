@@ -1,5 +1,5 @@
-// Why the notation loses nothing, why a dash ends a word just as a space would, and why a heading
-// can't hide after a word.
+// Why the notation loses nothing, why a dash ends a word just as a space would, why no syllable
+// joins two words, and why a heading can't hide after a word.
 part of notation
 
 // ## Nothing is lost
@@ -119,20 +119,6 @@ proof fn syllables_have_no_separator(word: [Char]) {
 
 // ## A space after a dash
 
-proof fn same_end_with_space(
-  line: [Char],
-  spaced: [Char],
-  letter: Int,
-  dashes: Int,
-  end: Int,
-  at: Int,
-) {
-  require are_dashes_between_words(line, letter, dashes, end), 0 < at <= end
-  require spaced == line[..end] + [' '] + line[end..]
-  claim is_word_end(spaced, at) == is_word_end(line, at)
-  claim if at > letter { is_word_end(line, at) == (at == end) }
-}
-
 proof fn same_words_with_space(line: [Char], spaced: [Char], letter: Int, dashes: Int, end: Int) {
   require are_dashes_between_words(line, letter, dashes, end)
   require spaced == line[..end] + [' '] + line[end..]
@@ -142,8 +128,6 @@ proof fn same_words_with_space(line: [Char], spaced: [Char], letter: Int, dashes
   prove every at in 1..end + 1 {
     is_word_end(spaced, at) == is_word_end(line, at)
       and if at > letter { is_word_end(line, at) == (at == end) }
-  } by {
-    same_end_with_space(line, spaced, letter, dashes, end, at)
   }
 
   prove first_word_size(spaced, 1) == first_word_size(line, 1)
@@ -185,6 +169,7 @@ proof fn line_has_no_loose_end(line: [Char]) {
   }
 }
 
+// No word ends partway through "text", so the one that it's in ends with it.
 proof fn text_ends_a_word(line: [Char], at: Int) {
   require is_text_at(line, at), at + 4 == line.size or line[at + 4].is_space()
   require at == 0 or not (line[at - 1] == '*' or line[at - 1] == '~' or line[at - 1] == '-')
@@ -192,14 +177,10 @@ proof fn text_ends_a_word(line: [Char], at: Int) {
   claim words_in(line).any(is_heading_word)
 
   size = if line[0].is_space() { 1 } else { first_word_size(line, 1) }
-  if size <= at {
-    text_ends_a_word(line[size..], at - size)
-  } else {
-    prove size == at + 4
-    prove is_heading_word(line[..size])
-  }
+  if size <= at { text_ends_a_word(line[size..], at - size) }
 }
 
+// The build works this out from Unicode's tables.
 const is_any_sign_a_letter: Bool = ['*', '~', '-', '\u{feff}'].any(unicode.is_letter)
 
 proof fn heading_after_words_is_noticed(line: [Char], cut: Int, at: Int) {
@@ -213,8 +194,6 @@ proof fn heading_after_words_is_noticed(line: [Char], cut: Int, at: Int) {
   before = line[..at].filter(c => c != '\u{feff}')
   after = line[at + 4..].filter(c => c != '\u{feff}')
   prove has_no_loose_end(before)
-  prove line == line[..at] + line[at..at + 4] + line[at + 4..]
-  filter_all(line[at..at + 4], c => c != '\u{feff}')
   prove line.filter(c => c != '\u{feff}') == before + line[at..at + 4] + after
   text_ends_a_word(line.filter(c => c != '\u{feff}'), before.size)
 }
