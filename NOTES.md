@@ -45,15 +45,16 @@ None.
   out in each verse.
 - A pairing is indexed under its tune's meter, which has each line's length when it's first sung.
   Meters are in numerical order. Names are alphabetical, ignoring case, accents and punctuation.
-  They're compared word by word, with Ø as O and Æ as AE, and by no one language's rules.
+  They're compared word by word, with Ø as O and Æ as AE, and by no one language's rules. In a
+  name, only a space ends a word, and a dash doesn't.
 - In the scripts of India and South-East Asia, which here include Sinhala and Tibetan, vowel signs and
   the virama count as letters, in the order of their codes. A vowel sign that's typed in the parts that
   Unicode gives for it goes where the one character does.
 - Any other sign of one of those scripts, such as an anusvara, a nukta or a tone mark, counts as a
   letter too. All other signs are ignored, such as Vedic accents and Hebrew and Arabic points.
 - In a name, a run of digits goes by its value once punctuation is left out, so "10,000" is ten
-  thousand and "1.5" is fifteen. Every script's decimal digits count as 0 to 9. Numbers come before
-  letters, and names that compare equal go by id.
+  thousand and "1.5" is fifteen. Every script's decimal digits count as 0 to 9. Numbers come
+  before letters, and names that compare equal go by id.
 - Commands, ids and END may be in either case. An id is 1 to 40 of a-z, 0-9 and -, and a title has
   up to 200 bytes.
 - A forgotten END is reported before any other fault in a text's verses. The one refusal covers all
@@ -68,8 +69,8 @@ None.
 - In a text, a line with only soft hyphens is blank, and they don't hide END or TEXT. A refusal
   quotes a word with plain hyphens and no soft ones.
 - The limits on a line's and an upload's bytes count all that's sent, even what's then ignored.
-- A saved text stays as it was read, and so do its pairings, even if it has two words in one
-  syllable. To have it read afresh, CORRECT it.
+- A saved text stays as it was read, and so do its pairings, even if it would now be refused. To have
+  it read afresh, CORRECT it.
 - If a correction would spoil several pairings, its refusal names the first by id. More awkward
   stresses, drops or splits don't stop one.
 - A selection is by id. If any editor corrects or replaces the text or the tune, any request but a
@@ -80,4 +81,9 @@ None.
   before the book is full, while many other uploads are waiting their turn. A correction is
   refused then too, since it may be larger than what it replaces.
 - Each reply is sent as soon as it's ready, even if more requests have arrived.
+- A request is carried out only once its last line ending has arrived. A sender that hangs up without
+  reading its replies may get only some of its requests carried out.
+- When memory is short, lists, indexes, MATCHes and uploads take turns. A reader that waits 30 s, or
+  that has closed its side and has to wait at all, gets `ERR full`, and its connection is closed.
+- The server has to be stopped before its folder is moved, or a backup is copied over it.
 - A connection is closed after two idle hours, or if a request takes half an hour to arrive.
