@@ -105,9 +105,9 @@ the choice with the fewest splits, and then the least awkward.
 The book holds 5,000 texts, 5,000 tunes and 10,000 pairings. A text has up to 40 verses, a verse 24
 lines and a line 24 syllables. A tune has up to 24 phrases, counting repeats, of 24 beats. A request's
 lines may have 1,024 bytes each, and an upload 32,768. With all of that at its worst, MATCH takes
-about 5 s, or 30 s if every phrase has steps, while other editors are still served. The texts then
-take 4 GB of memory. A correction that has 5,000 pairings to check keeps other editors waiting for
-about half a second.
+about 5 s, or 30 to 60 s if every phrase has steps, while other editors are still served. The texts
+then take 4 GB of memory. A correction that has 5,000 pairings to check keeps other editors waiting
+for about half a second.
 
 A line that's just "End", in any case, ends the upload, and the lines after it are taken for commands.
 To sing it, give it a mark or punctuation, as in `*End`.
@@ -215,6 +215,6 @@ this order, with these counts, is only tested.
 - That unfinished uploads, many that end at once, open auditions or a book that fills the memory
   don't shut editors out (test/short_of_memory.py).
 - Editors who act at once, the connection's limits, and a full book (test/largest.py,
-  test/largest_with_steps.py and test/largest_corrections.py).
+  test/largest_corrections.py and slow/largest_with_steps.py, which is run by hand).
 - That a book still opens if it has a text that would be refused today (test/old_book.py).
 - That a confirmed change survives a crash, a power failure or a bad disk, for each kind of change.

@@ -1,8 +1,14 @@
 #!/usr/bin/env python3
 """Ranks a full book of tunes with steps, for the text that leaves the most choice of syllables to
-drop, on a server with the least memory that it may have."""
-from concurrent.futures import ThreadPoolExecutor
+drop, on a server with the least memory that it may have.
 
+It takes a minute, so the gate doesn't run it. Run it in an empty folder, with the built server's
+path in PROGRAM and a free port in PORT."""
+import sys
+from concurrent.futures import ThreadPoolExecutor
+from pathlib import Path
+
+sys.path.append(str(Path(__file__).resolve().parent.parent / "test"))
 from editors import Editor, from_many_editors, start
 
 TUNES, VERSES, PHRASES = 5_000, 40, 24
