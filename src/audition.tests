@@ -1,10 +1,6 @@
 import sim
-import ./hymns { Hymn }
+import ./helpers { hymn, tune }
 import ./tunes { Beat }
-
-fn hymn(written: Str) -> Hymn { hymns.parse("Hymn", written.lines().map(line => "{line}")) }
-
-fn tune(written: Str) -> Tune { tunes.parse("Tune", ["{written}"]) }
 
 fn printed(words: Str, music: Str) -> Text {
   print_verse(hymn(words).verses[0], tune(music)).join("\n")

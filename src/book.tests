@@ -1,8 +1,5 @@
 // These tests break `Book.rules` on purpose, which the commands never do.
-
-fn hymn(line: Str) -> Hymn { hymns.parse("Hymn", ["{line}"]) }
-
-fn tune(phrase: Str) -> Tune { tunes.parse("Tune", ["{phrase}"]) }
+import ./helpers { hymn, tune }
 
 // Returns whether the rules allow this edit to a book in which "amen" is sung to "two".
 fn is_allowed(change: fn(edit Book)) -> Bool {

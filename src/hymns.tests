@@ -1,7 +1,6 @@
 import sim
+import ./helpers { hymn }
 import ./protocol
-
-fn hymn(written: Str) -> Hymn { parse("Hymn", written.lines().map(line => "{line}")) }
 
 fn problem(written: Str) -> Text {
   _ = hymn(written) catch Refusal(refused) { return refused.message }

@@ -1,10 +1,7 @@
 import sim
+import ./helpers { hymn, tune }
 import ./hymns { Stress, Syllable }
 import ./tunes { Beat, Phrase }
-
-fn hymn(written: Str) -> Hymn { hymns.parse("Hymn", written.lines().map(line => "{line}")) }
-
-fn tune(written: Str) -> Tune { tunes.parse("Tune", ["{written}"]) }
 
 fn ranking(words: Str, supplied: [Str]) -> List<Text> {
   entries = List.filled_by(supplied.size, at => (names.parse_id("t{at}"), tune(supplied[at])))

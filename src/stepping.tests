@@ -1,9 +1,6 @@
 import sim
+import ./helpers { setting }
 import ./hymns { Syllable }
-
-fn setting(words: Str, music: Str) -> Setting? {
-  underlay.set_line(hymns.parse_line(words), tunes.parse("Tune", ["{music}"]).phrases[0])
-}
 
 test "a phrase takes as many syllables as its length, and not as its beats" {
   expect setting("a-*men", "./<2./") == Setting { sung: [0, 1], awkward: 0 }

@@ -1,4 +1,4 @@
-fn tune(written: Str) -> Tune { parse("Tune", ["{written}"]) }
+import ./helpers { tune }
 
 fn problem(written: Str) -> Text {
   _ = tune(written) catch Refusal(refused) { return refused.message }

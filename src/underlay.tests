@@ -1,6 +1,4 @@
-fn setting(words: Str, beats: Str) -> Setting? {
-  set_line(hymns.parse_line(words), tunes.parse("Tune", ["{beats}"]).phrases[0])
-}
+import ./helpers { setting }
 
 test "a stress on a weak beat is awkward, and so is its lack on a strong one" {
   expect setting("a-*men", "./") == Setting { sung: [0, 1], awkward: 0 }
