@@ -54,106 +54,6 @@ test "a text has limits" {
 
 test "any text is read or refused" (written: Text) { _ = problem(written) }
 
-// ## A forgotten END
-
-test "whatever the server would take for the start of a text is refused inside one" {
-  before = each("", " ", "\t\u{a0}", "\u{feff}", "\u{feff}\u{feff} ")
-  word = each("TEXT", "text", "tExT")
-  after = each("", " b Second", "\u{a0}b\u{a0}Second", " b-2 Hymn 23 *")
-  heading = "{before}{word}{after}"
-  expect protocol.parse_command(protocol.skip_byte_order_marks(heading)) is :text
-
-  // The first text may be empty, or at any of its limits, or have a fault of its own.
-  (first, place) = each(
-    ("", "verse 1 line 1"),
-    ("la\n\n\nla\nla\n", "verse 2 line 3"),
-    ("la\n".repeat(24), "verse 1 line 25"),
-    ("la\n\n".repeat(40), "verse 41 line 1"),
-    ("a*men\n", "verse 1 line 2"),
-  )
-  expect problem("{first}{heading}\nla\nTEXT c Third\nla")
-    == "{place}: END is missing before this TEXT"
-}
-
-test "an END that runs into the next text's heading is refused in the same way" {
-  word = each("ENDTEXT", "endtext", "EndTEXT", "eNdTeXt")
-  at = each(0..=7)
-  mark = each("", "\u{feff}", "\u{ad}")
-  rest = each("", " b Second")
-  expect problem("a*men\n {word[..at]}{mark}{word[at..]}{rest}\nla")
-    == "verse 1 line 2: END is missing before this TEXT"
-}
-
-test "so is an END with a space between it and the next text's heading" {
-  (end, text) = each(("END", "TEXT"), ("end", "text"), ("End", "tExT"))
-  between = each(" ", " \t", "\u{a0}", " \u{feff}", "\u{ad} \u{ad}")
-  rest = each("", " b Second")
-  expect problem("a*men\n {end}{between}{text}{rest}\nla")
-    == "verse 1 line 2: END is missing before this TEXT"
-}
-
-test "so is the heading of a text's correction, with or without an END that runs into it" {
-  heading =
-    each("CORRECT TEXT b Second", "\u{feff}correct\u{a0}Text\tb Hymn 23 *", " CORRECT  TEXT")
-  line = protocol.skip_byte_order_marks(heading)
-  expect protocol.upload_after(protocol.parse_command(line), line) == :verses
-  expect problem("a*men\n{each("", "END", "end ")}{heading}\nla")
-    == "verse 1 line 2: END is missing before this TEXT"
-}
-
-test "so is any word that ends in text, wherever it is in a line" {
-  line = each(
-    "the text is *plain",
-    "My text",
-    "“Text me",
-    "*God—text",
-    "*context",
-    "*con\u{ad}text",
-    "My endtext",
-    "*Endtext",
-    "*End text",
-    "End, text",
-    "My end text",
-    "*Correct text",
-    "My correct text",
-  )
-  expect problem(line) == "verse 1 line 1: END is missing before this TEXT"
-}
-
-test "the word text is sung after a stress mark or a hyphen" {
-  expect problem(
-    each(
-      "the *text in *con-text, ~text or *pre-text",
-      "*Text me",
-      "Correct *text",
-      "End *text",
-      "End-text",
-      "*con\u{2011}text",
-      "“*\u{ad}TEXT",
-    )
-  ) == "none"
-}
-
-test "the word text is sung if anything follows it in its word" {
-  expect problem(
-    each(
-      "Text, and *tune",
-      "(text)",
-      "TEXT, me",
-      "ENDTEXT, me",
-      "Text—me",
-      "Text-ile",
-      "Texts",
-      "Endtexts",
-      "End texts",
-    )
-  ) == "none"
-}
-
-test "the words correct and end are sung like any other" {
-  expect problem(each("Correct", "Correct me", "End correct", "End *all *strife")) == "none"
-}
-
 // ## Where words and syllables end
 
 table Marks         | opening: Str | closing: Str | stress: Stress | is_optional: Bool {
@@ -209,31 +109,6 @@ test "a line is read as the syllables that it was written from" (
   spelling = "{previous.with_second}la"
   meant.push(Syllable { spelling, stress: :unstressed, is_optional: false, ends_word: true })
   expect parse_line("{written}la") == meant
-}
-
-// A file's last line may have no line ending, or only part of one.
-test "a text that runs into a heading is refused, whatever its last word is" (
-  drawn: List<(Marks, Letters, Joint)>,
-  marks: Marks,
-  letters: Letters,
-) {
-  words = drawn.first_items(max_syllables - 1).map(((earlier, spelled, joint)) => {
-    "{earlier.opening}{spelled.spelling}{earlier.closing}{joint.typed}"
-  })
-
-  punctuation = sim.one_of(["", ".", ",", "!”", "—", "’", "…", "1", "\u{ad}", "\u{200b}"])
-  first = "la\n\n{words.join("")}{marks.opening}{letters.spelling}{marks.closing}{punctuation}"
-  expect problem(first) == "none"
-
-  for (ending, line) in [("", 1), (" ", 1), ("\r", 1), ("\n", 2), ("\r\n", 2), ("\nEND", 2)] {
-    for opening in ["", "\u{feff}", "\t", "CORRECT ", "\u{feff}correct\u{a0}"] {
-      heading = opening + sim.one_of(["TEXT b Second", "text\tb Hymn 23 *", "Text"])
-      command_line = protocol.skip_byte_order_marks(heading)
-      expect protocol.upload_after(protocol.parse_command(command_line), command_line) == :verses
-      expect problem("{first}{ending}{heading}\nla")
-        == "verse 2 line {line}: END is missing before this TEXT"
-    }
-  }
 }
 
 // Every string of up to `count` pieces, whether or not it's good notation.
@@ -306,5 +181,146 @@ test "no kind of hyphen or soft hyphen changes how a text is read, or why it's r
 test "a horizontal bar is read just as an em dash is" {
   for written in strings_of(["a", "—", "–", "-", " ", "*", "”"], 5) {
     expect outcome(written.replace("—", "\u{2015}")) == outcome(written).replace("—", "\u{2015}")
+  }
+}
+
+// ## A forgotten END
+//
+// There's one rule: a word that ends in "text" is taken for the next heading, unless a stress mark
+// or a hyphen comes directly before those letters.
+
+test "a word that ends in text is taken for a heading, wherever it is in a line" {
+  line = each(
+    "the text is *plain",
+    "My text",
+    "“Text me",
+    "*God—text",
+    "*context",
+    "*con\u{ad}text",
+    "My endtext",
+    "*Endtext",
+    "*End text",
+    "End, text",
+    "My end text",
+    "*Correct text",
+    "My correct text",
+  )
+  expect problem(line) == "verse 1 line 1: END is missing before this TEXT"
+}
+
+test "a word that ends in text isn't hidden by its case, a byte-order mark or a soft hyphen" {
+  word = each("ENDTEXT", "endtext", "EndTEXT", "eNdTeXt")
+  at = each(0..=7)
+  mark = each("", "\u{feff}", "\u{ad}")
+  rest = each("", " b Second")
+  expect problem("a*men\n {word[..at]}{mark}{word[at..]}{rest}\nla")
+    == "verse 1 line 2: END is missing before this TEXT"
+}
+
+test "the word text is sung after a stress mark or a hyphen" {
+  expect problem(
+    each(
+      "the *text in *con-text, ~text or *pre-text",
+      "*Text me",
+      "Correct *text",
+      "End *text",
+      "End-text",
+      "*con\u{2011}text",
+      "“*\u{ad}TEXT",
+    )
+  ) == "none"
+}
+
+test "the word text is sung if anything follows it in its word" {
+  expect problem(
+    each(
+      "Text, and *tune",
+      "(text)",
+      "TEXT, me",
+      "ENDTEXT, me",
+      "Text—me",
+      "Text-ile",
+      "Texts",
+      "Endtexts",
+      "End texts",
+    )
+  ) == "none"
+}
+
+test "the words correct and end are sung like any other" {
+  expect problem(each("Correct", "Correct me", "End correct", "End *all *strife")) == "none"
+}
+
+// Lines that the server would take for the start of a text, or of a text's correction.
+fn headings() -> List<Text> {
+  var found: List<Text> = [
+    "CORRECT TEXT b Second",
+    "\u{feff}correct\u{a0}Text\tb Hymn 23 *",
+    " CORRECT  TEXT",
+  ]
+  for before in ["", " ", "\t\u{a0}", "\u{feff}", "\u{feff}\u{feff} "] {
+    for word in ["TEXT", "text", "tExT"] {
+      for after in ["", " b Second", "\u{a0}b\u{a0}Second", " b-2 Hymn 23 *"] {
+        heading = "{before}{word}{after}"
+        expect protocol.parse_command(protocol.skip_byte_order_marks(heading)) is :text
+        found.push(heading)
+      }
+    }
+  }
+
+  expect found.all(begins_verses)
+  found
+}
+
+fn begins_verses(heading: Text) -> Bool {
+  line = protocol.skip_byte_order_marks(heading)
+  protocol.upload_after(protocol.parse_command(line), line) == :verses
+}
+
+// The first text may be empty, or at any of its limits, or have a fault of its own.
+test "the first heading inside a text is reported, before any other fault" {
+  (first, place) = each(
+    ("", "verse 1 line 1"),
+    ("la\n\n\nla\nla\n", "verse 2 line 3"),
+    ("la\n".repeat(24), "verse 1 line 25"),
+    ("la\n\n".repeat(40), "verse 41 line 1"),
+    ("a*men\n", "verse 1 line 2"),
+  )
+  for heading in headings() {
+    expect problem("{first}{heading}\nla\nTEXT c Third\nla")
+      == "{place}: END is missing before this TEXT"
+  }
+}
+
+test "a heading is refused even if an END is before it on its line" {
+  end = each("", " ") + each("END", "end", "End")
+  between = each("", " ", " \t", "\u{a0}", " \u{feff}", "\u{ad} \u{ad}")
+  for heading in headings() {
+    expect problem("a*men\n{end}{between}{heading}\nla")
+      == "verse 1 line 2: END is missing before this TEXT"
+  }
+}
+
+// A file's last line may have no line ending, or only part of one.
+test "a text that runs into a heading is refused, whatever its last word is" (
+  drawn: List<(Marks, Letters, Joint)>,
+  marks: Marks,
+  letters: Letters,
+) {
+  words = drawn.first_items(max_syllables - 1).map(((earlier, spelled, joint)) => {
+    "{earlier.opening}{spelled.spelling}{earlier.closing}{joint.typed}"
+  })
+
+  punctuation = sim.one_of(["", ".", ",", "!”", "—", "’", "…", "1", "\u{ad}", "\u{200b}"])
+  first = "la\n\n{words.join("")}{marks.opening}{letters.spelling}{marks.closing}{punctuation}"
+  expect problem(first) == "none"
+
+  for (ending, line) in [("", 1), (" ", 1), ("\r", 1), ("\n", 2), ("\r\n", 2), ("\nEND", 2)] {
+    for opening in ["", "\u{feff}", "\t", "CORRECT ", "\u{feff}correct\u{a0}"] {
+      heading = opening + sim.one_of(["TEXT b Second", "text\tb Hymn 23 *", "Text"])
+      expect begins_verses(heading)
+      expect problem("{first}{ending}{heading}\nla")
+        == "verse 2 line {line}: END is missing before this TEXT"
+    }
   }
 }
