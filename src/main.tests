@@ -17,32 +17,44 @@ fn ask(editor: Str, request: Str) -> Text {
   reply.strip_suffix("\n\n") else ""
 }
 
-const st_anne = "TUNE st-anne St Anne\n././././ ./././\n././././ ./././\nEND"
+// Sends each request in turn, and expects it to succeed.
+fn expect_ok(editor: Str, requests: [Text]) {
+  for request in requests { expect ask(editor, request).starts_with("OK ") }
+}
 
-const our_help = """
-  TEXT our-help O God, our help
-  O *God, our *help in *a-ges *past,
-  Our *hope for *years to *come,
-  Our *shel-ter ~from the *storm-y *blast,
-  And ~our e-*ter-nal *home.
+const samples: [u8] = embed "../samples.txt"
 
-  *Un-der the *shad-ow ~of thy *throne
-  Thy *saints have *dwelt se-*cure;
-  Suf-*fi-cient ~is thine *arm a-*lone,
-  And ~our de-*fence is *sure.
-  END
-  """
+// Supplies the three texts and seven tunes of samples.txt.
+fn supply_samples() {
+  replies = write_bytes("clerk", samples, 10s).bytes().utf8_lossy()
+  expect replies.contains("\nOK tune miles-lane: 8.6.8.6 (CM) with repeat\n")
+  expect not replies.contains("ERR")
+}
+
+// The upload in samples.txt that has this id, from its heading to its END.
+fn sample(id: Str) -> Text {
+  uploads = samples.utf8_lossy().split_text("END").map(upload => "{upload.trim_start()}END")
+  uploads.first_where(upload => upload.words().get(1) == id) else panic("there's no such sample")
+}
+
+// The same, without its heading.
+fn sample_body(id: Str) -> Text { sample(id).lines()[1..].join("\n") }
 
 // Supplies a text of two syllables, and three short tunes.
 fn supply_amen() {
-  for upload in [
+  expect_ok("clerk", [
     "TEXT amen Amen\na-*men\nEND",
     "TUNE one One\n/\nEND",
     "TUNE two Two\n./\nEND",
     "TUNE fall Fall\n/.\nEND",
-  ] {
-    expect ask("clerk", upload).starts_with("OK ")
-  }
+  ])
+}
+
+// Supplies the text "t", whose one verse has these lines, and the tune "u". Ann selects the text.
+fn select_with_tune(lines: Str, music: Str) {
+  expect ask("ann", "TEXT t T\n{lines}\nEND") == "OK text t: 1 verse"
+  expect_ok("ann", ["TUNE u U\n{music}\nEND"])
+  expect ask("ann", "SELECT t") == "OK T: 1 verse"
 }
 
 // ## The connection
@@ -129,7 +141,7 @@ test "the connection closes after QUIT, an unknown command or too much input" {
       ("TUNE a A\n" + "\n".repeat(32_768), too_long),
     ]
     for (request, last_words) in cases {
-      reply = write_bytes("ann", "{request}\n{st_anne}\n", 10s)
+      reply = write_bytes("ann", "{request}\n{sample("st-anne")}\n", 10s)
       expect reply.bytes() == "{last_words}\n\n" and reply.is_closed()
       close("ann")
     }
@@ -194,7 +206,7 @@ test "a shutdown doesn't wait for an idle editor" {
 
 test "a tune is shared among editors, and survives a power failure" {
   with_server(() => {
-    expect ask("ann", st_anne) == "OK tune st-anne: 8.6.8.6 (CM)"
+    expect ask("ann", sample("st-anne")) == "OK tune st-anne: 8.6.8.6 (CM)"
     power_loss()
     start([])
     expect ask("bob", "TUNES") == "OK 1 tune\n  st-anne  St Anne  8.6.8.6 (CM)"
@@ -204,12 +216,12 @@ test "a tune is shared among editors, and survives a power failure" {
 test "a text is saved once, and only if it's marked correctly" {
   with_server(() => {
     expect ask("ann", "TEXT our-help Amen\na*men\nEND").starts_with("ERR notation verse 1 line 1: ")
-    expect ask("ann", our_help) == "OK text our-help: 2 verses"
+    expect ask("ann", sample("our-help")) == "OK text our-help: 2 verses"
     expect ask("ann", "TEXT our-help Amen\na-*men\nEND")
       == "ERR exists there's already a text our-help"
     power_loss()
     start([])
-    expect ask("bob", "TEXTS") == "OK 1 text\n  our-help  O God, our help  2 verses"
+    expect ask("bob", "TEXTS") == "OK 1 text\n  our-help  O God, our help in ages past  2 verses"
   })
 }
 
@@ -238,7 +250,7 @@ test "a text whose END runs into the next one's heading is refused, along with t
 test "a text whose last word runs into the next one's heading is refused, along with that one" {
   heading = each("TEXT", " text", "CORRECT TEXT")
   with_server(() => {
-    send_samples()
+    supply_samples()
     expect ask("ann", "TEXT a First\na-*men{heading} b Second\n*shel-ter\nEND")
       == "ERR notation verse 1 line 1: END is missing before this TEXT"
     expect ask("ann", "TEXTS").starts_with("OK 3 texts\n")
@@ -257,7 +269,7 @@ test "the word text needs a mark before it or punctuation after it" {
 test "a tune that can't be saved isn't listed" {
   with_server(() => {
     set_disk_fault(:full)
-    expect ask("ann", st_anne) == "ERR down the change wasn't saved"
+    expect ask("ann", sample("st-anne")) == "ERR down the change wasn't saved"
     expect ask("bob", "TUNES") == "OK 0 tunes"
   })
 }
@@ -273,7 +285,8 @@ test "a change is confirmed as soon as it's saved, even if more requests have ar
 
 test "when two editors supply the same id at once, only one gets it" {
   with_server(() => {
-    replies = simulate(only: [], () => tasks.map(["ann", "bob"], editor => ask(editor, st_anne)))
+    replies =
+      simulate(only: [], () => tasks.map(["ann", "bob"], editor => ask(editor, sample("st-anne"))))
     expect replies.sorted()
       == ["ERR exists there's already a tune st-anne", "OK tune st-anne: 8.6.8.6 (CM)"]
   })
@@ -281,31 +294,22 @@ test "when two editors supply the same id at once, only one gets it" {
 
 // ## Matching
 
-fn supply_samples() {
-  for upload in [
-    our_help,
-    st_anne,
-    "TUNE lilt Lilt\n|: /../././ ./././ :|\nEND",
-    "TUNE old-100th Old Hundredth\n|: ././././ ././././ :|\nEND",
-  ] {
-    expect ask("clerk", upload).starts_with("OK ")
-  }
-}
-
 test "the tunes that fit the selected text are ranked" {
   with_server(() => {
     supply_samples()
     expect ask("ann", "MATCH") == "ERR order SELECT a text first"
     expect ask("ann", "SELECT amen") == "ERR missing there's no text amen"
-    expect ask("ann", "SELECT our-help") == "OK O God, our help: 2 verses"
+    expect ask("ann", "SELECT our-help") == "OK O God, our help in ages past: 2 verses"
     expect ask("ann", "MATCH") == """
-      OK 2 of 3 tunes for O God, our help
-        st-anne  St Anne  8.6.8.6 (CM)  2 awkward, 0 dropped
-        lilt     Lilt     8.6.8.6 (CM)  6 awkward, 0 dropped
+      OK 4 of 7 tunes for O God, our help in ages past
+        coronation  Coronation  8.6.8.6 (CM) with repeat  2 awkward, 0 dropped
+        st-anne     St Anne     8.6.8.6 (CM)              2 awkward, 0 dropped
+        richmond    Richmond    8.6.8.6 (CM)              6 awkward, 0 dropped
+        miles-lane  Miles Lane  8.6.8.6 (CM) with repeat  2 awkward, 0 dropped, 6 split
       """
     expect ask("ann", "MATCH 1") == """
-      OK 2 of 3 tunes for O God, our help
-        st-anne  St Anne  8.6.8.6 (CM)  2 awkward, 0 dropped
+      OK 4 of 7 tunes for O God, our help in ages past
+        coronation  Coronation  8.6.8.6 (CM) with repeat  2 awkward, 0 dropped
       """
     expect ask("ann", "MATCH 0") == "ERR usage expected a whole number, from 1 up"
     expect ask("bob", "MATCH") == "ERR order SELECT a text first"
@@ -347,10 +351,7 @@ test "an audition goes verse by verse, and ends when a text is selected" {
 
 test "a tune that fails a later verse isn't auditioned" {
   with_server(() => {
-    for upload in ["TEXT t T\na (b)\n\na\nEND", "TUNE one One\n.\nEND", "TUNE two Two\n..\nEND"] {
-      expect ask("ann", upload).starts_with("OK ")
-    }
-
+    expect_ok("ann", ["TEXT t T\na (b)\n\na\nEND", "TUNE one One\n.\nEND", "TUNE two Two\n..\nEND"])
     _ = ask("ann", "SELECT t")
     _ = ask("ann", "AUDITION one")
     expect ask("ann", "AUDITION two") == "ERR misfit verse 2 line 1 has 1 syllable for 2 beats"
@@ -362,11 +363,8 @@ test "a tune that fails a later verse isn't auditioned" {
 test "a refused SELECT leaves no text selected, and ends the audition" {
   (request, code) = each(("SELECT all-hial", "missing"), ("SELECT", "usage"))
   with_server(() => {
-    send_samples()
-    for first in ["SELECT our-help", "AUDITION st-anne"] {
-      expect ask("ann", first).starts_with("OK ")
-    }
-
+    supply_samples()
+    expect_ok("ann", ["SELECT our-help", "AUDITION st-anne"])
     expect ask("ann", request).starts_with("ERR {code} ")
     for later in ["ADOPT st-anne", "ADOPT", "MATCH", "AUDITION st-anne", "NEXT"] {
       expect ask("ann", later) == ask("newcomer", later)
@@ -381,7 +379,7 @@ test "a refused SELECT leaves no text selected, and ends the audition" {
 
 test "a batch with a mistyped SELECT adopts nothing" {
   with_server(() => {
-    send_samples()
+    supply_samples()
     expect ask("ann", "SELECT our-help\nSELECT all-hial\nADOPT st-anne")
       .ends_with("ERR missing there's no text all-hial\n\nERR order SELECT a text first")
     expect ask("ann", "INDEX TUNE") == "OK 0 pairings"
@@ -389,13 +387,6 @@ test "a batch with a mistyped SELECT adopts nothing" {
 }
 
 // ## Steps
-
-// Selects a text of these lines, and supplies the one tune "u".
-fn select_with_tune(lines: Str, music: Str) {
-  for request in ["TEXT t T\n{lines}\nEND", "TUNE u U\n{music}\nEND", "SELECT t"] {
-    expect ask("ann", request).starts_with("OK ")
-  }
-}
 
 test "the counts end with the splits, if there are any" {
   (music, splits) = each(
@@ -466,17 +457,9 @@ test "a tune with a bad step isn't saved" {
   })
 }
 
-const samples: [u8] = embed "../samples.txt"
-
-fn send_samples() {
-  replies = write_bytes("clerk", samples, 10s).bytes().utf8_lossy()
-  expect replies.contains("\nOK tune miles-lane: 8.6.8.6 (CM) with repeat\n")
-  expect not replies.contains("ERR")
-}
-
 test "Miles Lane is offered for its own hymn, and indexed with the other tunes that repeat" {
   with_server(() => {
-    send_samples()
+    supply_samples()
     _ = ask("ann", "SELECT all-hail")
     expect ask("ann", "MATCH") == """
       OK 4 of 7 tunes for All hail the power of Jesus' name
@@ -491,7 +474,7 @@ test "Miles Lane is offered for its own hymn, and indexed with the other tunes t
           .    /      .    <2  /      .    <2  /      .    <2  /      .    /     .   /
           And  crown  him      crown  him      crown  him      crown  him  Lord  of  all.
       """)
-    for request in ["ADOPT", "ADOPT coronation"] { expect ask("ann", request).starts_with("OK ") }
+    expect_ok("ann", ["ADOPT", "ADOPT coronation"])
     index = """
       OK 2 pairings
         8.6.8.6 (CM) with repeat
@@ -511,7 +494,7 @@ test "Miles Lane is offered for its own hymn, and indexed with the other tunes t
 
 test "Miles Lane comes last for a text whose words it splits, but can still be adopted" {
   with_server(() => {
-    send_samples()
+    supply_samples()
     _ = ask("ann", "SELECT our-help")
     best = """
       OK 4 of 7 tunes for O God, our help in ages past
@@ -537,24 +520,15 @@ test "Miles Lane comes last for a text whose words it splits, but can still be a
 
 // ## Dashes
 
-// Supplies a text of one line and three tunes, and selects the text.
-fn select_line(line: Str) {
-  for (id, beats) in [("eight", "././././"), ("seven", "./././."), ("four", "././")] {
-    expect ask("ann", "TUNE {id} {id}\n{beats}\nEND").starts_with("OK ")
-  }
-
-  expect ask("ann", "TEXT t T\n{line}\nEND") == "OK text t: 1 verse"
-  expect ask("ann", "SELECT t") == "OK T: 1 verse"
-}
-
 test "two words with a dash between them get a beat each" {
   dash = each("—", "–")
   space = each("", " ")
   with_server(() => {
-    select_line("Just *as I *am{dash}{space}with-*out one *plea")
-    expect ask("ann", "MATCH") == "OK 1 of 3 tunes for T\n  eight  eight  8  0 awkward, 0 dropped"
-    expect ask("ann", "AUDITION eight") == """
-      OK verse 1 of 1 to eight (in all verses: 0 awkward, 0 dropped)
+    select_with_tune("Just *as I *am{dash}{space}with-*out one *plea", "././././")
+    expect_ok("ann", ["TUNE seven Seven\n./././.\nEND", "TUNE four Four\n././\nEND"])
+    expect ask("ann", "MATCH") == "OK 1 of 3 tunes for T\n  u  U  8  0 awkward, 0 dropped"
+    expect ask("ann", "AUDITION u") == """
+      OK verse 1 of 1 to U (in all verses: 0 awkward, 0 dropped)
         line 1
           .     /   .  /    .      /    .    /
           Just  as  I  am{dash}  with-  out  one  plea
@@ -565,9 +539,9 @@ test "two words with a dash between them get a beat each" {
 
 test "the word after a dash may be stressed" {
   with_server(() => {
-    select_line("My *God—*Lord, *hear")
-    expect ask("ann", "AUDITION four") == """
-      OK verse 1 of 1 to four (in all verses: 1 awkward, 0 dropped)
+    select_with_tune("My *God—*Lord, *hear", "././")
+    expect ask("ann", "AUDITION u") == """
+      OK verse 1 of 1 to U (in all verses: 1 awkward, 0 dropped)
         line 1
           .   /     .      /
           My  God—  Lord,  hear
@@ -578,9 +552,9 @@ test "the word after a dash may be stressed" {
 
 test "a dash is dropped with the optional syllable before it" {
   with_server(() => {
-    select_line("Thy *pow-(er)—“Be *still”")
-    expect ask("ann", "AUDITION four") == """
-      OK verse 1 of 1 to four (in all verses: 0 awkward, 1 dropped)
+    select_with_tune("Thy *pow-(er)—“Be *still”", "././")
+    expect ask("ann", "AUDITION u") == """
+      OK verse 1 of 1 to U (in all verses: 0 awkward, 1 dropped)
         line 1, dropping (er—)
           .    /    .    /
           Thy  pow  “Be  still”
@@ -590,9 +564,9 @@ test "a dash is dropped with the optional syllable before it" {
 
 test "several dashes in a row stay with the word before them" {
   with_server(() => {
-    select_line("My *God——my *all")
-    expect ask("ann", "AUDITION four") == """
-      OK verse 1 of 1 to four (in all verses: 0 awkward, 0 dropped)
+    select_with_tune("My *God——my *all", "././")
+    expect ask("ann", "AUDITION u") == """
+      OK verse 1 of 1 to U (in all verses: 0 awkward, 0 dropped)
         line 1
           .   /      .   /
           My  God——  my  all
@@ -602,9 +576,9 @@ test "several dashes in a row stay with the word before them" {
 
 test "a dash with a word on only one side is punctuation" {
   with_server(() => {
-    select_line("—And *o’er the *heav'n—")
-    expect ask("ann", "AUDITION four") == """
-      OK verse 1 of 1 to four (in all verses: 0 awkward, 0 dropped)
+    select_with_tune("—And *o’er the *heav'n—", "././")
+    expect ask("ann", "AUDITION u") == """
+      OK verse 1 of 1 to U (in all verses: 0 awkward, 0 dropped)
         line 1
           .     /     .    /
           —And  o’er  the  heav'n—
@@ -639,7 +613,7 @@ test "a dash in a title is kept as it's typed" {
 test "a text with two words in one syllable is refused, and the word is quoted" {
   word = each("*God,our", "*God…our", "*God...our", "*God,”our")
   with_server(() => {
-    send_samples()
+    supply_samples()
     before = ask("ann", "TEXTS")
     expect ask("ann", "{each("TEXT t", "CORRECT TEXT our-help")} T\nO {word} *help\nEND")
       == "ERR notation verse 1 line 1: {word} has two words in one syllable, so is a space missing?"
@@ -729,7 +703,7 @@ test "a title keeps its hyphens as they're typed" {
 // ## The book
 
 const book_of_one =
-  "OK 1 pairing\n  St Anne [st-anne], 8.6.8.6 (CM)\n    O God, our help [our-help]"
+  "OK 1 pairing\n  St Anne [st-anne], 8.6.8.6 (CM)\n    O God, our help in ages past [our-help]"
 
 test "adopting a pairing puts it in both indexes" {
   with_server(() => {
@@ -740,7 +714,7 @@ test "adopting a pairing puts it in both indexes" {
     expect ask("ann", "ADOPT") == "OK our-help is sung to st-anne"
     expect ask("bob", "INDEX TUNE") == book_of_one
 
-    expect ask("ann", "ADOPT lilt") == "OK our-help is sung to lilt"
+    expect ask("ann", "ADOPT richmond") == "OK our-help is sung to richmond"
     _ = ask(
       "bob",
       "TEXT z-grace Amazing grace\n" + "{"la ".repeat(8)}\n{"la ".repeat(6)}\n".repeat(2) + "END",
@@ -749,20 +723,20 @@ test "adopting a pairing puts it in both indexes" {
     expect ask("bob", "ADOPT st-anne") == "OK z-grace is sung to st-anne"
     expect ask("bob", "INDEX TUNE") == """
       OK 3 pairings
-        Lilt [lilt], 8.6.8.6 (CM)
-          O God, our help [our-help]
+        Richmond [richmond], 8.6.8.6 (CM)
+          O God, our help in ages past [our-help]
         St Anne [st-anne], 8.6.8.6 (CM)
           Amazing grace [z-grace]
-          O God, our help [our-help]
+          O God, our help in ages past [our-help]
       """
     expect ask("bob", "INDEX METER") == """
       OK 3 pairings
         8.6.8.6 (CM)
-          Lilt [lilt]
-            O God, our help [our-help]
+          Richmond [richmond]
+            O God, our help in ages past [our-help]
           St Anne [st-anne]
             Amazing grace [z-grace]
-            O God, our help [our-help]
+            O God, our help in ages past [our-help]
       """
   })
 }
@@ -802,7 +776,7 @@ test "whatever fails, a pairing is in both indexes or neither, and a confirmed o
 
     (by_tune, by_meter) = (ask("bob", "INDEX TUNE"), ask("bob", "INDEX METER"))
     if by_tune == book_of_one {
-      expect by_meter.ends_with("St Anne [st-anne]\n      O God, our help [our-help]")
+      expect by_meter.ends_with("St Anne [st-anne]\n      O God, our help in ages past [our-help]")
       expect reply != "ERR down the change wasn't saved"
     } else {
       expect by_tune == "OK 0 pairings" and by_meter == by_tune
@@ -813,14 +787,8 @@ test "whatever fails, a pairing is in both indexes or neither, and a confirmed o
 
 // ## Corrections
 
-// Returns the lines of the sample that has this id, from after its heading to its END.
-fn sample(id: Str) -> Text {
-  rest = samples.utf8_lossy().cut_text(" {id} ").1?.cut('\n').1 else panic("there's no such sample")
-  "{rest.cut_text("END").0}END"
-}
-
 fn adopt_samples(text: Str, tunes: [Str]) {
-  send_samples()
+  supply_samples()
   expect ask("ann", "SELECT {text}").starts_with("OK ")
   for tune in tunes {
     expect ask("ann", "ADOPT {tune}") == "OK {text} is sung to {tune}"
@@ -836,7 +804,7 @@ fn read_book() -> List<Text> {
 
 test "a corrected text keeps its pairings, and is used from then on" {
   title = "Our God, our help in ages past"
-  verses = sample("our-help").replace("O *God", "Our *God").replace("*Un-der", "~Un-~der")
+  verses = sample_body("our-help").replace("O *God", "Our *God").replace("*Un-der", "~Un-~der")
   with_server(() => {
     adopt_samples("our-help", ["st-anne", "coronation"])
     expect ask("ann", "CORRECT TEXT our-help {title}\n{verses}")
@@ -896,7 +864,7 @@ test "a corrected tune is indexed by its new name and meter" {
 }
 
 test "a correction may add a verse, and may be sent twice" {
-  verses = sample("our-help").replace(
+  verses = sample_body("our-help").replace(
     "END",
     """
 
@@ -955,7 +923,7 @@ test "a correction that's refused gets one reply, and changes nothing" {
     ),
     ("CORRECT TEXT nobody Amen\nEND", "ERR notation the text has no verses"),
     (
-      "CORRECT TEXT our-help Amen\n{sample("our-help").replace("*sure.", "*ver-y *sure.")}",
+      "CORRECT TEXT our-help Amen\n{sample_body("our-help").replace("*sure.", "*ver-y *sure.")}",
       "{misfit} verse 2 line 4 has 8 syllables for 6 beats",
     ),
     ("CORRECT TUNE st-anne Two\n./\nEND", "{misfit} verse 1 has 4 lines, and the tune takes 1"),
@@ -984,10 +952,10 @@ test "a forgotten END merges no text into a correction, and no correction into a
 }
 
 test "a correction whose last word runs into the next one's heading leaves the text as it was" {
-  first = "CORRECT TEXT our-help O God, our help\n{sample("our-help").trim_suffix("\nEND")}"
-  second = "CORRECT TEXT all-hail All hail the power of Jesus' name\n{sample("all-hail")}"
+  first = "CORRECT TEXT our-help O God, our help\n{sample_body("our-help").trim_suffix("\nEND")}"
+  second = "CORRECT TEXT all-hail All hail the power of Jesus' name\n{sample_body("all-hail")}"
   with_server(() => {
-    send_samples()
+    supply_samples()
     expect ask("ann", first + second)
       == "ERR notation verse 2 line 4: END is missing before this TEXT"
     expect ask("ann", "SELECT our-help") == "OK O God, our help in ages past: 2 verses"
@@ -1008,10 +976,7 @@ test "a soft hyphen hides a correction's END just where it hides a plain upload'
 test "when editors correct a text, correct its tune and adopt at once, every pairing still fits" {
   with_server(() => {
     select_with_tune("a b (c)", "./")
-    for request in ["ADOPT u", "TUNE v V\n./.\nEND"] {
-      expect ask("ann", request).starts_with("OK ")
-    }
-
+    expect_ok("ann", ["ADOPT u", "TUNE v V\n./.\nEND"])
     (text, tune, adopted) = simulate(only: [], () => {
       tasks.all(
         () => ask("bob", "CORRECT TEXT t Short\na b\nEND"),
@@ -1044,14 +1009,14 @@ test "HELP lists CORRECT" {
 test "a text or a tune can be removed once its pairings are withdrawn" {
   with_server(() => {
     supply_samples()
-    for request in ["SELECT our-help", "ADOPT st-anne", "ADOPT lilt"] { _ = ask("ann", request) }
-    expect ask("bob", "REMOVE TUNE lilt")
-      == "ERR adopted our-help is sung to lilt, so WITHDRAW that first"
-    expect ask("bob", "WITHDRAW our-help lilt") == "OK our-help is no longer sung to lilt"
-    expect ask("bob", "WITHDRAW our-help lilt") == "ERR missing our-help isn't sung to lilt"
+    expect_ok("ann", ["SELECT our-help", "ADOPT st-anne", "ADOPT richmond"])
+    expect ask("bob", "REMOVE TUNE richmond")
+      == "ERR adopted our-help is sung to richmond, so WITHDRAW that first"
+    expect ask("bob", "WITHDRAW our-help richmond") == "OK our-help is no longer sung to richmond"
+    expect ask("bob", "WITHDRAW our-help richmond") == "ERR missing our-help isn't sung to richmond"
     expect ask("bob", "INDEX TUNE") == book_of_one
-    expect ask("bob", "REMOVE TUNE lilt") == "OK removed tune lilt"
-    expect ask("bob", "REMOVE TUNE lilt") == "ERR missing there's no tune lilt"
+    expect ask("bob", "REMOVE TUNE richmond") == "OK removed tune richmond"
+    expect ask("bob", "REMOVE TUNE richmond") == "ERR missing there's no tune richmond"
 
     expect ask("bob", "REMOVE TEXT our-help")
       == "ERR adopted our-help is sung to st-anne, so WITHDRAW that first"
@@ -1066,11 +1031,8 @@ test "a text or a tune can be removed once its pairings are withdrawn" {
 test "a tune that's replaced during its audition has to fit again" {
   with_server(() => {
     supply_samples()
-    for request in ["SELECT our-help", "AUDITION st-anne"] { _ = ask("ann", request) }
-    for request in ["REMOVE TUNE st-anne", "TUNE st-anne St Anne\n./\nEND"] {
-      _ = ask("bob", request)
-    }
-
+    expect_ok("ann", ["SELECT our-help", "AUDITION st-anne"])
+    expect_ok("bob", ["REMOVE TUNE st-anne", "TUNE st-anne St Anne\n./\nEND"])
     for request in ["NEXT", "ADOPT st-anne"] {
       expect ask("ann", request) == "ERR misfit verse 1 has 4 lines, and the tune takes 1"
     }
@@ -1109,13 +1071,10 @@ test "whatever fails, a change is made whole or not at all, and a confirmed one 
     ("REMOVE TUNE b", "TUNES", "OK 1 tune\n  a  A  1"),
   )
   with_server(() => {
-    for setup in [
+    expect_ok("ann", [
       "TEXT a A\nla\nEND", "TEXT b B\nla\nEND", "TUNE a A\n.\nEND", "TUNE b B\n.\nEND", "SELECT a",
       "ADOPT a",
-    ] {
-      expect ask("ann", setup).starts_with("OK ")
-    }
-
+    ])
     unchanged = ask("ann", listing)
     reply = simulate(() => ask("ann", request))
     power_loss()
@@ -1141,9 +1100,7 @@ fn begin_audition(tune: Str) {
 // Another editor removes the text or the tune that the upload names, and then sends the upload.
 fn supply_again(upload: Str) {
   kind_and_id = upload.words().list()[..2].join(" ")
-  for request in ["REMOVE {kind_and_id}", "{upload}"] {
-    expect ask("bob", request).starts_with("OK ")
-  }
+  expect_ok("bob", ["REMOVE {kind_and_id}", "{upload}"])
 }
 
 test "a refused AUDITION ends the one under way" {
@@ -1257,10 +1214,7 @@ test "any difference in the text or the tune stops a plain ADOPT, but not one th
   )
   (upload, changed) = if text.contains(written) { (text, "text t") } else { (tune, "tune u") }
   with_server(() => {
-    for request in [text, tune, "SELECT t", "AUDITION u"] {
-      expect ask("ann", request).starts_with("OK ")
-    }
-
+    expect_ok("ann", [text, tune, "SELECT t", "AUDITION u"])
     supply_again(upload.replace(written, rewritten))
     expect ask("ann", "ADOPT") == "ERR order {changed} has changed, so AUDITION again"
     expect ask("ann", "INDEX TUNE") == "OK 0 pairings"
