@@ -1,60 +1,30 @@
-// These tests run the real main on a simulated network, disk and clock.
+// Runs the real main on a simulated network, disk and clock. A test that does so is a scene, and
+// scenes/ has a file of them for each subject.
 import tasks
 import server/scenarios {
   checkpoint, close, power_loss, send_sigterm, set_disk_fault, start, wait, write_bytes,
 }
+import ./scenes/books {
+  adopt_samples, begin_audition, book_of_one, read_book, sample, sample_body, select_with_tune,
+  supply_again, supply_amen, supply_samples,
+}
 
 with scenarios
 
-fn with_server(scenario: fn()) {
+pub fn with_server(scenario: fn()) {
   scenarios.run(main, settings: ["--listen", "127.0.0.1:8090"], scenario)
 }
 
 // Sends a request on the named connection, which stays open. Returns the reply without the empty
 // line that ends it, or nothing if no whole reply came.
-fn ask(editor: Str, request: Str) -> Text {
+pub fn ask(editor: Str, request: Str) -> Text {
   reply = write_bytes(editor, "{request}\n", 10s).bytes().utf8_lossy()
   reply.strip_suffix("\n\n") else ""
 }
 
 // Sends each request in turn, and expects it to succeed.
-fn expect_ok(editor: Str, requests: [Text]) {
+pub fn expect_ok(editor: Str, requests: [Text]) {
   for request in requests { expect ask(editor, request).starts_with("OK ") }
-}
-
-const samples: [u8] = embed "../samples.txt"
-
-// Supplies the three texts and seven tunes of samples.txt.
-fn supply_samples() {
-  replies = write_bytes("clerk", samples, 10s).bytes().utf8_lossy()
-  expect replies.contains("\nOK tune miles-lane: 8.6.8.6 (CM) with repeat\n")
-  expect not replies.contains("ERR")
-}
-
-// The upload in samples.txt that has this id, from its heading to its END.
-fn sample(id: Str) -> Text {
-  uploads = samples.utf8_lossy().split_text("END").map(upload => "{upload.trim_start()}END")
-  uploads.first_where(upload => upload.words().get(1) == id) else panic("there's no such sample")
-}
-
-// The same, without its heading.
-fn sample_body(id: Str) -> Text { sample(id).lines()[1..].join("\n") }
-
-// Supplies a text of two syllables, and three short tunes.
-fn supply_amen() {
-  expect_ok("clerk", [
-    "TEXT amen Amen\na-*men\nEND",
-    "TUNE one One\n/\nEND",
-    "TUNE two Two\n./\nEND",
-    "TUNE fall Fall\n/.\nEND",
-  ])
-}
-
-// Supplies the text "t", whose one verse has these lines, and the tune "u". Ann selects the text.
-fn select_with_tune(lines: Str, music: Str) {
-  expect ask("ann", "TEXT t T\n{lines}\nEND") == "OK text t: 1 verse"
-  expect_ok("ann", ["TUNE u U\n{music}\nEND"])
-  expect ask("ann", "SELECT t") == "OK T: 1 verse"
 }
 
 // ## The connection
@@ -702,9 +672,6 @@ test "a title keeps its hyphens as they're typed" {
 
 // ## The book
 
-const book_of_one =
-  "OK 1 pairing\n  St Anne [st-anne], 8.6.8.6 (CM)\n    O God, our help in ages past [our-help]"
-
 test "adopting a pairing puts it in both indexes" {
   with_server(() => {
     supply_samples()
@@ -786,21 +753,6 @@ test "whatever fails, a pairing is in both indexes or neither, and a confirmed o
 }
 
 // ## Corrections
-
-fn adopt_samples(text: Str, tunes: [Str]) {
-  supply_samples()
-  expect ask("ann", "SELECT {text}").starts_with("OK ")
-  for tune in tunes {
-    expect ask("ann", "ADOPT {tune}") == "OK {text} is sung to {tune}"
-  }
-}
-
-// All that ann can see of the book, with the text that she has selected.
-fn read_book() -> List<Text> {
-  ["TEXTS", "TUNES", "MATCH", "AUDITION st-anne", "INDEX TUNE", "INDEX METER"].map(
-    request => ask("ann", request)
-  )
-}
 
 test "a corrected text keeps its pairings, and is used from then on" {
   title = "Our God, our help in ages past"
@@ -1091,18 +1043,6 @@ test "whatever fails, a change is made whole or not at all, and a confirmed one 
 
 // ## What a plain ADOPT takes
 
-fn begin_audition(tune: Str) {
-  supply_amen()
-  expect ask("ann", "SELECT amen") == "OK Amen: 1 verse"
-  expect ask("ann", "AUDITION {tune}").starts_with("OK verse 1 of 1 ")
-}
-
-// Another editor removes the text or the tune that the upload names, and then sends the upload.
-fn supply_again(upload: Str) {
-  kind_and_id = upload.words().list()[..2].join(" ")
-  expect_ok("bob", ["REMOVE {kind_and_id}", "{upload}"])
-}
-
 test "a refused AUDITION ends the one under way" {
   (request, code) = each(
     ("AUDITION one", "misfit"),
@@ -1252,292 +1192,4 @@ test "a tune that's replaced just as it's adopted never gets into the book" {
     index = ask("dee", "INDEX TUNE")
     expect index == "OK 0 pairings" or index == "OK 1 pairing\n  Two [two], 2\n    Amen [amen]"
   })
-}
-
-// ## The server against a plain model
-
-table Words | typed: Str {
-  mixed     | "a *b (c)\n\n*a b (c)"
-  rising    | "a *b\n\na *b"
-  uneven    | "a *b (c)\n\na *b c"
-}
-
-table Music | typed: Str {
-  arch      | "./."
-  iamb      | "./"
-  trochee   | "/."
-}
-
-// The awkward stresses and dropped syllables of each pair that fits, worked out by hand.
-table model_score(words: Words, music: Music) -> (Int, Int)? {
-  :mixed  | :arch             => (2, 0)
-  :mixed  | :iamb or :trochee => (2, 2)
-  :rising | :iamb             => (0, 0)
-  :rising | :trochee          => (4, 0)
-  :uneven | :arch             => (0, 0)
-  _       | _                 => none
-}
-
-// What may follow SELECT in place of an id.
-table Slip | typed: Str {
-  nothing  | ""
-  bad_id   | "a_b"
-  two_ids  | "a ab"
-}
-
-type Editor = ann | bob
-type Pick = a | ab | b
-
-type Action =
-  | supply_text(Pick, Words)
-  | supply_tune(Pick, Music)
-  | correct_text(Pick, Words)
-  | correct_tune(Pick, Music)
-  | remove_text(Pick)
-  | remove_tune(Pick)
-  | select(Pick)
-  | select_badly(Slip)
-  | audition(Pick)
-  | next
-  | adopt(Pick?)
-  | withdraw(Pick, Pick)
-  | lose_power
-
-type Actions = List<(Editor, Action)> where it.size <= 24
-
-// What an editor's last AUDITION or NEXT printed.
-data Page { tune: Pick, verse: Int, words: Words, music: Music }
-
-data Desk { text: Pick? = none, audition: Page? = none }
-
-data Model {
-  texts: Map<Pick, Words> = Map(),
-  tunes: Map<Pick, Music> = Map(),
-  pairings: List<(Pick, Pick)> = [],
-  desks: [Desk; 2] = [Desk {}, Desk {}],
-}
-
-fn Action.request(self) -> Text {
-  match self {
-    :supply_text(id, words) => "TEXT {id.name} {words.name}\n{words.typed}\nEND"
-    :supply_tune(id, music) => "TUNE {id.name} {music.name}\n{music.typed}\nEND"
-    :correct_text(id, words) => "CORRECT TEXT {id.name} {words.name}\n{words.typed}\nEND"
-    :correct_tune(id, music) => "CORRECT TUNE {id.name} {music.name}\n{music.typed}\nEND"
-    :remove_text(id) => "REMOVE TEXT {id.name}"
-    :remove_tune(id) => "REMOVE TUNE {id.name}"
-    :select(id) => "SELECT {id.name}"
-    :select_badly(slip) => "SELECT {slip.typed}"
-    :audition(id) => "AUDITION {id.name}"
-    :next => "NEXT"
-    :adopt(id) => "ADOPT {id?.name else ""}"
-    :withdraw(text, tune) => "WITHDRAW {text.name} {tune.name}"
-    :lose_power => "HELP"
-  }
-}
-
-// Carries out the action, and returns how the reply has to begin.
-fn Model.run(edit self, editor: Editor, action: Action) -> Text {
-  desk = @desks[Int(editor)]
-  match action {
-    :supply_text(id, words) => {
-      if @texts.has(id) { return "ERR exists " }
-      @texts[id] = words
-    }
-    :supply_tune(id, music) => {
-      if @tunes.has(id) { return "ERR exists " }
-      @tunes[id] = music
-    }
-    :correct_text(id, words) => {
-      if not @texts.has(id) { return "ERR missing " }
-      if @pairings.any(((text, tune)) => text == id and model_score(words, @tunes[tune]) is none) {
-        return "ERR misfit "
-      }
-
-      @texts[id] = words
-    }
-    :correct_tune(id, music) => {
-      if not @tunes.has(id) { return "ERR missing " }
-      if @pairings.any(((text, tune)) => tune == id and model_score(@texts[text], music) is none) {
-        return "ERR misfit "
-      }
-
-      @tunes[id] = music
-    }
-    :remove_text(id) => {
-      if @pairings.any(pairing => pairing.0 == id) { return "ERR adopted " }
-      if @texts.swap_remove(id) is none { return "ERR missing " }
-    }
-    :remove_tune(id) => {
-      if @pairings.any(pairing => pairing.1 == id) { return "ERR adopted " }
-      if @tunes.swap_remove(id) is none { return "ERR missing " }
-    }
-    :select(id) => {
-      @desks[Int(editor)] = Desk { text: if @texts.has(id) { id } else { none } }
-      if not @texts.has(id) { return "ERR missing " }
-    }
-    :select_badly(_) => {
-      @desks[Int(editor)] = Desk {}
-      return "ERR usage "
-    }
-    :audition(tune) => {
-      @desks[Int(editor)].audition = none
-      return @audition(editor, tune, 1)
-    }
-    :next => {
-      page = desk.audition else return "ERR order "
-      return @audition(editor, page.tune, page.verse + 1)
-    }
-    :adopt(named) => {
-      text = desk.text else return "ERR order "
-      tune = named else desk.audition?.tune else return "ERR order "
-      words = @texts.get(text) else return "ERR missing "
-      music = @tunes.get(tune) else return "ERR missing "
-      if named is none
-          and desk.audition is some(page)
-          and (page.words, page.music) != (words, music) {
-        return "ERR order "
-      }
-
-      if model_score(words, music) is none { return "ERR misfit " }
-      if @pairings.has((text, tune)) { return "ERR exists " }
-      @pairings.push((text, tune))
-    }
-    :withdraw(text, tune) =>
-      @pairings.remove(@pairings.find((text, tune)) else return "ERR missing ")
-    :lose_power => @desks = [Desk {}, Desk {}]
-  }
-
-  "OK "
-}
-
-fn Model.audition(edit self, editor: Editor, tune: Pick, verse: Int) -> Text {
-  text = @desks[Int(editor)].text else return "ERR order "
-  words = @texts.get(text) else return "ERR missing "
-  music = @tunes.get(tune) else return "ERR missing "
-  (awkward, dropped) = model_score(words, music) else return "ERR misfit "
-  if verse > 2 { return "ERR missing " }
-  @desks[Int(editor)].audition = Page { tune, verse, words, music }
-  "OK verse {verse} of 2 to {music.name} (in all verses: {awkward} awkward, {dropped} dropped)"
-}
-
-// The replies that follow are compared word by word, whatever their spacing.
-fn Model.ranking(self, editor: Editor) -> Text {
-  text = @desks[Int(editor)].text else return "ERR order SELECT a text first"
-  words = @texts.get(text) else return "ERR missing there's no text {text.name}"
-  var offers = List<(Int, Int, Int, Text)>()
-  for id, music in @tunes {
-    (awkward, dropped) = model_score(words, music) else continue
-    row = "{id.name} {music.name} {music.typed.size} {awkward} awkward, {dropped} dropped"
-    offers.push((awkward, dropped, Int(id), row))
-  }
-
-  rows = offers.sorted().map(offer => offer.3).join(" ")
-  "OK {offers.size} of {@tunes.size.with_noun("tune", "tunes")} for {words.name} {rows}"
-}
-
-// Words, Music and Pick each list their cases in alphabetical order.
-fn Model.entries(self, music: Music, after_name: Str) -> Text {
-  var listed = ""
-  for tune in Pick.all.filter(tune => @tunes.get(tune) == music) {
-    if @pairings.any(pairing => pairing.1 == tune) {
-      listed.add(" {music.name} [{tune.name}]{after_name}")
-    }
-
-    for words in Words.all {
-      for text in Pick.all.filter(text => @texts.get(text) == words) {
-        if @pairings.has((text, tune)) { listed.add(" {words.name} [{text.name}]") }
-      }
-    }
-  }
-
-  listed
-}
-
-fn Model.indexes(self) -> (Text, Text) {
-  summary = "OK {@pairings.size.with_noun("pairing", "pairings")}"
-  by_tune = Music.all.map(music => @entries(music, ", {music.typed.size}")).join("")
-  var by_meter = ""
-  for beats in [2, 3] {
-    listed = Music.all
-      .filter(music => music.typed.size == beats)
-      .map(music => @entries(music, ""))
-      .join("")
-    if not listed.is_empty() { by_meter.add(" {beats}{listed}") }
-  }
-
-  (summary + by_tune, summary + by_meter)
-}
-
-fn words_of(reply: Str) -> List<Text> { reply.words().map(word => "{word}") }
-
-fn compare_with_model(actions: List<(Editor, Action)>) {
-  opening: List<(Editor, Action)> = [
-    (:ann, :supply_tune(:b, :iamb)),
-    (:ann, :supply_tune(:ab, :trochee)),
-    (:ann, :supply_text(:a, :mixed)),
-    (:ann, :select(:a)),
-    (:ann, :audition(:b)),
-    (:ann, :adopt(:ab)),
-    (:bob, :supply_text(:ab, :rising)),
-    (:bob, :select(:ab)),
-  ]
-  with_server(() => {
-    var model = Model {}
-    for (editor, action) in opening + actions {
-      if action is :lose_power {
-        // Only an open connection can be closed, and one may not have been used since the last
-        // loss.
-        for each in Editor.all { expect ask(each.name, "HELP").starts_with("OK ") }
-        power_loss()
-        for each in Editor.all { close(each.name) }
-        start([])
-      }
-
-      expect ask(editor.name, action.request()).starts_with(model.run(editor, action))
-      expect words_of(ask(editor.name, "MATCH")) == words_of(model.ranking(editor))
-      (by_tune, by_meter) = model.indexes()
-      expect words_of(ask(editor.name, "INDEX TUNE")) == words_of(by_tune)
-      expect words_of(ask(editor.name, "INDEX METER")) == words_of(by_meter)
-    }
-  })
-}
-
-test "two editors see what a plain model says, whatever they do" (actions: Actions) {
-  compare_with_model(actions)
-}
-
-test "the book survives two power failures in a row" {
-  compare_with_model([(:ann, :lose_power), (:ann, :lose_power)])
-}
-
-// Drawn sessions seldom replace a tune and then adopt it, so this tries every order of such steps.
-test "a plain ADOPT takes what the model says was last printed" {
-  steps: List<List<(Editor, Action)>> = [
-    [(:ann, :audition(:b))],
-    [(:ann, :audition(:a))],
-    [(:ann, :next)],
-    [(:bob, :remove_tune(:b)), (:bob, :supply_tune(:b, :trochee))],
-    [(:bob, :remove_tune(:b)), (:bob, :supply_tune(:b, :iamb))],
-  ]
-  compare_with_model(each(steps) + each(steps) + each(steps) + [(:ann, :adopt(none))])
-}
-
-test "an editor adopts only the text that the model says their last SELECT chose" {
-  selects = Pick.all.map(id => Action.select(id)) + Slip.all.map(slip => Action.select_badly(slip))
-  compare_with_model([
-    (each(Editor.all), each(selects)),
-    (:ann, each(Action.next, Action.audition(:b), Action.select(:a))),
-    (:ann, :adopt(none)),
-    (:ann, :adopt(:b)),
-    (:bob, :adopt(:b)),
-  ])
-}
-
-test "corrections do what the model says, to a book whose texts and tunes share pairings" {
-  steps: List<(Editor, Action)> = Words.all.map(
-    words => (Editor.bob, Action.correct_text(:a, words))
-  )
-    + Music.all.map(music => (Editor.bob, Action.correct_tune(:ab, music)))
-    + [(:bob, :adopt(:ab)), (:ann, :adopt(none)), (:ann, :next), (:bob, :withdraw(:a, :ab))]
-  compare_with_model([each(steps), each(steps), (:ann, :adopt(none)), (:bob, :lose_power)])
 }
