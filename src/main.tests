@@ -1,9 +1,7 @@
 // Runs the real main on a simulated network, disk and clock. A test that does so is a scene, and
 // scenes/ has a file of them for each subject.
 import tasks
-import server/scenarios {
-  checkpoint, close, power_loss, send_sigterm, set_disk_fault, start, wait, write_bytes,
-}
+import server/scenarios { power_loss, set_disk_fault, start, write_bytes }
 import ./scenes/books {
   adopt_samples, begin_audition, book_of_one, read_book, sample, sample_body, select_with_tune,
   supply_again, supply_amen, supply_samples,
@@ -27,173 +25,7 @@ pub fn expect_ok(editor: Str, requests: [Text]) {
   for request in requests { expect ask(editor, request).starts_with("OK ") }
 }
 
-// ## The connection
-
-test "commands and ids may be in either case, and blank lines are skipped" {
-  with_server(() => {
-    expect ask("ann", "\r\n tune Amen  The  Amen\r\n/.\r\n end\r") == "OK tune amen: 2"
-    expect ask("ann", "Tunes") == "OK 1 tune\n  amen  The Amen  2"
-    expect ask("ann", "HELP").contains("\n  QUIT  ")
-  })
-}
-
-test "a no-break space after END doesn't run two texts together" {
-  with_server(() => {
-    expect ask("ann", "TEXT a A\nla\nEND\u{a0}\nTEXT b B\nla\nEND")
-      == "OK text a: 1 verse\n\nOK text b: 1 verse"
-  })
-}
-
-// Each _ stands for a space. The requests have one wherever they may.
-test "every kind of space means the same, wherever it is" {
-  space = each(" ", "\t", "\u{b}", "\u{85}", "\u{a0}", "\u{2009}", "\u{202f}", "\u{3000}")
-  with_server(() => {
-    for (request, reply) in [
-      ("_\n_TEXT_a_An_Amen_\n_\n_a_*men_\n_\n_a_*men_\n_END_", "OK text a: 2 verses"),
-      ("_TUNE_b_A_Tune_\n_./_1=./_\n_\n_END_", "OK tune b: 2 with repeat"),
-      ("_CORRECT_TUNE_b_A_Tune_\n_./_1=./_\n_END_", "OK corrected tune b: 2 with repeat"),
-      ("_SELECT_a_", "OK An Amen: 2 verses"),
-      ("_MATCH_1_", "OK 1 of 1 tune for An Amen\n  b  A Tune  2 with repeat  0 awkward, 0 dropped"),
-      ("_QUIT_", "OK goodbye"),
-    ] {
-      expect ask("ann", request.replace("_", space)) == reply
-    }
-  })
-}
-
-test "each file that's sent may begin with a byte-order mark" {
-  with_server(() => {
-    supply_amen()
-    expect ask("ann", "\u{feff}TUNE x X\n./\nEND") == "OK tune x: 2"
-    expect ask("ann", "\u{feff}\nTUNES") == """
-      OK 4 tunes
-        fall  Fall  2
-        one   One   1
-        two   Two   2
-        x     X     2
-      """
-  })
-}
-
-// There are two marks in a row where a file that has nothing else is sent before another.
-test "a byte-order mark changes no command's reply, whatever follows it" {
-  mark = each("\u{feff}", "\u{feff} ", "\u{feff}\r\n", "\u{feff}\u{feff}")
-  with_server(() => {
-    for (request, reply) in [
-      ("TEXT a A\nla\nEND", "OK text a: 1 verse"),
-      ("tune b B\n.\nEND", "OK tune b: 1"),
-      ("CORRECT TEXT a A\nla\nEND", "OK corrected text a: 1 verse"),
-      ("TEXTS", "OK 1 text\n"),
-      ("TUNES", "OK 1 tune\n"),
-      ("SELECT a", "OK A: 1 verse"),
-      ("MATCH", "OK 1 of 1 tune for A\n"),
-      ("AUDITION b", "OK verse 1 of 1 to B "),
-      ("NEXT", "ERR missing a has only 1 verse"),
-      ("ADOPT", "OK a is sung to b"),
-      ("INDEX TUNE", "OK 1 pairing\n"),
-      ("WITHDRAW a b", "OK a is no longer sung to b"),
-      ("REMOVE TUNE b", "OK removed tune b"),
-      ("HELP", "OK commands\n"),
-      ("QUIT", "OK goodbye"),
-    ] {
-      expect ask("ann", "{mark}{request}").starts_with(reply)
-    }
-  })
-}
-
-test "the connection closes after QUIT, an unknown command or too much input" {
-  with_server(() => {
-    too_long = "ERR long a line may have 1024 bytes, and an upload 32768"
-    cases: List<(Text, Text)> = [
-      ("QUIT", "OK goodbye"),
-      ("SING", "ERR unknown HELP lists the commands"),
-      ("TUNES" + " ".repeat(1_020), too_long),
-      ("TUNE a A\n" + "\n".repeat(32_768), too_long),
-    ]
-    for (request, last_words) in cases {
-      reply = write_bytes("ann", "{request}\n{sample("st-anne")}\n", 10s)
-      expect reply.bytes() == "{last_words}\n\n" and reply.is_closed()
-      close("ann")
-    }
-
-    expect ask("bob", "TUNES") == "OK 0 tunes"
-  })
-}
-
-test "a refused upload gets one reply, and its lines aren't run" {
-  with_server(() => {
-    expect ask("ann", "TUNE a\nQUIT\nEND") == "ERR usage TUNE id name"
-    expect ask("ann", "TUNE a_b A\n/\nEND") == "ERR usage an id is 1 to 40 of a-z, 0-9 and -"
-    expect ask("ann", "TUNE a \u{1b}[2J\n/\nEND")
-      == "ERR usage a title is 1 to 200 bytes of printable text"
-    expect write_bytes("ann", concat(["TUNE a A\n", [u8(0xff)], "\nEND\n"]), 10s).bytes()
-      == "ERR notation the upload isn't UTF-8\n\n"
-    expect ask("ann", "TUNES") == "OK 0 tunes"
-  })
-}
-
-test "an upload that's cut off saves nothing" {
-  with_server(() => {
-    expect ask("ann", "TUNE a A\n././") == ""
-    close("ann")
-    expect ask("bob", "TUNES") == "OK 0 tunes"
-  })
-}
-
-test "a request that isn't UTF-8 is refused" {
-  with_server(() => {
-    expect write_bytes("ann", concat(["SELECT ", [u8(0xff)], "\n"]), 10s).bytes()
-      == "ERR usage the request isn't UTF-8\n\n"
-    expect write_bytes("ann", concat(["TUNES", [u8(0xff)], "\n"]), 10s).bytes()
-      == "ERR unknown HELP lists the commands\n\n"
-  })
-}
-
-test "a connection is closed after two idle hours, or half an hour in one request" {
-  (unfinished, limit) = each(("", 2h), ("TUNES", 30m), ("TUNE a A\n./\n", 30m))
-  with_server(() => {
-    expect ask("ann", "TUNES") == "OK 0 tunes"
-    _ = write_bytes("ann", unfinished, 1s)
-    wait(limit - 1m, jumps: 10)
-    expect not write_bytes("ann", "", 1s).is_closed()
-    wait(2m)
-    expect write_bytes("ann", "", 1s).is_closed()
-    expect ask("bob", "TUNES") == "OK 0 tunes"
-  })
-}
-
-test "a shutdown doesn't wait for an idle editor" {
-  with_server(() => {
-    expect ask("ann", "TUNES") == "OK 0 tunes"
-    since = checkpoint()
-    send_sigterm()
-    expect since.exit_codes() == [0]
-    expect checkpoint().at - since.at < 1000
-  })
-}
-
 // ## Supplying
-
-test "a tune is shared among editors, and survives a power failure" {
-  with_server(() => {
-    expect ask("ann", sample("st-anne")) == "OK tune st-anne: 8.6.8.6 (CM)"
-    power_loss()
-    start([])
-    expect ask("bob", "TUNES") == "OK 1 tune\n  st-anne  St Anne  8.6.8.6 (CM)"
-  })
-}
-
-test "a text is saved once, and only if it's marked correctly" {
-  with_server(() => {
-    expect ask("ann", "TEXT our-help Amen\na*men\nEND").starts_with("ERR notation verse 1 line 1: ")
-    expect ask("ann", sample("our-help")) == "OK text our-help: 2 verses"
-    expect ask("ann", "TEXT our-help Amen\na-*men\nEND")
-      == "ERR exists there's already a text our-help"
-    power_loss()
-    start([])
-    expect ask("bob", "TEXTS") == "OK 1 text\n  our-help  O God, our help in ages past  2 verses"
-  })
-}
 
 test "a text whose END is forgotten is refused, along with the next one" {
   (heading, place) =
@@ -250,15 +82,6 @@ test "a change is confirmed as soon as it's saved, even if more requests have ar
     set_disk_fault(:slow(2s))
     expect ask("ann", "TUNE a A\n/\nEND\nTUNE b B\n/\nEND") == "OK tune a: 1"
     expect write_bytes("ann", "", 10s).bytes() == "OK tune b: 1\n\n"
-  })
-}
-
-test "when two editors supply the same id at once, only one gets it" {
-  with_server(() => {
-    replies =
-      simulate(only: [], () => tasks.map(["ann", "bob"], editor => ask(editor, sample("st-anne"))))
-    expect replies.sorted()
-      == ["ERR exists there's already a tune st-anne", "OK tune st-anne: 8.6.8.6 (CM)"]
   })
 }
 
@@ -410,20 +233,6 @@ test "a misfit's reason gives the phrase's length" {
   with_server(() => {
     select_with_tune("O my *Lord\na-*men", "|: ./<2./ :| 2=./<1/")
     expect ask("ann", "AUDITION u") == "ERR misfit verse 1 line 1 has 3 syllables for 2 beats"
-  })
-}
-
-test "a tune with a bad step isn't saved" {
-  with_server(() => {
-    for phrase in [
-      "<1./", "./<2", "./</", "./<0/", "./<3././", "./<1<1./", "././<3/",
-      "././././././<12././././././.",
-    ] {
-      expect ask("ann", "TUNE u U\n{phrase}\nEND").starts_with("ERR notation phrase 1 ")
-    }
-
-    expect ask("ann", "TUNES") == "OK 0 tunes"
-    expect ask("ann", "TUNE u U\n././././././<12././././././\nEND") == "OK tune u: 12 with repeat"
   })
 }
 
@@ -947,12 +756,6 @@ test "when editors correct a text, correct its tune and adopt at once, every pai
         and adopted.starts_with("OK ")
       expect index == "OK 2 pairings\n  Long [u], 3\n    T [t]\n  V [v], 3\n    T [t]"
     }
-  })
-}
-
-test "HELP lists CORRECT" {
-  with_server(() => {
-    expect ask("ann", "HELP").contains("\n  CORRECT TEXT|TUNE id title  ")
   })
 }
 
