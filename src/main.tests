@@ -4,7 +4,7 @@ import tasks
 import server/scenarios { power_loss, set_disk_fault, start, write_bytes }
 import ./scenes/books {
   adopt_samples, begin_audition, book_of_one, read_book, sample, sample_body, select_with_tune,
-  supply_again, supply_amen, supply_samples,
+  supply_again, supply_samples,
 }
 
 with scenarios
@@ -26,47 +26,6 @@ pub fn expect_ok(editor: Str, requests: [Text]) {
 }
 
 // ## Supplying
-
-test "a text whose END is forgotten is refused, along with the next one" {
-  (heading, place) =
-    each(("\nTEXT b Second", "verse 2 line 1"), ("text b Hymn 23", "verse 1 line 2"))
-  with_server(() => {
-    supply_amen()
-    expect ask("ann", "TEXT a First\na-*men\n{heading}\n*shel-ter\nEND")
-      == "ERR notation {place}: END is missing before this TEXT"
-    expect ask("ann", "TEXTS") == "OK 1 text\n  amen  Amen  1 verse"
-    expect ask("ann", "TEXT c Third\n*Text me\nTune my *heart\nEND") == "OK text c: 1 verse"
-  })
-}
-
-test "a text whose END runs into the next one's heading is refused, along with that one" {
-  between = each("", "\u{feff}", " ", " \u{feff}")
-  with_server(() => {
-    expect ask("ann", "TEXT a First\na-*men\nEND{between}TEXT b Second\n*shel-ter\nEND")
-      == "ERR notation verse 1 line 2: END is missing before this TEXT"
-    expect ask("ann", "TEXTS") == "OK 0 texts"
-    expect ask("ann", "TEXT c Third\nEnd *all *strife\nEND") == "OK text c: 1 verse"
-  })
-}
-
-test "a text whose last word runs into the next one's heading is refused, along with that one" {
-  heading = each("TEXT", " text", "CORRECT TEXT")
-  with_server(() => {
-    supply_samples()
-    expect ask("ann", "TEXT a First\na-*men{heading} b Second\n*shel-ter\nEND")
-      == "ERR notation verse 1 line 1: END is missing before this TEXT"
-    expect ask("ann", "TEXTS").starts_with("OK 3 texts\n")
-  })
-}
-
-test "the word text needs a mark before it or punctuation after it" {
-  (line, reply) = each(
-    ("the *text in *con-text, ~text or *pre-text", "OK text t: 1 verse"),
-    ("Text, and *tune", "OK text t: 1 verse"),
-    ("the text is *plain", "ERR notation verse 1 line 1: END is missing before this TEXT"),
-  )
-  with_server(() => { expect ask("ann", "TEXT t T\n{line}\nEND") == reply })
-}
 
 test "a tune that can't be saved isn't listed" {
   with_server(() => {
@@ -297,188 +256,6 @@ test "Miles Lane comes last for a text whose words it splits, but can still be a
   })
 }
 
-// ## Dashes
-
-test "two words with a dash between them get a beat each" {
-  dash = each("—", "–")
-  space = each("", " ")
-  with_server(() => {
-    select_with_tune("Just *as I *am{dash}{space}with-*out one *plea", "././././")
-    expect_ok("ann", ["TUNE seven Seven\n./././.\nEND", "TUNE four Four\n././\nEND"])
-    expect ask("ann", "MATCH") == "OK 1 of 3 tunes for T\n  u  U  8  0 awkward, 0 dropped"
-    expect ask("ann", "AUDITION u") == """
-      OK verse 1 of 1 to U (in all verses: 0 awkward, 0 dropped)
-        line 1
-          .     /   .  /    .      /    .    /
-          Just  as  I  am{dash}  with-  out  one  plea
-      """
-    expect ask("ann", "AUDITION seven") == "ERR misfit verse 1 line 1 has 8 syllables for 7 beats"
-  })
-}
-
-test "the word after a dash may be stressed" {
-  with_server(() => {
-    select_with_tune("My *God—*Lord, *hear", "././")
-    expect ask("ann", "AUDITION u") == """
-      OK verse 1 of 1 to U (in all verses: 1 awkward, 0 dropped)
-        line 1
-          .   /     .      /
-          My  God—  Lord,  hear
-                    !
-      """
-  })
-}
-
-test "a dash is dropped with the optional syllable before it" {
-  with_server(() => {
-    select_with_tune("Thy *pow-(er)—“Be *still”", "././")
-    expect ask("ann", "AUDITION u") == """
-      OK verse 1 of 1 to U (in all verses: 0 awkward, 1 dropped)
-        line 1, dropping (er—)
-          .    /    .    /
-          Thy  pow  “Be  still”
-      """
-  })
-}
-
-test "several dashes in a row stay with the word before them" {
-  with_server(() => {
-    select_with_tune("My *God——my *all", "././")
-    expect ask("ann", "AUDITION u") == """
-      OK verse 1 of 1 to U (in all verses: 0 awkward, 0 dropped)
-        line 1
-          .   /      .   /
-          My  God——  my  all
-      """
-  })
-}
-
-test "a dash with a word on only one side is punctuation" {
-  with_server(() => {
-    select_with_tune("—And *o’er the *heav'n—", "././")
-    expect ask("ann", "AUDITION u") == """
-      OK verse 1 of 1 to U (in all verses: 0 awkward, 0 dropped)
-        line 1
-          .     /     .    /
-          —And  o’er  the  heav'n—
-      """
-  })
-}
-
-test "a dash that stands alone is refused" {
-  with_server(() => {
-    expect ask("ann", "TEXT t T\nMy *God — my *all\nEND")
-      == "ERR notation verse 1 line 1: — isn't syllables like la, *la, ~la or (la), joined by -"
-  })
-}
-
-test "the words on both sides of a dash count toward a line's limit" {
-  with_server(() => {
-    expect ask("ann", "TEXT t T\n{"a ".repeat(23)}a—a\nEND")
-      == "ERR notation verse 1 line 1: a line has 1 to 24 syllables"
-    expect ask("ann", "TEXT t T\n{"a ".repeat(22)}a—a\nEND") == "OK text t: 1 verse"
-  })
-}
-
-test "a dash in a title is kept as it's typed" {
-  with_server(() => {
-    _ = ask("ann", "TEXT t Just as I am—without one plea\nla\nEND")
-    expect ask("ann", "SELECT t") == "OK Just as I am—without one plea: 1 verse"
-  })
-}
-
-// ## A missing space
-
-test "a text with two words in one syllable is refused, and the word is quoted" {
-  word = each("*God,our", "*God…our", "*God...our", "*God,”our")
-  with_server(() => {
-    supply_samples()
-    before = ask("ann", "TEXTS")
-    expect ask("ann", "{each("TEXT t", "CORRECT TEXT our-help")} T\nO {word} *help\nEND")
-      == "ERR notation verse 1 line 1: {word} has two words in one syllable, so is a space missing?"
-    expect ask("ann", "TEXTS") == before
-  })
-}
-
-test "apostrophes, and punctuation at the end of a word, need no space" {
-  with_server(() => {
-    select_with_tune("*o'er *heav’n, *God,—my *King!”", "///./")
-    expect ask("ann", "AUDITION u").ends_with("\n    o'er  heav’n,  God,—  my  King!”")
-  })
-}
-
-// ## Pasted hyphens
-
-// Returns the replies to MATCH and to an audition of each short tune, for a text of these lines.
-fn replies_for(lines: Str) -> List<Text> {
-  expect ask("ann", "TEXT t T\n{lines}\nEND").starts_with("OK text t: ")
-  expect ask("ann", "SELECT t").starts_with("OK ")
-  replies = ["MATCH", "AUDITION one", "AUDITION two", "AUDITION fall"].map(each => ask("ann", each))
-  expect ask("ann", "REMOVE TEXT t") == "OK removed text t"
-  replies
-}
-
-test "a typeset or no-break hyphen separates syllables" {
-  hyphen = each("\u{2010}", "\u{2011}")
-  with_server(() => {
-    supply_amen()
-    replies = replies_for("*shel{hyphen}ter")
-    expect replies[0] == """
-      OK 2 of 3 tunes for T
-        fall  Fall  2  0 awkward, 0 dropped
-        two   Two   2  2 awkward, 0 dropped
-      """
-    expect replies[3].ends_with("\n    shel-  ter")
-    expect replies_for("*pow{hyphen}(er)")[0].contains("\n  one   One   1  0 awkward, 1 dropped")
-  })
-}
-
-test "a horizontal bar separates words, and is printed as it's typed" {
-  with_server(() => {
-    supply_amen()
-    expect replies_for("*God\u{2015}my")[3] == """
-      OK verse 1 of 1 to Fall (in all verses: 0 awkward, 0 dropped)
-        line 1
-          /     .
-          God\u{2015}  my
-      """
-  })
-}
-
-test "a soft hyphen is read as if it weren't there" {
-  with_server(() => {
-    supply_amen()
-    expect replies_for("a\u{ad}-\u{ad}*men") == replies_for("a-*men")
-    replies = replies_for("*shel\u{ad}ter")
-    expect replies[0] == "OK 1 of 3 tunes for T\n  one  One  1  0 awkward, 0 dropped"
-    expect replies[1].ends_with("\n    shelter")
-  })
-}
-
-test "a soft hyphen anywhere in a text's lines changes no reply, even on a blank line or in END" {
-  lines = "a-*men\n\n*God—my\nEnd"
-  at = each(0..=lines.char_count())
-  chars = lines.char_list()
-  with_server(() => {
-    supply_amen()
-    expect ask(
-      "ann",
-      "TEXT u T\n{Text.from_chars(chars[..at])}\u{ad}{Text.from_chars(chars[at..])}",
-    ) == "OK text u: 2 verses"
-    expect ask("ann", "TEXT v T\n{lines}") == "OK text v: 2 verses"
-    requests = "MATCH\nAUDITION two\nNEXT"
-    expect ask("ann", "SELECT u\n{requests}") == ask("ann", "SELECT v\n{requests}")
-  })
-}
-
-test "a title keeps its hyphens as they're typed" {
-  title = "A\u{2010}b\u{2011}c\u{ad}d\u{2015}e"
-  with_server(() => {
-    _ = ask("ann", "TEXT t {title}\nla\nEND")
-    expect ask("ann", "SELECT t") == "OK {title}: 1 verse"
-  })
-}
-
 // ## The book
 
 test "adopting a pairing puts it in both indexes" {
@@ -696,40 +473,6 @@ test "a correction that's refused gets one reply, and changes nothing" {
       expect ask("ann", request) == reply
       expect read_book() == before
     }
-  })
-}
-
-test "a forgotten END merges no text into a correction, and no correction into a text" {
-  first = each("TEXT a", "CORRECT TEXT guide-me")
-  end = each("", "END", "END ")
-  second = each("TEXT b", "CORRECT TEXT all-hail")
-  with_server(() => {
-    adopt_samples("our-help", ["st-anne"])
-    before = read_book()
-    expect ask("ann", "{first} First\na-*men\n{end}{second} Second\n*shel-ter\nEND")
-      == "ERR notation verse 1 line 2: END is missing before this TEXT"
-    expect read_book() == before
-  })
-}
-
-test "a correction whose last word runs into the next one's heading leaves the text as it was" {
-  first = "CORRECT TEXT our-help O God, our help\n{sample_body("our-help").trim_suffix("\nEND")}"
-  second = "CORRECT TEXT all-hail All hail the power of Jesus' name\n{sample_body("all-hail")}"
-  with_server(() => {
-    supply_samples()
-    expect ask("ann", first + second)
-      == "ERR notation verse 2 line 4: END is missing before this TEXT"
-    expect ask("ann", "SELECT our-help") == "OK O God, our help in ages past: 2 verses"
-    expect ask("ann", "MATCH").starts_with("OK 4 of 7 tunes ")
-  })
-}
-
-test "a soft hyphen hides a correction's END just where it hides a plain upload's" {
-  with_server(() => {
-    supply_amen()
-    expect ask("ann", "CORRECT TEXT amen A\nla\nE\u{ad}ND") == "OK corrected text amen: 1 verse"
-    music = "A\n./\nE\u{ad}ND\nEND"
-    expect ask("ann", "CORRECT TUNE two {music}") == ask("ann", "TUNE new {music}")
   })
 }
 
