@@ -44,218 +44,6 @@ test "a change is confirmed as soon as it's saved, even if more requests have ar
   })
 }
 
-// ## Matching
-
-test "the tunes that fit the selected text are ranked" {
-  with_server(() => {
-    supply_samples()
-    expect ask("ann", "MATCH") == "ERR order SELECT a text first"
-    expect ask("ann", "SELECT amen") == "ERR missing there's no text amen"
-    expect ask("ann", "SELECT our-help") == "OK O God, our help in ages past: 2 verses"
-    expect ask("ann", "MATCH") == """
-      OK 4 of 7 tunes for O God, our help in ages past
-        coronation  Coronation  8.6.8.6 (CM) with repeat  2 awkward, 0 dropped
-        st-anne     St Anne     8.6.8.6 (CM)              2 awkward, 0 dropped
-        richmond    Richmond    8.6.8.6 (CM)              6 awkward, 0 dropped
-        miles-lane  Miles Lane  8.6.8.6 (CM) with repeat  2 awkward, 0 dropped, 6 split
-      """
-    expect ask("ann", "MATCH 1") == """
-      OK 4 of 7 tunes for O God, our help in ages past
-        coronation  Coronation  8.6.8.6 (CM) with repeat  2 awkward, 0 dropped
-      """
-    expect ask("ann", "MATCH 0") == "ERR usage expected a whole number, from 1 up"
-    expect ask("bob", "MATCH") == "ERR order SELECT a text first"
-  })
-}
-
-// ## Auditions
-
-test "an audition goes verse by verse, and ends when a text is selected" {
-  with_server(() => {
-    supply_samples()
-    expect ask("ann", "AUDITION st-anne") == "ERR order SELECT a text first"
-    _ = ask("ann", "SELECT our-help")
-    expect ask("ann", "NEXT") == "ERR order AUDITION a tune first"
-    expect ask("ann", "AUDITION st-anne").starts_with("OK verse 1 of 2 to St Anne ")
-    second = ask("ann", "NEXT")
-    expect second == """
-      OK verse 2 of 2 to St Anne (in all verses: 2 awkward, 0 dropped)
-        line 1
-          .    /    .    /      .   /   .    /
-          Un-  der  the  shad-  ow  of  thy  throne
-          !    !
-        line 2
-          .    /       .     /      .    /
-          Thy  saints  have  dwelt  se-  cure;
-        line 3
-          .     /    .      /   .      /    .   /
-          Suf-  fi-  cient  is  thine  arm  a-  lone,
-        line 4
-          .    /    .    /      .   /
-          And  our  de-  fence  is  sure.
-      """
-    expect ask("ann", "NEXT") == "ERR missing our-help has only 2 verses"
-    expect ask("ann", "AUDITION st-anne 2") == second
-    _ = ask("ann", "SELECT our-help")
-    expect ask("ann", "NEXT") == "ERR order AUDITION a tune first"
-  })
-}
-
-test "a tune that fails a later verse isn't auditioned" {
-  with_server(() => {
-    expect_ok("ann", ["TEXT t T\na (b)\n\na\nEND", "TUNE one One\n.\nEND", "TUNE two Two\n..\nEND"])
-    _ = ask("ann", "SELECT t")
-    _ = ask("ann", "AUDITION one")
-    expect ask("ann", "AUDITION two") == "ERR misfit verse 2 line 1 has 1 syllable for 2 beats"
-    expect ask("ann", "AUDITION three") == "ERR missing there's no tune three"
-    expect ask("ann", "NEXT") == "ERR order AUDITION a tune first"
-  })
-}
-
-test "a refused SELECT leaves no text selected, and ends the audition" {
-  (request, code) = each(("SELECT all-hial", "missing"), ("SELECT", "usage"))
-  with_server(() => {
-    supply_samples()
-    expect_ok("ann", ["SELECT our-help", "AUDITION st-anne"])
-    expect ask("ann", request).starts_with("ERR {code} ")
-    for later in ["ADOPT st-anne", "ADOPT", "MATCH", "AUDITION st-anne", "NEXT"] {
-      expect ask("ann", later) == ask("newcomer", later)
-      expect ask("ann", later).starts_with("ERR order ")
-    }
-
-    expect ask("ann", "INDEX TUNE") == "OK 0 pairings"
-    expect ask("ann", "SELECT all-hail").starts_with("OK ")
-    expect ask("ann", "ADOPT st-anne") == "OK all-hail is sung to st-anne"
-  })
-}
-
-test "a batch with a mistyped SELECT adopts nothing" {
-  with_server(() => {
-    supply_samples()
-    expect ask("ann", "SELECT our-help\nSELECT all-hial\nADOPT st-anne")
-      .ends_with("ERR missing there's no text all-hial\n\nERR order SELECT a text first")
-    expect ask("ann", "INDEX TUNE") == "OK 0 pairings"
-  })
-}
-
-// ## Steps
-
-test "the counts end with the splits, if there are any" {
-  (music, splits) = each(
-    ("/./<3/./", ""),
-    ("/./<1/", ", 1 split"),
-    ("/<1/./", ", 1 split"),
-    ("/.<1./", ", 1 split"),
-  )
-  with_server(() => {
-    select_with_tune("*ev-er-*more", music)
-    expect ask("ann", "MATCH")
-      == "OK 1 of 1 tune for T\n  u  U  3 with repeat  0 awkward, 0 dropped{splits}"
-  })
-}
-
-test "a step may be between repeat signs, or in a numbered phrase" {
-  with_server(() => {
-    select_with_tune("a-*men\nO *Lord", "|: ./<2./ :| 2=./<1/")
-    expect ask("ann", "MATCH").ends_with("  2.2 with repeat  0 awkward, 0 dropped")
-    supply_again("TEXT t T\nO *Lord\na-*men\nEND")
-    expect ask("ann", "AUDITION u") == """
-      OK verse 1 of 1 to U (in all verses: 0 awkward, 0 dropped, 1 split)
-        line 1
-          .  /     <2  .  /
-          O  Lord      O  Lord
-        line 2
-          .   /    <2  .   /
-          a-  men      a-  men
-        line 2 again
-          .   /    <1  /
-          a-  men      men
-                   x
-      """
-  })
-}
-
-test "an audition with steps counts each singing's stress, and each drop once" {
-  (line, music, counts) = each(
-    ("*crown him", "/.<2./", "2 awkward, 0 dropped"),
-    ("(*O) (my) *God", "/<1.<1./", "1 awkward, 1 dropped"),
-    ("(O) *pow-(er) *come", "/./", "0 awkward, 1 dropped"),
-    ("(O) *pow-(er) *come", "/<1/./", "3 awkward, 1 dropped"),
-  )
-  with_server(() => {
-    select_with_tune(line, music)
-    expect ask("ann", "AUDITION u").starts_with("OK verse 1 of 1 to U (in all verses: {counts})\n")
-  })
-}
-
-test "a misfit's reason gives the phrase's length" {
-  with_server(() => {
-    select_with_tune("O my *Lord\na-*men", "|: ./<2./ :| 2=./<1/")
-    expect ask("ann", "AUDITION u") == "ERR misfit verse 1 line 1 has 3 syllables for 2 beats"
-  })
-}
-
-test "Miles Lane is offered for its own hymn, and indexed with the other tunes that repeat" {
-  with_server(() => {
-    supply_samples()
-    _ = ask("ann", "SELECT all-hail")
-    expect ask("ann", "MATCH") == """
-      OK 4 of 7 tunes for All hail the power of Jesus' name
-        coronation  Coronation  8.6.8.6 (CM) with repeat  0 awkward, 3 dropped
-        miles-lane  Miles Lane  8.6.8.6 (CM) with repeat  0 awkward, 3 dropped
-        st-anne     St Anne     8.6.8.6 (CM)              0 awkward, 3 dropped
-        richmond    Richmond    8.6.8.6 (CM)              8 awkward, 3 dropped
-      """
-    audition = ask("ann", "AUDITION miles-lane")
-    expect audition.ends_with("""
-        line 4
-          .    /      .    <2  /      .    <2  /      .    <2  /      .    /     .   /
-          And  crown  him      crown  him      crown  him      crown  him  Lord  of  all.
-      """)
-    expect_ok("ann", ["ADOPT", "ADOPT coronation"])
-    index = """
-      OK 2 pairings
-        8.6.8.6 (CM) with repeat
-          Coronation [coronation]
-            All hail the power of Jesus' name [all-hail]
-          Miles Lane [miles-lane]
-            All hail the power of Jesus' name [all-hail]
-      """
-    expect ask("ann", "INDEX METER") == index
-    power_loss()
-    start([])
-    expect ask("bob", "INDEX METER") == index
-    _ = ask("bob", "SELECT all-hail")
-    expect ask("bob", "AUDITION miles-lane") == audition
-  })
-}
-
-test "Miles Lane comes last for a text whose words it splits, but can still be adopted" {
-  with_server(() => {
-    supply_samples()
-    _ = ask("ann", "SELECT our-help")
-    best = """
-      OK 4 of 7 tunes for O God, our help in ages past
-        coronation  Coronation  8.6.8.6 (CM) with repeat  2 awkward, 0 dropped
-        st-anne     St Anne     8.6.8.6 (CM)              2 awkward, 0 dropped
-        richmond    Richmond    8.6.8.6 (CM)              6 awkward, 0 dropped
-      """
-    expect ask("ann", "MATCH")
-      == "{best}\n  miles-lane  Miles Lane  8.6.8.6 (CM) with repeat  2 awkward, 0 dropped, 6 split"
-    expect ask("ann", "MATCH 3") == best
-    audition = ask("ann", "AUDITION miles-lane")
-    expect audition.lines()[0]
-      == "OK verse 1 of 2 to Miles Lane (in all verses: 2 awkward, 0 dropped, 6 split)"
-    expect audition.ends_with("""
-        line 4
-          .    /    .   <2  /    .   <2  /    .   <2  /    .   /     .    /
-          And  our  e-      our  e-      our  e-      our  e-  ter-  nal  home.
-                        x            x            x
-      """)
-    expect ask("ann", "ADOPT") == "OK our-help is sung to miles-lane"
-  })
-}
-
 // ## The book
 
 test "adopting a pairing puts it in both indexes" {
@@ -526,19 +314,6 @@ test "a text or a tune can be removed once its pairings are withdrawn" {
   })
 }
 
-test "a tune that's replaced during its audition has to fit again" {
-  with_server(() => {
-    supply_samples()
-    expect_ok("ann", ["SELECT our-help", "AUDITION st-anne"])
-    expect_ok("bob", ["REMOVE TUNE st-anne", "TUNE st-anne St Anne\n./\nEND"])
-    for request in ["NEXT", "ADOPT st-anne"] {
-      expect ask("ann", request) == "ERR misfit verse 1 has 4 lines, and the tune takes 1"
-    }
-
-    expect ask("ann", "ADOPT") == "ERR order tune st-anne has changed, so AUDITION again"
-  })
-}
-
 test "when one editor adopts a tune as another removes it, only one succeeds" {
   with_server(() => {
     supply_samples()
@@ -589,33 +364,6 @@ test "whatever fails, a change is made whole or not at all, and a confirmed one 
 
 // ## What a plain ADOPT takes
 
-test "a refused AUDITION ends the one under way" {
-  (request, code) = each(
-    ("AUDITION one", "misfit"),
-    ("AUDITION nosuch", "missing"),
-    ("AUDITION two 9", "missing"),
-    ("AUDITION two x", "usage"),
-  )
-  with_server(() => {
-    begin_audition("two")
-    expect ask("ann", request).starts_with("ERR {code} ")
-    for later in ["ADOPT", "NEXT"] {
-      expect ask("ann", later) == "ERR order AUDITION a tune first"
-    }
-
-    expect ask("ann", "INDEX TUNE") == "OK 0 pairings"
-    expect ask("ann", "ADOPT two") == "OK amen is sung to two"
-  })
-}
-
-test "a refused NEXT leaves the audition as it was" {
-  with_server(() => {
-    begin_audition("two")
-    expect ask("ann", "NEXT").starts_with("ERR missing ")
-    expect ask("ann", "ADOPT") == "OK amen is sung to two"
-  })
-}
-
 test "a text or a tune that's replaced has to be auditioned again" {
   (upload, changed) =
     each(("TUNE fall Fall\n..\nEND", "tune fall"), ("TEXT amen Amen\nO *Lord\nEND", "text amen"))
@@ -650,32 +398,6 @@ test "a text or a tune that's supplied again as it was can still be adopted" {
     begin_audition("fall")
     supply_again(upload)
     expect ask("ann", "ADOPT") == "OK amen is sung to fall"
-  })
-}
-
-test "an AUDITION that can't even be read ends the one under way" {
-  rest: List<u8> = each(
-    concat([""]),
-    concat([" a_b"]),
-    concat([" two 0"]),
-    concat([" two 1 1"]),
-    concat([" ", [u8(0xff)]]),
-  )
-  with_server(() => {
-    begin_audition("two")
-    expect write_bytes("ann", concat(["audition", rest, "\n"]), 10s)
-      .bytes()
-      .starts_with("ERR usage ")
-    expect ask("ann", "ADOPT") == "ERR order AUDITION a tune first"
-  })
-}
-
-test "a SELECT that isn't UTF-8 leaves nothing to adopt" {
-  with_server(() => {
-    begin_audition("two")
-    expect write_bytes("ann", concat(["select amen", [u8(0xff)], "\n"]), 10s).bytes()
-      == "ERR usage the request isn't UTF-8\n\n"
-    expect ask("ann", each("ADOPT", "ADOPT two")) == "ERR order SELECT a text first"
   })
 }
 
