@@ -42,6 +42,27 @@ test "adopting a pairing puts it in both indexes" {
   })
 }
 
+test "both indexes are alphabetical, word by word and with numbers by value" {
+  titles = [
+    "Adoro", "Æterna", "Afton", "Jesus wept", "Jesus—the name", "Psalm 24", "Psalm 100",
+    "Psalm 23:1",
+  ]
+  with_server(() => {
+    supply_samples()
+    expect_ok("ann", ["TUNE t T\n/\nEND"])
+    var entries = List<Text>()
+    for at, title in titles {
+      id = titles.size - at
+      expect_ok("ann", ["TEXT {id} {title}\nla\nEND", "SELECT {id}", "ADOPT t"])
+      entries.push("{title} [{id}]")
+    }
+
+    expect ask("ann", "INDEX TUNE") == "OK 8 pairings\n  T [t], 1\n    {entries.join("\n    ")}"
+    expect ask("ann", "INDEX METER")
+      == "OK 8 pairings\n  1\n    T [t]\n      {entries.join("\n      ")}"
+  })
+}
+
 test "a tune that doesn't fit can't be adopted" {
   with_server(() => {
     supply_samples()

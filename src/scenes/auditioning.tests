@@ -36,6 +36,21 @@ test "an audition goes verse by verse, and ends when a text is selected" {
   })
 }
 
+test "a tune with both kinds of repeat is offered, and printed with them written out" {
+  with_server(() => {
+    supply_samples()
+    expect_ok("ann", ["SELECT guide-me"])
+    expect ask("ann", "MATCH 99") == """
+      OK 2 of 7 tunes for Guide me, O thou great Redeemer
+        cwm-rhondda    Cwm Rhondda    8.7.8.7.8.7 with repeat  0 awkward, 1 dropped
+        regent-square  Regent Square  8.7.8.7.8.7              0 awkward, 1 dropped
+      """
+    page = ask("ann", "AUDITION cwm-rhondda")
+    expect page.lines().filter_map(row => row.strip_prefix("  line "))
+      == ["1", "2", "3", "4, dropping (er)", "5", "6", "6 again"]
+  })
+}
+
 test "a tune that fails a later verse isn't auditioned" {
   with_server(() => {
     expect_ok("ann", ["TEXT t T\na (b)\n\na\nEND", "TUNE one One\n.\nEND", "TUNE two Two\n..\nEND"])

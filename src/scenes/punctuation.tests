@@ -108,6 +108,25 @@ test "a text with two words in one syllable is refused, and the word is quoted" 
   })
 }
 
+test "a missing space is reported after a forgotten END, or a misplaced mark in the same word" {
+  (lines, reason) = each(
+    ("*God,our-a*men", "1: *God,our-a*men isn't syllables like la, *la, ~la or (la), joined by -"),
+    ("*God,our a*men", "1: *God,our has two words in one syllable, so is a space missing?"),
+    ("*God,our\nthe text", "2: END is missing before this TEXT"),
+  )
+  with_server(() => {
+    supply_samples()
+    expect ask("ann", "TEXT t T\n{lines}\nEND") == "ERR notation verse 1 line {reason}"
+  })
+}
+
+test "a slash between two words needs no space" {
+  with_server(() => {
+    supply_samples()
+    expect ask("ann", "TEXT t T\nam/with\nEND") == "OK text t: 1 verse"
+  })
+}
+
 test "apostrophes, and punctuation at the end of a word, need no space" {
   with_server(() => {
     select_with_tune("*o'er *heav’n, *God,—my *King!”", "///./")

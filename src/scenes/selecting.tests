@@ -1,4 +1,4 @@
-// What a refused SELECT, AUDITION or NEXT leaves of an editor's choices.
+// What a refused request leaves of an editor's choices.
 import server/scenarios { write_bytes }
 import ../main { ask, expect_ok, with_server }
 import ./books { begin_audition, supply_samples }
@@ -81,5 +81,17 @@ test "a refused NEXT leaves the audition as it was" {
     begin_audition("two")
     expect ask("ann", "NEXT").starts_with("ERR missing ")
     expect ask("ann", "ADOPT") == "OK amen is sung to two"
+  })
+}
+
+test "other commands that are refused for their form leave the connection and the audition alone" {
+  with_server(() => {
+    supply_samples()
+    expect_ok("ann", ["SELECT our-help", "AUDITION st-anne", "ADOPT"])
+    expect ask("ann", "QUIT now") == "ERR usage QUIT"
+    expect ask("ann", "TEXTS all") == "ERR usage TEXTS"
+    expect ask("ann", "REMOVE VERSE our-help") == "ERR usage REMOVE TEXT|TUNE id"
+    expect ask("ann", "NEXT").starts_with("OK verse 2 of 2 to St Anne ")
+    expect ask("ann", "ADOPT") == "ERR exists our-help is already sung to st-anne"
   })
 }

@@ -2,7 +2,7 @@
 import tasks
 import server/scenarios { close, power_loss, start, write_bytes }
 import ../main { ask, with_server }
-import ./books { sample }
+import ./books { sample, supply_samples }
 
 with scenarios
 
@@ -24,6 +24,13 @@ test "a text is saved once, and only if it's marked correctly" {
     power_loss()
     start([])
     expect ask("bob", "TEXTS") == "OK 1 text\n  our-help  O God, our help in ages past  2 verses"
+  })
+}
+
+test "a phrase's line number and its step may have leading zeros" {
+  with_server(() => {
+    supply_samples()
+    expect ask("ann", "TUNE t T\n./ 01=./<01/\nEND") == "OK tune t: 2 with repeat"
   })
 }
 
@@ -50,11 +57,32 @@ test "a refused upload gets one reply, and its lines aren't run" {
   })
 }
 
+test "an id may have 40 letters, and a title 200 bytes" {
+  (id, title) = ("a".repeat(40), "\u{e9}".repeat(100))
+  with_server(() => {
+    supply_samples()
+    expect ask("ann", "TUNE {id} T\n/\nEND") == "OK tune {id}: 1"
+    expect ask("ann", "TUNE {id}a T\n/\nEND") == "ERR usage an id is 1 to 40 of a-z, 0-9 and -"
+    expect ask("ann", "TUNE t {title}\n/\nEND") == "OK tune t: 1"
+    expect ask("ann", "TUNE u {title}e\n/\nEND")
+      == "ERR usage a title is 1 to 200 bytes of printable text"
+  })
+}
+
 test "an upload that's cut off saves nothing" {
   with_server(() => {
     expect ask("ann", "TUNE a A\n././") == ""
     close("ann")
     expect ask("bob", "TUNES") == "OK 0 tunes"
+  })
+}
+
+test "an END with no line ending doesn't finish an upload" {
+  with_server(() => {
+    supply_samples()
+    expect write_bytes("ann", "TUNE u U\n/\nEND", 10s).bytes().is_empty()
+    close("ann")
+    expect ask("bob", "TUNES").starts_with("OK 7 tunes\n")
   })
 }
 
