@@ -9,24 +9,19 @@ from concurrent.futures import ThreadPoolExecutor
 from pathlib import Path
 
 sys.path.append(str(Path(__file__).resolve().parent.parent / "test"))
-from editors import Editor, from_many_editors, start
+from editors import Editor, from_many_editors, running_server
+from extremes import MAX_PHRASES, MAX_VERSES, SLOWEST_MUSIC, SLOWEST_WORDS
 
-TUNES, VERSES, PHRASES = 5_000, 40, 24
-
-# Four steps overlap here, which is the most work that a search of such phrases found. They leave off
-# or take up again at every gap, so only the first syllables of eight words can avoid a split.
-PHRASE = "././<2./.<4/././<6./././.<4/././"
-LINE = "(~a)-(~b)-(~c) " * 8
+TUNES = 5_000
 
 
 def tune(number):
-    return f"TUNE {number:040} {number:n<200}\n{PHRASE}\n" + f"1={PHRASE}\n" * (PHRASES - 1) + "END"
+    return f"TUNE {number:040} {number:n<200}\n{SLOWEST_MUSIC}END"
 
 
-server = start(STET_MEMORY="128M")
-try:
+with running_server(STET_MEMORY="128M"):
     editor = Editor()
-    editor.ask("TEXT t T\n" + f"{LINE}\n\n" * VERSES + "END")
+    editor.ask(f"TEXT t T\n{SLOWEST_WORDS}END")
     from_many_editors(lambda number: [tune(number)], TUNES)
     editor.ask("SELECT t")
     with ThreadPoolExecutor(1) as pool:
@@ -34,10 +29,8 @@ try:
         Editor().timed("HELP", "OK ")
         rows = ranking.result()[1:]
 
-    counts = f"  8 with repeat  0 awkward, {16 * PHRASES * VERSES} dropped"
+    counts = f"  8 with repeat  0 awkward, {16 * MAX_PHRASES * MAX_VERSES} dropped"
     assert len(rows) == TUNES and all(row.endswith(counts) for row in rows)
-    page = editor.timed(f"AUDITION {0:040} {VERSES}", f"OK verse {VERSES} of {VERSES}")
-    assert len(page) == 1 + 3 * PHRASES and page[3].split() == ["a"] * 24
+    page = editor.timed(f"AUDITION {0:040} {MAX_VERSES}", f"OK verse {MAX_VERSES} of {MAX_VERSES}")
+    assert len(page) == 1 + 3 * MAX_PHRASES and page[3].split() == ["a"] * 24
     editor.timed("ADOPT", "OK ")
-finally:
-    server.kill()

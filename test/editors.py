@@ -1,18 +1,25 @@
-"""What the scripts here share: starting the built server, and talking to it on real sockets."""
+"""Runs the built server for the scripts here, and talks to it on real sockets."""
 import os
 import socket
 import subprocess
 import time
 from concurrent.futures import ThreadPoolExecutor
+from contextlib import contextmanager
 
 PORT = int(os.environ["PORT"])
 
 
-def start(folder="data", **settings):
+@contextmanager
+def running_server(folder="data", **settings):
+    """Gives the server's process once it's listening, and kills it at the end of the block."""
     command = [os.environ["PROGRAM"], "--listen", f"127.0.0.1:{PORT}", "--data", folder]
     server = subprocess.Popen(command, stdout=subprocess.PIPE, env=os.environ | settings)
-    assert server.stdout.readline().startswith(b"listening on ")
-    return server
+    try:
+        assert server.stdout.readline().startswith(b"listening on ")
+        yield server
+    finally:
+        server.kill()
+        server.wait()
 
 
 class Editor:

@@ -3,7 +3,7 @@
 as large as it may be. Then it kills the server, and checks that nothing was lost."""
 from concurrent.futures import ThreadPoolExecutor
 
-from editors import Editor, from_many_editors, start
+from editors import Editor, from_many_editors, running_server
 
 TEXTS, TUNES, PAIRINGS = 5_000, 5_000, 10_000
 
@@ -57,16 +57,11 @@ def fill_book():
     return before
 
 
-server = start()
-try:
+with running_server():
     before = fill_book()
-    server.kill()
-    server.wait()
 
-    server = start()
+with running_server() as server:
     editor = Editor()
     assert all(editor.ask(request) == lines for request, lines in before.items())
     server.terminate()
     assert server.wait(30) == 0
-finally:
-    server.kill()

@@ -3,14 +3,10 @@
 other editor is served while those pairings are checked, so that mustn't take as long as a MATCH."""
 import time
 
-from editors import Editor, from_many_editors, start
+from editors import Editor, from_many_editors, running_server
+from extremes import SLOWEST_MUSIC, SLOWEST_WORDS
 
 COUNT = 5_000
-
-# As in largest_with_steps.py, these are the slowest to score. MATCH would take half a minute.
-PHRASE = "././<2./.<4/././<6./././.<4/././"
-SLOWEST_MUSIC = f"{PHRASE}\n" + f"1={PHRASE}\n" * 23
-SLOWEST_WORDS = ("(~a)-(~b)-(~c) " * 8 + "\n\n") * 40
 EIGHT_WORDS = "a " * 8 + "\n"
 
 
@@ -20,8 +16,7 @@ def correct(editor, request, expected):
     assert time.monotonic() - began < 10
 
 
-server = start()
-try:
+with running_server():
     editor = Editor()
     editor.ask(f"TEXT t T\n{EIGHT_WORDS}END")
     editor.ask("TUNE old-100th Old Hundredth\n././././\nEND")
@@ -48,5 +43,3 @@ try:
     index = editor.ask("INDEX TUNE", f"OK {2 * COUNT - 1:,} pairings")
     assert index.count("    Longest [t]") == COUNT
     assert "  Old 100th [old-100th], 8 with repeat" in index
-finally:
-    server.kill()

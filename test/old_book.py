@@ -4,13 +4,12 @@ one line "*God,our", adopted to a tune with the one phrase "/"."""
 import tarfile
 from pathlib import Path
 
-from editors import Editor, start
+from editors import Editor, running_server
 
 with tarfile.open(Path(__file__).with_name("old_book.tar.xz")) as archive:
     archive.extractall()
 
-server = start(DATA_THERE="1")
-try:
+with running_server(DATA_THERE="1"):
     editor = Editor()
     assert editor.ask("INDEX TUNE") == ["OK 1 pairing", "  T [t], 1", "    Joined [joined]"]
     assert editor.ask("INDEX METER")[1:] == ["  1", "    T [t]", "      Joined [joined]"]
@@ -21,5 +20,3 @@ try:
         "    /",
         "    God,our",
     ]
-finally:
-    server.kill()

@@ -3,23 +3,16 @@
 the others out."""
 import itertools
 from concurrent.futures import ThreadPoolExecutor
-from contextlib import contextmanager
 
-from editors import Editor, start
+from editors import Editor, running_server
+from extremes import LARGEST_MUSIC, LARGEST_WORDS, MOST_FULL_VERSES, full_verses
 
-MEMORY = "128M"
 MAX_UPLOAD_SIZE = 32_768
 NO_ROOM = "ERR full the server hasn't the memory for more"
 
 
-@contextmanager
 def small_server(folder):
-    server = start(folder, STET_MEMORY=MEMORY)
-    try:
-        yield
-    finally:
-        server.kill()
-        server.wait()
+    return running_server(folder, STET_MEMORY="128M")
 
 
 def check_unfinished_uploads(line):
@@ -42,8 +35,8 @@ def check_open_auditions():
     """Most of those connections are left in an audition of the largest text."""
     with small_server("auditions"):
         editor = Editor()
-        editor.ask("TEXT a A\n" + (("a " * 24 + "\n") * 24 + "\n") * 27 + "END")
-        editor.ask("TUNE a A\n" + ("/" * 24 + "\n") * 24 + "END")
+        editor.ask(f"TEXT a A\n{LARGEST_WORDS}END")
+        editor.ask(f"TUNE a A\n{LARGEST_MUSIC}END")
         listeners = [Editor() for _ in range(480)]
         for listener in listeners:
             for request in ["SELECT a", "AUDITION a"]:
@@ -56,18 +49,17 @@ def check_open_auditions():
 
 def check_uploads_that_end_at_once():
     """Far more large texts arrive than fit. Each is saved or refused, and no editor is cut off."""
-    words = (("a " * 24 + "\n") * 24 + "\n") * 27
     with small_server("at-once"):
         typists = [Editor() for _ in range(480)]
         for number, typist in enumerate(typists):
-            typist.send(f"TEXT {number} T\n{words}")
+            typist.send(f"TEXT {number} T\n{LARGEST_WORDS}")
         for typist in typists:
             typist.send("END")
 
         saved = 0
         for number, typist in enumerate(typists):
             [status] = typist.read_reply()
-            assert status in [f"OK text {number}: 27 verses", NO_ROOM], status
+            assert status in [f"OK text {number}: {MOST_FULL_VERSES} verses", NO_ROOM], status
             saved += status != NO_ROOM
         assert 0 < saved < len(typists), saved
 
@@ -78,8 +70,7 @@ def check_uploads_that_end_at_once():
 
 def check_book_that_fills_memory(editors, verses):
     """However it was filled, the book can still be read and corrected, even after a restart."""
-    words = (("a " * 24 + "\n") * 24 + "\n") * verses
-    music = ("/" * 24 + "\n") * 24
+    words = full_verses(verses)
 
     def supply_until_full(first):
         editor = Editor()
@@ -98,7 +89,7 @@ def check_book_that_fills_memory(editors, verses):
     folder = f"filled-{editors}-{verses}"
     with small_server(folder):
         editor = Editor()
-        for request in [f"TEXT kept T\n{words}END", f"TUNE a A\n{music}END"]:
+        for request in [f"TEXT kept T\n{words}END", f"TUNE a A\n{LARGEST_MUSIC}END"]:
             editor.ask(request)
         with ThreadPoolExecutor(editors) as pool:
             counts, refusals = zip(*pool.map(supply_until_full, range(editors)))
@@ -120,16 +111,15 @@ def check_book_that_fills_memory(editors, verses):
 
 def check_corrections_that_fill_memory():
     """Old versions take no room, and corrections that grow the book stop while it can be read."""
-    words = (("a " * 24 + "\n") * 24 + "\n") * 27
     with small_server("corrected"):
         editor = Editor()
         for number in range(300):
             editor.ask(f"TEXT {number} Short\nla\nEND")
         for number in range(300):
-            editor.ask(f"CORRECT TEXT 0 Version {number}\n{words}END")
+            editor.ask(f"CORRECT TEXT 0 Version {number}\n{LARGEST_WORDS}END")
 
         for number in range(300):
-            [status] = editor.ask(f"CORRECT TEXT {number} Long\n{words}END", "")
+            [status] = editor.ask(f"CORRECT TEXT {number} Long\n{LARGEST_WORDS}END", "")
             if not status.startswith("OK "):
                 break
         assert status == NO_ROOM and number > 30, (number, status)
@@ -142,5 +132,5 @@ for size in [0, 1, 3, 15, 127, 1_024]:
 check_open_auditions()
 check_uploads_that_end_at_once()
 check_corrections_that_fill_memory()
-for editors, verses in itertools.product([1, 100], [1, 27]):
+for editors, verses in itertools.product([1, 100], [1, MOST_FULL_VERSES]):
     check_book_that_fills_memory(editors, verses)
