@@ -5,9 +5,9 @@
 //       .    <1  .    /    .     /
 //       Un-      Un-  der  heav  now
 //       !    x   !    !    !
-import unicode
 import ./hymns { Line, Syllable, Verse }
 import ./matching
+import ./replies { line_up }
 import ./tunes { Phrase, Tune }
 import ./underlay { is_awkward, Setting }
 
@@ -29,7 +29,7 @@ spec fn page(verse: Verse, tune: Tune, settings: [Setting]) -> List<[u8]> {
   }
 
   heading = "line {phrase.line + 1}{again}".bytes + dropped_note(line, setting.sung)
-  rows = line_up(rows_of(lay_out(line, phrase, setting.sung)))
+  rows = line_up(rows_of(lay_out(line, phrase, setting.sung)), indent: "  ")
   page(verse, tune, settings[..at]) + [heading] + rows.map(row => row.bytes)
 }
 
@@ -53,7 +53,7 @@ pub fn print_verse(verse: Verse, tune: Tune) -> List<Text> {
     is_repeat = tune.phrases[..at].any(earlier => earlier.line == phrase.line)
     again = if is_repeat { " again" } else { "" }
     printed.push("line {phrase.line + 1}{again}{note_dropped(line, setting.sung)}")
-    printed.append(line_up(rows_of(lay_out(line, phrase, setting.sung))))
+    printed.append(line_up(rows_of(lay_out(line, phrase, setting.sung)), indent: "  "))
   }
 
   printed
@@ -164,9 +164,4 @@ fn rows_of(columns: [Column]) -> List<List<Text>> {
   ]
   if columns.any(column => column.flag != "") { rows.push(columns.map(column => column.flag)) }
   rows
-}
-
-// The spacing is the library's, and is only tested.
-fn line_up(rows: [List<Text>]) -> List<Text> {
-  unicode.format_table(rows, []).lines().map(row => "  {row}")
 }

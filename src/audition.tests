@@ -1,4 +1,5 @@
 import sim
+import unicode
 import ./helpers { hymn, tune }
 import ./tunes { Beat }
 

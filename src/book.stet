@@ -4,7 +4,7 @@ import server/store
 import ./hymns { Hymn }
 import ./matching { Misfit }
 import ./names { Id, Title }
-import ./replies { refusal }
+import ./replies { Refusal, refusal }
 import ./tunes { Tune }
 
 // A large hymnal has about a thousand of each.
@@ -85,9 +85,9 @@ pub proof fn new_book_is_singable() { claim Book().is_singable() }
 
 // ## Texts
 
-pub fn Book.hymn(self, id: Id) -> Hymn {
-  @texts.get(id) else fail refusal(:missing, "there's no text {id}")
-}
+fn no_such_text(id: Id) -> Refusal { refusal(:missing, "there's no text {id}") }
+
+pub fn Book.hymn(self, id: Id) -> Hymn { @texts.get(id) else fail no_such_text(id) }
 
 // Only for a text that's known to exist, such as one in a pairing. It doesn't copy the verses.
 pub fn Book.title_of(self, id: Id) -> Title {
@@ -120,7 +120,7 @@ pub fn Book.correct_text(edit self, id: Id, hymn: Hymn) {
   claim @texts.differs_only_at(old @texts, id)
   claim identical(@tunes, old @tunes) and identical(@pairings, old @pairings)
 
-  if not @texts.has(id) { fail refusal(:missing, "there's no text {id}") }
+  if not @texts.has(id) { fail no_such_text(id) }
   for tune in @tunes_for(id) { require_still_fits(id, hymn, tune, @tune(tune)) }
   @texts.put(id, hymn)
 }
@@ -132,7 +132,7 @@ pub fn Book.remove_text(edit self, id: Id) {
   claim @texts.differs_only_at(old @texts, id)
   claim identical(@tunes, old @tunes) and identical(@pairings, old @pairings)
 
-  if not @texts.has(id) { fail refusal(:missing, "there's no text {id}") }
+  if not @texts.has(id) { fail no_such_text(id) }
   if @pairings.all().under(id).keys().first() is some((_, tune)) {
     fail refusal(:adopted, "{id} is sung to {tune}, so WITHDRAW that first")
   }
@@ -142,9 +142,9 @@ pub fn Book.remove_text(edit self, id: Id) {
 
 // ## Tunes
 
-pub fn Book.tune(self, id: Id) -> Tune {
-  @tunes.get(id) else fail refusal(:missing, "there's no tune {id}")
-}
+fn no_such_tune(id: Id) -> Refusal { refusal(:missing, "there's no tune {id}") }
+
+pub fn Book.tune(self, id: Id) -> Tune { @tunes.get(id) else fail no_such_tune(id) }
 
 pub fn Book.add_tune(edit self, id: Id, tune: Tune) {
   claim succeeds == old (@tunes.row(id) is none and @tunes.size() < max_tunes)
@@ -170,7 +170,7 @@ pub fn Book.correct_tune(edit self, id: Id, tune: Tune) {
   claim @tunes.differs_only_at(old @tunes, id)
   claim identical(@texts, old @texts) and identical(@pairings, old @pairings)
 
-  if not @tunes.has(id) { fail refusal(:missing, "there's no tune {id}") }
+  if not @tunes.has(id) { fail no_such_tune(id) }
   for text in @texts_sung_to(id) {
     @texts.read(text, words => require_still_fits(text, words, id, tune))
       else panic("a pairing's text is never removed")
@@ -186,7 +186,7 @@ pub fn Book.remove_tune(edit self, id: Id) {
   claim @tunes.differs_only_at(old @tunes, id)
   claim identical(@texts, old @texts) and identical(@pairings, old @pairings)
 
-  if not @tunes.has(id) { fail refusal(:missing, "there's no tune {id}") }
+  if not @tunes.has(id) { fail no_such_tune(id) }
   if @texts_sung_to(id).first() is some(text) {
     fail refusal(:adopted, "{text} is sung to {id}, so WITHDRAW that first")
   }

@@ -1,4 +1,5 @@
 // What the server says. A reply is a status line, any number of indented lines, and an empty line.
+import unicode
 
 // The word after "ERR", for a program to act on.
 pub type Code =
@@ -27,4 +28,9 @@ pub fn ok(summary: Str, lines: [Text] = []) -> Text {
   var reply = "OK {summary}\n"
   for line in lines { reply.add("  {line}\n") }
   reply + "\n"
+}
+
+// Lines up a table's columns. The spacing is the library's, and is only tested.
+pub fn line_up(rows: [List<Text>], indent: Str = "") -> List<Text> {
+  unicode.format_table(rows, []).lines().map(row => "{indent}{row}")
 }

@@ -3,7 +3,6 @@ import bytes { Bytes }
 import cores
 import error
 import sha256
-import unicode
 import server/rules
 import server/saved_state
 import ./audition
@@ -13,7 +12,7 @@ import ./indexes
 import ./matching { Misfit, Offer, Score }
 import ./names { Id }
 import ./protocol { Command, Count, Request }
-import ./replies { ok, Refusal, refusal }
+import ./replies { line_up, ok, Refusal, refusal }
 
 // Choices are kept by id, so each request sees what other editors have done since the last.
 pub type Session { text: Id? = none, audition: Audition? = none }
@@ -121,7 +120,7 @@ pub fn Session.run(edit self, request: Request) -> Text {
       save(book => book.remove_tune(id))
       ok("removed tune {id}")
     }
-    :help => ok("commands", columns(Command.all.map(each => ["{each.usage}", "{each.purpose}"])))
+    :help => ok("commands", line_up(Command.all.map(each => ["{each.usage}", "{each.purpose}"])))
     :quit => ok("goodbye")
   }
 }
@@ -226,7 +225,7 @@ fn rank(book: Book, text: Id, limit: Count?) -> Text {
 
   ok(
     "{count.with_commas()} of {supplied.size.with_noun("tune", "tunes")} for {hymn.title}",
-    columns(rows),
+    line_up(rows),
   )
 }
 
@@ -255,7 +254,7 @@ fn list_texts(book: Book) -> Text {
     rows.push([id, title, verses])
   }
 
-  ok(rows.size.with_noun("text", "texts"), columns(rows))
+  ok(rows.size.with_noun("text", "texts"), line_up(rows))
 }
 
 fn list_tunes(book: Book) -> Text {
@@ -265,14 +264,10 @@ fn list_tunes(book: Book) -> Text {
     rows.push([row.key(), tune.name, tune.meter().label()])
   }
 
-  ok(rows.size.with_noun("tune", "tunes"), columns(rows))
+  ok(rows.size.with_noun("tune", "tunes"), line_up(rows))
 }
 
 fn count_verses(hymn: Hymn) -> Text { hymn.verses.size.with_noun("verse", "verses") }
-
-fn columns(rows: [List<Text>]) -> List<Text> {
-  unicode.format_table(rows, []).lines().map(line => "{line}")
-}
 
 // Makes the change and waits until it's on disk. If it's refused, its edits are discarded.
 fn save(change: pure fn(edit Book) fails Refusal uses nothing) {
