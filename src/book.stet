@@ -1,4 +1,6 @@
 // What's saved: the texts and tunes that were supplied, and the pairings that were adopted.
+import error
+import server/rules
 import server/saved_state
 import server/store
 import ./hymns { Hymn }
@@ -82,6 +84,17 @@ spec fn Book.text_fits(self, text: Id, tune: Id) -> Bool {
 }
 
 pub proof fn new_book_is_singable() { claim Book().is_singable() }
+
+// Makes the change and waits until it's on disk. If it's refused, its edits are discarded.
+pub fn save(change: pure fn(edit Book) fails Refusal uses nothing) {
+  claim if succeeds { saved_state.Database.change returned _ }
+
+  database.change(rules.no_caller(), (book, _) => change(edit book)) catch error.Error(failure) {
+    Log.line("can't save a change: {failure}")
+    outcome = if failure.had_no_effect() { "wasn't saved" } else { "may not have been saved" }
+    fail refusal(:down, "the change {outcome}")
+  }
+}
 
 // ## Texts
 

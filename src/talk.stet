@@ -3,6 +3,7 @@ import net
 import tasks
 import server/config
 import server/listener
+import ./dispatch
 import ./protocol { Command, Request, Upload }
 import ./replies { Refusal, refusal }
 import ./session { Session }
@@ -38,10 +39,10 @@ pub fn handle_connection(edit connection: listener.Connection) {
 
     {
       command = protocol.parse_command(line)
-      session.begin(command)
+      session.forget_before(command)
       request = read_request(edit connection, command, line)
       if request.reads_whole_book() { connection.reserve_memory(whole_book_memory) }
-      connection.send(session.run(request))
+      connection.send(dispatch.run(edit session, request))
       if request is :quit { return }
     } catch Refusal(refused) {
       connection.send(refused.reply())
