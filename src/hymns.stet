@@ -11,6 +11,8 @@ pub const max_verses = 40
 pub const max_lines = 24      // in one verse
 pub const max_syllables = 24  // in one line
 
+pub const soft_hyphen: Char = '\u{ad}'
+
 // `either` is for a word such as "in", which sits well on any beat.
 pub type Stress = stressed | unstressed | either
 
@@ -36,7 +38,7 @@ pub fn parse(title: Title, lines: [Text]) -> Hymn {
   }
 
   var verses = List<Verse>()
-  paragraphs = lines.split_where(is_blank).filter(written => not written.is_empty())
+  paragraphs = lines.split_where(separates_verses).filter(written => not written.is_empty())
   prove paragraphs == notation.verses_in(lines)
   require_no_heading(paragraphs)
   for at, written in paragraphs {
@@ -58,15 +60,15 @@ pub fn parse(title: Title, lines: [Text]) -> Hymn {
 }
 
 // A word processor's hyphens are read as plain ones, and a soft hyphen as if it weren't there.
-pub fn chars_of(line: Str) -> List<Char> {
+fn with_plain_hyphens(line: Str) -> List<Char> {
   claim result == notation.chars_of(line)
 
   line.char_list()
-    .filter(c => c != '\u{ad}')
+    .filter(c => c != soft_hyphen)
     .map(c => if c is '\u{2010}' | '\u{2011}' { '-' } else { c })
 }
 
-fn is_blank(line: Text) -> Bool { chars_of(line).all(c => c.is_space()) }
+fn separates_verses(line: Text) -> Bool { with_plain_hyphens(line).all(c => c.is_space()) }
 
 // A forgotten END is reported before any other fault, since it may be the cause of them.
 fn require_no_heading(verses: [[Text]]) {
@@ -83,7 +85,8 @@ fn require_no_heading(verses: [[Text]]) {
 fn has_heading(line: Text) -> Bool {
   claim result == notation.has_heading(notation.chars_of(line))
 
-  chars = chars_of(line).filter(c => c != '\u{feff}')  // The next file may have a byte-order mark.
+  // The next file may have a byte-order mark.
+  chars = with_plain_hyphens(line).filter(c => c != '\u{feff}')
   split_words(chars).any(is_heading_word)
 }
 
@@ -117,7 +120,7 @@ pub fn parse_line(text: Str) -> Line {
   claim succeeds == notation.is_line(notation.chars_of(text))
   claim if succeeds { notation.is_line_of(result, text) }
 
-  chars = chars_of(text)
+  chars = with_plain_hyphens(text)
   words = split_words(chars)
   var syllables = List<Syllable>()
   for at, word in words {

@@ -27,6 +27,11 @@ pub type Request =
   | help
   | quit
 
+// Whether the reply, or the work behind it, grows with the size of the book.
+pub fn Request.reads_whole_book(self) -> Bool {
+  self is :list_texts | :list_tunes | :rank(_) | :index_by_tune | :index_by_meter
+}
+
 pub table Command | usage: Str                   | purpose: Str {
   text            | "TEXT id title"              | "supply a text: its verses follow, and then END"
   tune            | "TUNE id name"               | "supply a tune: its phrases follow, and then END"
@@ -45,6 +50,8 @@ pub table Command | usage: Str                   | purpose: Str {
   quit            | "QUIT"                       | "close the connection"
 }
 
+// ## A request's first line
+
 // Some programs begin a file with this mark, and files may be sent one after another.
 pub fn skip_byte_order_marks(line: [u8]) -> [u8] {
   var rest = line
@@ -56,55 +63,17 @@ pub fn skip_byte_order_marks(line: [u8]) -> [u8] {
 // refused later, once its whole request has been read.
 fn words_of(line: [u8]) -> List<Text> { unicode.words(line.utf8_lossy()).map(word => "{word}") }
 
-pub fn is_blank(line: [u8]) -> Bool { words_of(line).is_empty() }
+pub fn has_no_words(line: [u8]) -> Bool { words_of(line).is_empty() }
 
 pub fn parse_command(line: [u8]) -> Command {
   word = words_of(line).first() else ""
   Command.from_name(word.lower_ascii()) else fail refusal(:unknown, "HELP lists the commands")
 }
 
-// What the lines of an upload hold.
-pub type Upload = verses | phrases
-
-// `line` begins with the command. Even a CORRECT that will be refused for its form has an upload.
-pub fn upload_after(command: Command, line: [u8]) -> Upload? {
-  match command {
-    :text => :verses
-    :tune => :phrases
-    :correct if words_of(line) is [_, kind, ..] and kind.equals_no_case_ascii("TUNE") => :phrases
-    :correct => :verses
-    else => none
-  }
-}
-
-// Whether the reply, or the work behind it, grows with the size of the book.
-pub fn Request.reads_whole_book(self) -> Bool {
-  self is :list_texts | :list_tunes | :rank(_) | :index_by_tune | :index_by_meter
-}
-
-// A soft hyphen doesn't turn a text's END into a line of verse.
-pub fn ends_upload(upload: Upload, line: [u8]) -> Bool {
-  words = if upload is :verses {
-    words_of(Text.from_chars(hymns.chars_of(line.utf8_lossy())))
-  } else {
-    words_of(line)
-  }
-
-  words is [word] and word.equals_no_case_ascii("END")
-}
-
-// `line` begins with the command, and `body` has the lines of an upload.
-pub fn parse(command: Command, line: [u8], body: [u8]) -> Request {
-  words = unicode.words(line.utf8() else fail refusal(:usage, "the request isn't UTF-8"))
+// `line` begins with the command, which has no upload.
+pub fn parse(command: Command, line: [u8]) -> Request {
+  words = decode_words(line)
   match (command, words[1..]) {
-    (:text, [id, _, ..]) =>
-      :add_text(parse_id(id), hymns.parse(parse_title(words[2..]), decode(body)))
-    (:tune, [id, _, ..]) =>
-      :add_tune(parse_id(id), tunes.parse(parse_title(words[2..]), decode(body)))
-    (:correct, [kind, id, _, ..]) if kind.equals_no_case_ascii("TEXT") =>
-      :correct_text(parse_id(id), hymns.parse(parse_title(words[3..]), decode(body)))
-    (:correct, [kind, id, _, ..]) if kind.equals_no_case_ascii("TUNE") =>
-      :correct_tune(parse_id(id), tunes.parse(parse_title(words[3..]), decode(body)))
     (:texts, []) => :list_texts
     (:tunes, []) => :list_tunes
     (:select, [id]) => :select(parse_id(id))
@@ -126,12 +95,62 @@ pub fn parse(command: Command, line: [u8], body: [u8]) -> Request {
   }
 }
 
+fn decode_words(line: [u8]) -> List<Str> {
+  unicode.words(line.utf8() else fail refusal(:usage, "the request isn't UTF-8"))
+}
+
 fn parse_count(word: Str) -> Count {
   if word.parse_digits(10) is some(number) and number >= 1 { return number }
   fail refusal(:usage, "expected a whole number, from 1 up")
 }
 
-fn decode(body: [u8]) -> List<Text> {
+// ## Uploads
+
+// What the lines after a heading hold. A CORRECT that names neither TEXT nor TUNE will be refused,
+// but it still has lines to skip.
+pub type Upload = verses | phrases | unnamed
+
+// `line` begins with the command.
+pub fn upload_after(command: Command, line: [u8]) -> Upload? {
+  match command {
+    :text => :verses
+    :tune => :phrases
+    :correct => match words_of(line).get(1)?.upper_ascii() {
+      some("TEXT") => :verses
+      some("TUNE") => :phrases
+      else => :unnamed
+    }
+    else => none
+  }
+}
+
+// A soft hyphen doesn't turn a text's END into a line of verse.
+pub fn ends_upload(upload: Upload, line: [u8]) -> Bool {
+  words = match upload {
+    :verses | :unnamed => words_of(line.utf8_lossy().replace("{hymns.soft_hyphen}", ""))
+    :phrases => words_of(line)
+  }
+
+  words is [word] and word.equals_no_case_ascii("END")
+}
+
+// `heading` begins with the command, and `body` has the lines before END.
+pub fn parse_upload(command: Command, upload: Upload, heading: [u8], body: [u8]) -> Request {
+  words = decode_words(heading)
+  match (command, upload, words[1..]) {
+    (:text, _, [id, _, ..]) =>
+      :add_text(parse_id(id), hymns.parse(parse_title(words[2..]), decode_lines(body)))
+    (:tune, _, [id, _, ..]) =>
+      :add_tune(parse_id(id), tunes.parse(parse_title(words[2..]), decode_lines(body)))
+    (:correct, :verses, [_, id, _, ..]) =>
+      :correct_text(parse_id(id), hymns.parse(parse_title(words[3..]), decode_lines(body)))
+    (:correct, :phrases, [_, id, _, ..]) =>
+      :correct_tune(parse_id(id), tunes.parse(parse_title(words[3..]), decode_lines(body)))
+    else => fail refusal(:usage, command.usage)
+  }
+}
+
+fn decode_lines(body: [u8]) -> List<Text> {
   text = body.utf8() else fail refusal(:notation, "the upload isn't UTF-8")
   text.lines().map(line => "{line}")
 }

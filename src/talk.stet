@@ -35,7 +35,7 @@ pub fn handle_connection(edit connection: listener.Connection) {
     connection.mark_idle()  // A shutdown doesn't wait for a connection that is between requests.
     received = connection.read_line(max_line_size)
     line = protocol.skip_byte_order_marks(received)
-    if protocol.is_blank(line) { continue }
+    if protocol.has_no_words(line) { continue }
 
     {
       command = protocol.parse_command(line)
@@ -58,10 +58,10 @@ pub fn handle_connection(edit connection: listener.Connection) {
 // An upload is read to its end before anything in it is judged, so that the lines of one that's
 // refused aren't taken for commands.
 fn read_request(edit connection: listener.Connection, command: Command, line: [u8]) -> Request {
-  upload = protocol.upload_after(command, line) else return protocol.parse(command, line, [])
+  upload = protocol.upload_after(command, line) else return protocol.parse(command, line)
   body = read_upload(edit connection, upload)
   require_room_to_grow(edit connection)
-  protocol.parse(command, line, body)
+  protocol.parse_upload(command, upload, line, body)
 }
 
 // The book stops growing while there's still the memory to read it. The reservation makes uploads
