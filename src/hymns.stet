@@ -95,8 +95,10 @@ fn has_heading(line: Text) -> Bool {
 fn is_heading_word(word: [Char]) -> Bool {
   claim result == notation.is_heading_word(word)
 
-  word.last_items(4).map(c => c.lower_ascii()) == ['t', 'e', 'x', 't']
-    and word.get(word.size - 5) is not some('*' | '~' | '-')
+  if word.size < 4 { return false }
+  (before, ending) = (word[..word.size - 4], word[word.size - 4..])
+  ending.map(c => c.lower_ascii()) == ['t', 'e', 'x', 't']
+    and before.last() is not some('*' | '~' | '-')
 }
 
 fn parse_verse(written: [Text], number: Int) -> Verse {
@@ -159,13 +161,17 @@ fn first_word_size(line: [Char]) -> Size {
   claim result == notation.first_word_size(line, 1)
 
   unspaced = line[..line.find_where(c => c.is_space()) else line.size]
-  first = unspaced.find_where(unicode.is_letter) else return unspaced.size
-  last = unspaced.find_last_where(unicode.is_letter) else return unspaced.size
+  (first, last) = first_and_last_letter(unspaced) else return unspaced.size
   for at in first + 1..last + 1 {
     if is_dash(line[at - 1]) and not is_dash(line[at]) { return at }
   }
 
   unspaced.size
+}
+
+// Returns their positions, which are the same if there's only one letter.
+fn first_and_last_letter(chars: [Char]) -> (Size, Size)? {
+  (try chars.find_where(unicode.is_letter), try chars.find_last_where(unicode.is_letter))
 }
 
 // An em dash, an en dash or a horizontal bar.
@@ -205,8 +211,7 @@ fn parse_word(word: [Char]) -> List<Syllable> {
 fn joins_words(syllable: [Char]) -> Bool {
   claim result == notation.has_separator_between_letters(syllable)
 
-  first = syllable.find_where(unicode.is_letter) else return false
-  last = syllable.find_last_where(unicode.is_letter) else return false
+  (first, last) = first_and_last_letter(syllable) else return false
   first < last and syllable[first + 1..last].any(is_separator)
 }
 
@@ -223,8 +228,7 @@ fn parse_syllable(written: [Char], ends_word: Bool) -> Syllable? {
     notation.reading_of(syllable) == notation.meaning_of(written, ends_word)
   }
 
-  first = try written.find_where(unicode.is_letter)
-  last = try written.find_last_where(unicode.is_letter)
+  (first, last) = try first_and_last_letter(written)
   if written[first..last + 1].any(is_mark) { return none }
 
   (stress, is_optional) =
