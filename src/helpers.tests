@@ -1,4 +1,5 @@
 // Makes texts, tunes and settings from their notation, for the tests of single modules.
+import ./best_setting
 import ./hymns { Hymn }
 import ./tunes { Tune }
 import ./underlay { Setting }
@@ -8,5 +9,5 @@ pub fn hymn(written: Str) -> Hymn { hymns.parse("Hymn", written.lines().map(line
 pub fn tune(written: Str) -> Tune { tunes.parse("Tune", ["{written}"]) }
 
 pub fn setting(line: Str, phrase: Str) -> Setting? {
-  underlay.set_line(hymns.parse_line(line), tune(phrase).phrases[0])
+  best_setting.set_line(hymns.parse_line(line), tune(phrase).phrases[0])
 }

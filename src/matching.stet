@@ -1,8 +1,10 @@
 // Whether a tune fits a whole text, how well, and which tunes fit best.
+import ./best_setting { fewest_awkward, fewest_splits }
 import ./hymns { Hymn, Line, Verse }
 import ./names { Id }
+import ./straight
 import ./tunes { Tune }
-import ./underlay { fewest_awkward, fewest_splits, is_counted, line_fits, Setting }
+import ./underlay { is_counted, line_fits, Setting }
 
 // ## What it means to fit
 
@@ -88,7 +90,7 @@ pub fn set_verse(verse: Verse, tune: Tune) -> List<Setting> fails Misfit {
 
   claim if succeeds {
     every at, phrase in tune.phrases {
-      phrase.has_steps() or underlay.drops_latest(verse[phrase.line], phrase, result[at].sung)
+      phrase.has_steps() or straight.drops_latest(verse[phrase.line], phrase, result[at].sung)
     }
   }
 
@@ -101,7 +103,7 @@ pub fn set_verse(verse: Verse, tune: Tune) -> List<Setting> fails Misfit {
   var settings = List<Setting>()
   for phrase in tune.phrases {
     line = verse[phrase.line]
-    setting = underlay.set_line(line, phrase) else {
+    setting = best_setting.set_line(line, phrase) else {
       beats = phrase.length().with_noun("beat", "beats")
       fail Misfit { reason: "line {phrase.line + 1} has {count_syllables(line)} for {beats}" }
     }
