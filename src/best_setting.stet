@@ -37,20 +37,39 @@ pub proof fn no_setting_is_better(line: Line, phrase: Phrase, sung: [Int]) {
   }
 }
 
-// Returns the setting with the fewest splits, and then the fewest awkward stresses. In a tie, it
-// drops later syllables.
+// It has the fewest splits, and then the fewest awkward stresses. In a tie, it drops later
+// syllables.
+pub spec fn is_best(line: [Syllable], phrase: Phrase, setting: Setting) -> Bool {
+  is_counted(line, phrase, setting)
+    and setting.splits == fewest_splits(line, phrase)
+    and setting.awkward == fewest_awkward(line, phrase)
+    and wins_ties(line, phrase, setting.sung)
+}
+
 pub fn set_line(line: Line, phrase: Phrase) -> Setting? {
   claim (result is not none) == line_fits(line, phrase.length())
-  claim if result is some(setting) {
-    is_counted(line, phrase, setting)
-      and setting.splits == fewest_splits(line, phrase)
-      and setting.awkward == fewest_awkward(line, phrase)
-  }
-
-  claim if result is some(setting) { wins_ties(line, phrase, setting.sung) }
-  claim if result is some(setting) and not phrase.has_steps() {
-    straight.drops_latest(line, phrase, setting.sung)
-  }
+  claim if result is some(setting) { is_best(line, phrase, setting) }
 
   if phrase.has_steps() { stepping.set_line(line, phrase) } else { straight.set_line(line, phrase) }
+}
+
+// Without steps, more follows from the rule for ties: no setting that's as good gives any beat an
+// earlier syllable.
+pub proof fn straight_ties_drop_latest(line: Line, phrase: Phrase, setting: Setting) {
+  require not phrase.has_steps(), is_best(line, phrase, setting)
+  claim if straight.set_line(line, phrase) returns solved {
+    solved is some(found)
+      and found.sung == setting.sung
+      and straight.drops_latest(line, phrase, setting.sung)
+  }
+
+  no_setting_is_better(line, phrase, setting.sung)
+  prove every other: List<Int> {
+    if underlay.drops_later(setting.sung, other)
+        and every at in 0..other.size { other[at] <= setting.sung[at] } {
+      other == setting.sung
+    }
+  } by {
+    underlay.ties_have_one_winner(setting.sung, other)
+  }
 }

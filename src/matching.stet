@@ -1,8 +1,7 @@
 // Whether a tune fits a whole text, how well, and which tunes fit best.
-import ./best_setting { fewest_awkward, fewest_splits }
+import ./best_setting { fewest_awkward, fewest_splits, is_best }
 import ./hymns { Hymn, Line, Verse }
 import ./names { Id }
-import ./straight
 import ./tunes { Tune }
 import ./underlay { is_counted, line_fits, Setting }
 
@@ -75,23 +74,15 @@ pub fn set_verse(verse: Verse, tune: Tune) -> List<Setting> fails Misfit {
   }
 
   claim if succeeds {
+    every at, phrase in tune.phrases { is_best(verse[phrase.line], phrase, result[at]) }
+  }
+
+  claim if succeeds {
     result.sum(setting => setting.awkward) == awkward_in_verse(verse, tune)
   }
 
   claim if succeeds {
     result.sum(setting => setting.splits) == splits_in_verse(verse, tune)
-  }
-
-  claim if succeeds {
-    every at, phrase in tune.phrases {
-      underlay.wins_ties(verse[phrase.line], phrase, result[at].sung)
-    }
-  }
-
-  claim if succeeds {
-    every at, phrase in tune.phrases {
-      phrase.has_steps() or straight.drops_latest(verse[phrase.line], phrase, result[at].sung)
-    }
   }
 
   if verse.size != tune.line_count {

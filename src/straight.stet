@@ -16,8 +16,8 @@ pub spec fn fewest_awkward(line: [Syllable], beats: [Beat]) -> Int {
   prefix_cost(line, beats, beats.size, line.size - beats.size) else 0
 }
 
-// No setting that's as good gives any beat an earlier syllable. That's more than `wins_ties` says,
-// and a phrase with steps may have no such setting.
+// No setting that's as good gives any beat an earlier syllable. This is how the solver here keeps
+// the rule for ties, `underlay.wins_ties`. A phrase with steps may have no such setting.
 pub spec fn drops_latest(line: [Syllable], phrase: Phrase, sung: [Int]) -> Bool {
   every other: List<Int> {
     if is_setting(line, phrase.length(), other)

@@ -77,7 +77,7 @@ pub spec fn drops_later(sung: [Int], other: [Int]) -> Bool {
   }
 }
 
-// No setting that's as good drops later syllables.
+// The rule for ties: no setting that's as good drops later syllables.
 pub spec fn wins_ties(line: [Syllable], phrase: Phrase, sung: [Int]) -> Bool {
   every other: List<Int> {
     if is_setting(line, phrase.length(), other)
