@@ -296,5 +296,5 @@ test "every phrase of every verse is printed as it's sung, and adds up to the sc
     }
   }
 
-  expect matching.score(words, tune(music)) == matching.Score { awkward, dropped, splits }
+  expect matching.score(words, tune(music)) == matching.Score { splits, awkward, dropped }
 }

@@ -1,8 +1,8 @@
 // Whether a tune fits a whole text, how well, and which tunes fit best.
 import ./best_setting { fewest_awkward, fewest_splits, is_best }
-import ./hymns { Hymn, Line, Verse }
+import ./hymns { Hymn, Line, Syllable, Verse }
 import ./names { Id }
-import ./tunes { Tune }
+import ./tunes { Phrase, Tune }
 import ./underlay { is_counted, line_fits, Setting }
 
 // ## What it means to fit
@@ -16,44 +16,43 @@ pub spec fn fits(hymn: Hymn, tune: Tune) -> Bool {
   every verse in hymn.verses { verse_fits(verse, tune) }
 }
 
+// ## What a score counts
+
+// The fields are in the order that they rank.
+pub data Score { splits: Int, awkward: Int, dropped: Int }
+
+type Measure = splits | awkward | dropped
+
+// `underlay.spare_syllables_go_unsung` shows that the dropped syllables are those that get no beat.
+spec fn count_in_line(measure: Measure, line: [Syllable], phrase: Phrase) -> Int {
+  match measure {
+    :splits => fewest_splits(line, phrase)
+    :awkward => fewest_awkward(line, phrase)
+    :dropped => line.size - phrase.length()
+  }
+}
+
 // A line that's sung twice counts twice.
-pub spec fn awkward_in_verse(verse: [Line], tune: Tune) -> Int {
+spec fn count_in_verse(measure: Measure, verse: [Line], tune: Tune) -> Int {
   tune.phrases.sum(phrase => {
-    if verse.get(phrase.line) is some(line) { fewest_awkward(line, phrase) } else { 0 }
+    if verse.get(phrase.line) is some(line) { count_in_line(measure, line, phrase) } else { 0 }
   })
 }
 
-pub spec fn awkward_in_hymn(hymn: Hymn, tune: Tune) -> Int {
-  hymn.verses.sum(verse => awkward_in_verse(verse, tune))
+spec fn count_in_hymn(measure: Measure, hymn: Hymn, tune: Tune) -> Int {
+  hymn.verses.sum(verse => count_in_verse(measure, verse, tune))
 }
 
-pub spec fn splits_in_verse(verse: [Line], tune: Tune) -> Int {
-  tune.phrases.sum(phrase => {
-    if verse.get(phrase.line) is some(line) { fewest_splits(line, phrase) } else { 0 }
-  })
-}
-
-pub spec fn splits_in_hymn(hymn: Hymn, tune: Tune) -> Int {
-  hymn.verses.sum(verse => splits_in_verse(verse, tune))
-}
-
-// `underlay.spare_syllables_go_unsung` shows that these are the syllables that get no beat.
-pub spec fn dropped_in_verse(verse: [Line], tune: Tune) -> Int {
-  tune.phrases.sum(phrase => {
-    if verse.get(phrase.line) is some(line) { line.size - phrase.length() } else { 0 }
-  })
-}
-
-pub spec fn dropped_in_hymn(hymn: Hymn, tune: Tune) -> Int {
-  hymn.verses.sum(verse => dropped_in_verse(verse, tune))
+spec fn is_score_of(counts: Score, hymn: Hymn, tune: Tune) -> Bool {
+  counts.splits == count_in_hymn(:splits, hymn, tune)
+    and counts.awkward == count_in_hymn(:awkward, hymn, tune)
+    and counts.dropped == count_in_hymn(:dropped, hymn, tune)
 }
 
 // ## One tune
 
 // Says why a text can't be sung to a tune.
 pub data Misfit { reason: Text }
-
-pub data Score { awkward: Int, dropped: Int, splits: Int }
 
 // This only counts syllables. A score also chooses which to drop, which can take far longer.
 pub fn can_sing(hymn: Hymn, tune: Tune) -> Bool {
@@ -78,11 +77,8 @@ pub fn set_verse(verse: Verse, tune: Tune) -> List<Setting> fails Misfit {
   }
 
   claim if succeeds {
-    result.sum(setting => setting.awkward) == awkward_in_verse(verse, tune)
-  }
-
-  claim if succeeds {
-    result.sum(setting => setting.splits) == splits_in_verse(verse, tune)
+    result.sum(setting => setting.splits) == count_in_verse(:splits, verse, tune)
+      and result.sum(setting => setting.awkward) == count_in_verse(:awkward, verse, tune)
   }
 
   if verse.size != tune.line_count {
@@ -123,22 +119,20 @@ fn count_syllables(line: Line) -> Text {
 
 pub fn score(hymn: Hymn, tune: Tune) -> Score fails Misfit {
   claim succeeds == fits(hymn, tune)
-  claim if succeeds { result.awkward == awkward_in_hymn(hymn, tune) }
-  claim if succeeds { result.dropped == dropped_in_hymn(hymn, tune) }
-  claim if succeeds { result.splits == splits_in_hymn(hymn, tune) }
+  claim if succeeds { is_score_of(result, hymn, tune) }
 
-  var awkward = 0, dropped = 0, splits = 0
+  var splits = 0, awkward = 0, dropped = 0
   for index, verse in hymn.verses {
     settings = set_verse(verse, tune) catch misfit {
       fail Misfit { reason: "verse {index + 1} {misfit.reason}" }
     }
 
+    splits += settings.sum(setting => setting.splits)
     awkward += settings.sum(setting => setting.awkward)
     dropped += tune.phrases.sum(phrase => verse[phrase.line].size - phrase.length())
-    splits += settings.sum(setting => setting.splits)
   }
 
-  Score { awkward, dropped, splits }
+  Score { splits, awkward, dropped }
 }
 
 // ## Ranking
@@ -152,43 +146,39 @@ pub spec fn is_by_id(supplied: [(Id, Tune)]) -> Bool {
   }
 }
 
-pub spec fn ranks_above(first: Offer, second: Offer) -> Bool {
-  if first.score.splits != second.score.splits {
-    first.score.splits < second.score.splits
-  } else if first.score.awkward != second.score.awkward {
-    first.score.awkward < second.score.awkward
-  } else if first.score.dropped != second.score.dropped {
-    first.score.dropped < second.score.dropped
+spec fn ranks_above(first: Score, second: Score) -> Bool {
+  if first.splits != second.splits {
+    first.splits < second.splits
+  } else if first.awkward != second.awkward {
+    first.awkward < second.awkward
   } else {
-    first.id < second.id
+    first.dropped < second.dropped
   }
 }
 
 // Returns the tunes that fit, best first. They go by fewest splits, then awkward stresses, then
 // dropped syllables, and any that still tie keep their order.
 pub fn rank(hymn: Hymn, supplied: [(Id, Tune)]) -> List<Offer> {
-  // A supplied tune is offered exactly when every verse fits it.
+  // A supplied tune is offered exactly when every verse fits it, and with its own score.
   claim is_permutation(
     result.map(offer => (offer.id, offer.tune)),
     supplied.filter(entry => fits(hymn, entry.1)),
   )
-  claim every offer in result { offer.score.awkward == awkward_in_hymn(hymn, offer.tune) }
+  claim every offer in result { is_score_of(offer.score, hymn, offer.tune) }
+
+  // Each ranks above the next, and a tie goes by id.
   claim every at in 1..result.size {
-    if result[at - 1].score.splits == result[at].score.splits {
-      result[at - 1].score.awkward <= result[at].score.awkward
+    (above, below) = (result[at - 1], result[at])
+    if above.score != below.score {
+      ranks_above(above.score, below.score)
+    } else {
+      not is_by_id(supplied) or above.id < below.id
     }
   }
-
-  claim every offer in result { offer.score.dropped == dropped_in_hymn(hymn, offer.tune) }
-  claim every offer in result { offer.score.splits == splits_in_hymn(hymn, offer.tune) }
 
   // No tune that splits a word is anywhere above one that doesn't.
   claim every later in 0..result.size {
     every earlier in 0..later { result[earlier].score.splits <= result[later].score.splits }
-  }
-
-  claim if is_by_id(supplied) {
-    every at in 1..result.size { ranks_above(result[at - 1], result[at]) }
   }
 
   var offers = List<Offer>()

@@ -42,7 +42,7 @@ test "a tune that splits a word goes below any that doesn't, however awkward tha
 
 test "splits count in every verse and each time that a line is sung, and drops once a phrase" {
   expect score(hymn("*ev-(er)-y\n\n*my (own) God\n\n*pow-er (O)"), tune("/<1/. 1=/.<1.<1."))
-    == Score { awkward: 0, dropped: 6, splits: 6 }
+    == Score { splits: 6, awkward: 0, dropped: 6 }
 }
 
 test "with no tunes, nothing is offered" { expect ranking("a", []).is_empty() }

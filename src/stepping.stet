@@ -60,8 +60,8 @@ pub fn set_line(line: Line, phrase: Phrase) -> Setting? {
   proof best_is_best(line, phrase, best(line, phrase))
   Setting {
     sung: positions_in(cost % awkward_cost, length, proof_only(best(line, phrase))),
-    awkward: cost % split_cost / awkward_cost,
     splits: cost / split_cost,
+    awkward: cost % split_cost / awkward_cost,
   }
 }
 

@@ -10,7 +10,7 @@ test "a phrase takes as many syllables as its length, and not as its beats" {
 test "a step that's inside a word at either end, or at both, is one split" {
   expect setting("*ev-er-*more", "/./<3/./") == Setting { sung: [0, 1, 2], awkward: 0 }
   expect setting("*ev-er-*more", each("/./<1/", "/<1/./", "/.<1./"))
-    == Setting { sung: [0, 1, 2], awkward: 0, splits: 1 }
+    == Setting { sung: [0, 1, 2], splits: 1, awkward: 0 }
 }
 
 test "a dropped syllable doesn't make a split, or hide one" {
@@ -31,14 +31,14 @@ test "a split is avoided even at the cost of awkward stresses" {
 // Dropping (d) and (e) is just as good, and would give the second place an earlier syllable.
 test "a tie goes by the last syllable that only one of the choices drops" {
   expect setting("a-(~b) (~c)-(*d)-(~e) (*f)", "/<1///<1..")
-    == Setting { sung: [0, 2, 3, 4], awkward: 3, splits: 1 }
+    == Setting { sung: [0, 2, 3, 4], splits: 1, awkward: 3 }
 }
 
 test "the longest line can be set" {
   expect setting("(la) ".repeat(23) + "(la)", "/<1".repeat(23) + "/")
     == Setting { sung: [0], awkward: 24 }
   expect setting("(la)-".repeat(23) + "*la", "/<1".repeat(22) + "//")
-    == Setting { sung: [0, 23], awkward: 23, splits: 22 }
+    == Setting { sung: [0, 23], splits: 22, awkward: 23 }
   expect setting("(la)-(la) ".repeat(12), "...<2...<2...<2...<2...<2......")?.splits == 0
 }
 
@@ -73,7 +73,7 @@ fn sing(line: [Syllable], kept: [Int], marks: [Text]) -> Setting {
     }
   }
 
-  Setting { sung: kept, awkward, splits }
+  Setting { sung: kept, splits, awkward }
 }
 
 fn random_marks(length: Int) -> List<Text> {

@@ -6,7 +6,7 @@ part proofs/underlay
 import ./hymns { Stress, Syllable }
 import ./tunes { Beat, Phrase }
 
-pub data Setting { sung: List<Int>, awkward: Size, splits: Size = 0 }
+pub data Setting { sung: List<Int>, splits: Size = 0, awkward: Size }
 
 pub table is_awkward(stress: Stress, beat: Beat) -> Bool {
   :stressed   | :weak   => true
