@@ -1,11 +1,12 @@
-// A hymn's text, as verses of marked syllables, and the notation that editors write it in.
+// A hymn's text, as verses of marked syllables, and its reader. text_notation.stet says what the
+// notation means.
 part proofs/hymns
 
 import bytes { Bytes }
 import unicode
 import ./names { Title }
-import ./notation
 import ./replies { Refusal, refusal }
+import ./text_notation as notation
 
 pub const max_verses = 40
 pub const max_lines = 24      // in one verse
@@ -28,6 +29,8 @@ pub type Verse = List<Line> where 1 <= it.size <= max_lines
 pub data Hymn { title: Title, verses: List<Verse> } where 1 <= verses.size <= max_verses
 
 pub Hymn is Bytes
+
+// ## Reading it
 
 // Reads verses that are separated by blank lines.
 pub fn parse(title: Title, lines: [Text]) -> Hymn {

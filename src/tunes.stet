@@ -1,10 +1,12 @@
-// A tune, as the beats that words are sung to, and the notation that editors write it in.
+// A tune, as the beats that words are sung to, with its meter and its reader. tune_notation.stet
+// says what the notation means.
 part proofs/tunes
 
 import bytes { Bytes }
 import unicode
 import ./names { Title }
 import ./replies { Refusal, refusal }
+import ./tune_notation as notation
 
 pub const max_phrases = 24
 pub const max_beats = 24  // in one phrase
@@ -18,7 +20,9 @@ pub table Beat | symbol: Str {
 // The music for one line of a verse. Lines count from 0.
 //
 // A syllable's place is its position among those of the line that aren't dropped. If the phrase has
-// steps back, `places` has the place that each beat sings. Otherwise it's empty.
+// steps back, `places` has the place that each beat sings. Otherwise it's empty, since each beat
+// then sings the place of its own number. That's also how a tune that was saved before there were
+// steps is read back, so such a phrase has just one form.
 pub data Phrase { line: Size, beats: List<Beat>, places: List<u8> = [] }
   where 1 <= beats.size <= max_beats
     and (places.is_empty() or (places.size == beats.size and are_stepped(places)))
@@ -143,128 +147,6 @@ table customary_name(lengths: Str) -> Text? {
   else              => none
 }
 
-// ## What the notation means
-
-// The words with each passage between repeat signs written out twice, or none if the signs aren't
-// in pairs around at least one phrase.
-pub spec fn as_played(words: [[u8]]) -> List<[u8]>? {
-  decreases words.size
-
-  first = words.first() else return []
-  rest = words[1..]
-  if not is_sign(first) { return [first] + (try as_played(rest)) }
-  end = try rest.find_where(is_sign)
-  if first != "|:" or rest[end] != ":|" or end == 0 { return none }
-  rest[..end] + rest[..end] + (try as_played(rest[end + 1..]))
-}
-
-spec fn is_sign(word: [u8]) -> Bool { word == "|:" or word == ":|" }
-
-// Each word without a number takes a new line.
-spec fn lines_taken(played: [[u8]]) -> Int { played.count(word => not word.has('=')) }
-
-// The line that a word sings, if `taken` lines have been sung before it.
-spec fn line_of(word: [u8], taken: Int) -> Int? {
-  (number, beats) = word.cut('=')
-  if beats is none { return taken }
-  if number.parse_digits(10) is some(line) and 1 <= line <= taken { line - 1 } else { none }
-}
-
-spec fn symbols_of(word: [u8]) -> [u8] { word.cut('=').1 else word }
-
-spec fn beats_in(symbols: [u8]) -> List<u8> { symbols.filter(symbol => symbol is '/' | '.') }
-
-// What's written before each beat, and then what's written after the last.
-spec fn marks_in(symbols: [u8]) -> List<List<u8>> {
-  symbols.split_where(symbol => symbol is '/' | '.')
-}
-
-// How far a mark takes the words back, or none if it's neither a step nor empty.
-spec fn step_of(mark: [u8]) -> Int? {
-  if mark.size == 0 { return 0 }
-  if mark[0] == '<' and mark[1..].parse_digits(10) is some(back) and back >= 1 {
-    back
-  } else {
-    none
-  }
-}
-
-// The place that a beat sings is the beats before it, less the numbers of the steps before it.
-spec fn place_of(marks: [[u8]], at: Int) -> Int {
-  if 0 <= at < marks.size { at - marks[..at + 1].sum(mark => step_of(mark) else 0) } else { at }
-}
-
-spec fn are_marks(marks: [[u8]]) -> Bool {
-  last_beat = marks.size - 2
-  last_beat >= 0
-    and marks[0].size == 0
-    and marks[last_beat + 1].size == 0
-    and every at in 0..last_beat + 1 {
-      step_of(marks[at]) is not none and 0 <= place_of(marks, at) <= place_of(marks, last_beat)
-    }
-}
-
-spec fn are_symbols(symbols: [u8]) -> Bool {
-  1 <= beats_in(symbols).size <= max_beats and are_marks(marks_in(symbols))
-}
-
-spec fn is_phrase(word: [u8], taken: Int) -> Bool {
-  line_of(word, taken) is not none and are_symbols(symbols_of(word))
-}
-
-spec fn are_beats_of(beats: [Beat], symbols: [u8]) -> Bool {
-  beats.size == symbols.size
-    and every at, beat in beats { (beat is :strong) == (symbols[at] == '/') }
-}
-
-spec fn is_sung_as(phrase: Phrase, symbols: [u8]) -> Bool {
-  marks = marks_in(symbols)
-  are_beats_of(phrase.beats, beats_in(symbols))
-    and marks.size == phrase.beats.size + 1
-    and phrase.length() == phrase.beats.size - marks.sum(mark => step_of(mark) else 0)
-    and phrase.has_steps() == (any mark in marks { mark.size > 0 })
-    and every at in 0..phrase.beats.size {
-      phrase.place(at) == place_of(marks, at) and step_of(marks[at]) == phrase.step_before(at)
-    }
-}
-
-spec fn is_read_as(word: [u8], taken: Int, phrase: Phrase) -> Bool {
-  line_of(word, taken) == phrase.line and is_sung_as(phrase, symbols_of(word))
-}
-
-pub spec fn is_tune(words: [[u8]]) -> Bool {
-  as_played(words) is some(played)
-    and 1 <= played.size <= max_phrases
-    and every at, word in played { is_phrase(word, lines_taken(played[..at])) }
-}
-
-pub spec fn is_played_as_written(tune: Tune, words: [[u8]]) -> Bool {
-  as_played(words) is some(played)
-    and tune.phrases.size == played.size
-    and tune.line_count == lines_taken(played)
-    and every at, word in played {
-      is_read_as(word, lines_taken(played[..at]), tune.phrases[at])
-    }
-}
-
-// A marked repeat is always taken, wherever it is, and nothing around it is disturbed.
-pub proof fn repeat_is_taken(before: [[u8]], passage: [[u8]], after: [[u8]]) {
-  require passage.size > 0, not passage.any(is_sign)
-  decreases before.size
-  claim if as_played(before) is some(start) and as_played(after) is some(end) {
-    as_played(before + ["|:"] + passage + [":|"] + after) is some(played)
-      and played == start + passage + passage + end
-  }
-
-  if before.size > 0 {
-    if not is_sign(before[0]) {
-      repeat_is_taken(before[1..], passage, after)
-    } else if before[1..].find_where(is_sign) is some(end) {
-      repeat_is_taken(before[end + 2..], passage, after)
-    }
-  }
-}
-
 // ## Reading it
 
 // Reads a tune from these parts, which are separated by spaces or line breaks:
@@ -274,9 +156,9 @@ pub proof fn repeat_is_taken(before: [[u8]], passage: [[u8]], after: [[u8]]) {
 //     ././<2./     a phrase whose words step back 2 syllables, and carry on from there
 //     |: and :|    repeat signs, around phrases that are played twice
 pub fn parse(name: Title, lines: [Text]) -> Tune {
-  claim succeeds == is_tune(words_of(lines))
+  claim succeeds == notation.is_tune(words_of(lines))
   claim if succeeds {
-    result.name == name and is_played_as_written(result, words_of(lines))
+    result.name == name and notation.is_played_as_written(result, words_of(lines))
   }
 
   claim if succeeds { are_in_order(result.phrases) }
@@ -284,10 +166,12 @@ pub fn parse(name: Title, lines: [Text]) -> Tune {
   var phrases = List<Phrase>(), line_count = 0
   played = play_repeats(words_of(lines))
   for at, word in played {
-    invariant phrases.size == at and at <= max_phrases and line_count == lines_taken(played[..at])
+    invariant phrases.size == at
+      and at <= max_phrases
+      and line_count == notation.lines_taken(played[..at])
     invariant every done in 0..at {
-      is_phrase(played[done], lines_taken(played[..done]))
-        and is_read_as(played[done], lines_taken(played[..done]), phrases[done])
+      notation.is_phrase(played[done], notation.lines_taken(played[..done]))
+        and notation.is_read_as(played[done], notation.lines_taken(played[..done]), phrases[done])
     }
 
     invariant every line in 0..line_count {
@@ -314,8 +198,10 @@ fn words_of(lines: [Text]) -> List<Text> { unicode.words(lines.join(" ")).map(wo
 
 // Returns the phrases as they're played, without the repeat signs.
 fn play_repeats(words: [Text]) -> List<Text> {
-  claim succeeds == (as_played(words) is not none)
-  claim if succeeds { as_played(words) is some(expected) and result == expected }
+  claim succeeds == (notation.as_played(words) is not none)
+  claim if succeeds {
+    notation.as_played(words) is some(expected) and result == expected
+  }
 
   unpaired = refusal(:notation, "repeat signs come in pairs around phrases, as in |: ./ ./ :|")
   var played = List<Text>(), repeat_start: Size? = none
@@ -342,8 +228,8 @@ fn play_repeats(words: [Text]) -> List<Text> {
 }
 
 fn parse_phrase(word: Str, lines_sung: Size) -> Phrase {
-  claim succeeds == is_phrase(word, lines_sung)
-  claim if succeeds { is_read_as(word, lines_sung, result) }
+  claim succeeds == notation.is_phrase(word, lines_sung)
+  claim if succeeds { notation.is_read_as(word, lines_sung, result) }
 
   (before, after) = word.cut('=')
   symbols = after else return parse_music(word, lines_sung)
@@ -355,22 +241,25 @@ fn parse_phrase(word: Str, lines_sung: Size) -> Phrase {
 }
 
 fn parse_music(symbols: [u8], line: Size) -> Phrase {
-  claim succeeds == are_symbols(symbols)
-  claim if succeeds { result.line == line and is_sung_as(result, symbols) }
+  claim succeeds == notation.are_symbols(symbols)
+  claim if succeeds { result.line == line and notation.is_sung_as(result, symbols) }
 
   beats = symbols.filter(is_beat).map(c => if c == '/' { Beat.strong } else { Beat.weak })
   has_steps = symbols.has('<')
-  proof marks_are_the_rest(symbols)
+  proof notation.marks_are_the_rest(symbols)
+
+  // With steps, `parse_places` reads all that's between the beats, and gives a more exact reason
+  // for a stray character. Without them it isn't called, so they have to be caught here.
   if not (1 <= beats.size <= max_beats) or (beats.size != symbols.size and not has_steps) {
     fail refusal(:notation, "isn't 1 to {max_beats} beats, each / or .")
   }
 
   prove every at in 0..beats.size {
-    place_of(marks_in(symbols), at)
-      == (if at == 0 { 0 } else { place_of(marks_in(symbols), at - 1) + 1 })
-        - (step_of(marks_in(symbols)[at]) else 0)
+    notation.place_of(notation.marks_in(symbols), at)
+      == (if at == 0 { 0 } else { notation.place_of(notation.marks_in(symbols), at - 1) + 1 })
+        - (notation.step_of(notation.marks_in(symbols)[at]) else 0)
   } by {
-    place_follows(marks_in(symbols), at)
+    notation.place_follows(notation.marks_in(symbols), at)
   }
 
   if not has_steps { return Phrase { line, beats } }
@@ -382,9 +271,10 @@ fn is_beat(symbol: u8) -> Bool { symbol is '/' | '.' }
 // `marks` has what's written before each beat, and then what's written after the last.
 fn parse_places(marks: [[u8]]) -> List<u8> {
   require 2 <= marks.size <= max_beats + 1
-  claim succeeds == are_marks(marks)
+  claim succeeds == notation.are_marks(marks)
   claim if succeeds {
-    result.size == marks.size - 1 and every at, place in result { place == place_of(marks, at) }
+    result.size == marks.size - 1
+      and every at, place in result { place == notation.place_of(marks, at) }
   }
 
   if not marks[0].is_empty() or not marks[marks.size - 1].is_empty() {
@@ -393,9 +283,10 @@ fn parse_places(marks: [[u8]]) -> List<u8> {
 
   var places = List<u8>(), next = 0
   for at, mark in marks[..marks.size - 1] {
-    invariant places.size == at and next == at - marks[..at].sum(each => step_of(each) else 0)
+    invariant places.size == at
+      and next == at - marks[..at].sum(each => notation.step_of(each) else 0)
     invariant every done in 0..at {
-      step_of(marks[done]) is not none and places[done] == place_of(marks, done)
+      notation.step_of(marks[done]) is not none and places[done] == notation.place_of(marks, done)
     }
 
     back = parse_step(mark)
@@ -416,7 +307,7 @@ fn parse_places(marks: [[u8]]) -> List<u8> {
 }
 
 fn parse_step(mark: [u8]) -> Int? {
-  claim result == step_of(mark)
+  claim result == notation.step_of(mark)
 
   if mark.is_empty() { return 0 }
   back = try (try mark.strip_prefix("<")).parse_digits(10)

@@ -1,6 +1,6 @@
 // Why the notation loses nothing, why a dash ends a word just as a space would, why no syllable
 // joins two words, and why a heading can't hide after a word.
-part of notation
+part of text_notation
 
 // ## Nothing is lost
 

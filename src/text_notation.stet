@@ -1,6 +1,6 @@
 // What the notation of a text means, for the claims on hymns.stet, which reads it. None of this is
 // compiled, and it shares no code with the reader, so that one slip can't change both.
-part proofs/notation
+part proofs/text_notation
 
 import unicode
 import ./hymns { Hymn, Line, max_lines, max_syllables, max_verses, Stress, Syllable }
