@@ -1,12 +1,8 @@
 // The book's indexes. Both are worked out from its pairings, so neither can fall behind.
-import text_search
-import unicode
+import ./alphabetical
 import ./book { Book }
-import ./indic
 import ./names { Id, Title }
 import ./tunes { Meter }
-
-const digits = ascii_set("0123456789")
 
 // A tune in the book, with the texts that are sung to it.
 data Entry { id: Id, name: Title, meter: Meter, texts: List<(Id, Title)> }
@@ -142,43 +138,12 @@ fn entries(book: Book) -> List<Entry> {
     found.push(Entry { id: row.key(), name: tune.name, meter: tune.meter(), texts })
   }
 
-  found.sorted_by(entry => alphabetical_key(entry.name))
+  found.sorted_by(entry => alphabetical.key(entry.name))
 }
 
 fn texts_of(book: Book, tune: Id) -> List<(Id, Title)> {
   claim are_texts_of(result, tune, book)
 
   texts = book.texts_sung_to(tune).map(id => (id, book.title_of(id)))
-  texts.sorted_by(text => alphabetical_key(text.1))
-}
-
-// Case, accents and punctuation are ignored, so "'Tis" goes under T and "« Ørsted »" under O.
-fn alphabetical_key(name: Str) -> Text {
-  // `nfd` splits off the accents of any alphabet, and `fold` knows the letters that it can't split.
-  var plain = List<Char>()
-  for c in text_search.fold(unicode.nfd(unicode.name_key(name))).chars {
-    if indic.is_letter(c) {
-      indic.push_letter(edit plain, c)
-    } else if unicode.digit_value(c) is some(value) {
-      plain.push(Char('0' + u8(value)))
-    } else if c == ' ' or unicode.is_letter(c) {
-      plain.push(c)
-    }
-  }
-
-  with_numbers_by_value(Text.from_chars(plain).words().list().join(" "))
-}
-
-// Puts each number's length before it, in place of its leading zeros, so that 44 (00244) sorts
-// before 104 (003104). A number can be too long for an Int, but no title has room for 1,000 digits.
-fn with_numbers_by_value(plain: Str) -> Text {
-  var key = "", rest = plain
-  while rest.find_in(digits) is some(start) {
-    end = rest.skip(start, digits)
-    number = rest[start..end].trim_start_chars("0")
-    key.add("{rest[..start]}{number.size.zero_pad(3)}{number}")
-    rest = rest[end..]
-  }
-
-  key + rest
+  texts.sorted_by(text => alphabetical.key(text.1))
 }

@@ -1,9 +1,48 @@
-// What the indexes need to know of the scripts of India and South-East Asia, which write most
-// vowels as signs on a consonant.
+// The order of titles and names in the indexes.
+import text_search
 import unicode
 
-// In these scripts a sign counts as a letter, where in others it's an accent.
-pub fn is_letter(c: Char) -> Bool {
+const digits = ascii_set("0123456789")
+
+// Names are in the order of their keys. Case, accents and punctuation are ignored, so "'Tis" goes
+// under T and "« Ørsted »" under O.
+pub fn key(name: Str) -> Text {
+  // `name_key` ignores case in every alphabet, where `fold` would miss some, such as Coptic. `nfd`
+  // splits off the accents of any alphabet, and `fold` knows the letters that it can't split.
+  var plain = List<Char>()
+  for c in text_search.fold(unicode.nfd(unicode.name_key(name))).chars {
+    if is_indic_letter_or_sign(c) {
+      push_indic(edit plain, c)
+    } else if unicode.digit_value(c) is some(value) {
+      plain.push(Char('0' + u8(value)))
+    } else if c == ' ' or unicode.is_letter(c) {
+      plain.push(c)
+    }
+  }
+
+  with_numbers_by_value(Text.from_chars(plain).words().list().join(" "))
+}
+
+// Puts each number's length before it, in place of its leading zeros, so that 44 (00244) sorts
+// before 104 (003104). A number can be too long for an Int, but no title has room for 1,000 digits.
+fn with_numbers_by_value(plain: Str) -> Text {
+  var padded = "", rest = plain
+  while rest.find_in(digits) is some(start) {
+    end = rest.skip(start, digits)
+    number = rest[start..end].trim_start_chars("0")
+    padded.add("{rest[..start]}{number.size.zero_pad(3)}{number}")
+    rest = rest[end..]
+  }
+
+  padded + rest
+}
+
+// ## The scripts of India and South-East Asia
+
+// These scripts write most vowels as signs on a consonant. So here a sign counts as a letter, where
+// in other scripts it's an accent.
+fn is_indic_letter_or_sign(c: Char) -> Bool {
+  // None of them is below U+0900, so most names are spared the cost of looking up a script.
   c >= '\u{900}'
     and is_indic(unicode.script(c))
     and (unicode.is_letter(c) or unicode.category(c) is :nonspacing_mark | :spacing_mark)
@@ -23,8 +62,9 @@ fn is_indic(script: unicode.Script) -> Bool {
     | :zanabazar_square
 }
 
-// Adds a letter to a name that's in NFD, and makes one character of a vowel that's in parts.
-pub fn push_letter(edit name: List<Char>, letter: Char) {
+// Adds a letter or a sign to a name that's in NFD, and makes one character of a vowel that's in
+// parts.
+fn push_indic(edit name: List<Char>, letter: Char) {
   // A Thai or Lao tone mark comes before the vowel AM, but may be typed between its parts.
   if (name.last_items(2), letter) is (['\u{e4d}', '\u{e48}'..='\u{e4b}'], '\u{e32}')
       | (['\u{ecd}', '\u{ec8}'..='\u{ecb}'], '\u{eb2}') {
