@@ -69,7 +69,5 @@ pub proof fn straight_ties_drop_latest(line: Line, phrase: Phrase, setting: Sett
         and every at in 0..other.size { other[at] <= setting.sung[at] } {
       other == setting.sung
     }
-  } by {
-    underlay.ties_have_one_winner(setting.sung, other)
   }
 }

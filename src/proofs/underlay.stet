@@ -1,4 +1,4 @@
-// Why as many syllables go unsung as a line has to spare, and why a tie has one winner.
+// Why as many syllables go unsung as a line has to spare.
 part of underlay
 
 // Of the syllables before `end`, those that don't fill the first `filled` places go unsung.
@@ -15,10 +15,4 @@ proof fn unsung_in_prefix(line: [Syllable], sung: [Int], filled: Int, end: Int) 
       unsung_in_prefix(line, sung, filled, end - 1)
     }
   }
-}
-
-pub proof fn ties_have_one_winner(sung: [Int], other: [Int]) {
-  require drops_later(sung, other)
-  require every at in 0..sung.size { other[at] <= sung[at] }
-  claim sung == other
 }
