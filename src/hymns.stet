@@ -12,8 +12,6 @@ pub const max_verses = 40
 pub const max_lines = 24      // in one verse
 pub const max_syllables = 24  // in one line
 
-pub const soft_hyphen: Char = '\u{ad}'
-
 // `either` is for a word such as "in", which sits well on any beat.
 pub type Stress = stressed | unstressed | either
 
@@ -67,9 +65,11 @@ fn with_plain_hyphens(line: Str) -> List<Char> {
   claim result == notation.chars_of(line)
 
   line.char_list()
-    .filter(c => c != soft_hyphen)
+    .filter(c => c != '\u{ad}')
     .map(c => if c is '\u{2010}' | '\u{2011}' { '-' } else { c })
 }
+
+pub fn without_soft_hyphens(line: Str) -> Text { line.replace("\u{ad}", "") }
 
 fn separates_verses(line: Text) -> Bool { with_plain_hyphens(line).all(c => c.is_space()) }
 

@@ -126,12 +126,13 @@ pub fn upload_after(command: Command, line: [u8]) -> Upload? {
 
 // A soft hyphen doesn't turn a text's END into a line of verse.
 pub fn ends_upload(upload: Upload, line: [u8]) -> Bool {
-  words = match upload {
-    :verses | :unnamed => words_of(line.utf8_lossy().replace("{hymns.soft_hyphen}", ""))
-    :phrases => words_of(line)
+  typed = line.utf8_lossy()
+  seen = match upload {
+    :verses | :unnamed => hymns.without_soft_hyphens(typed)
+    :phrases => typed
   }
 
-  words is [word] and word.equals_no_case_ascii("END")
+  unicode.trim(seen).equals_no_case_ascii("END")
 }
 
 // `heading` begins with the command, and `body` has the lines before END.

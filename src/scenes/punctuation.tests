@@ -202,6 +202,7 @@ test "a soft hyphen hides a correction's END just where it hides a plain upload'
   with_server(() => {
     supply_amen()
     expect ask("ann", "CORRECT TEXT amen A\nla\nE\u{ad}ND") == "OK corrected text amen: 1 verse"
+    expect ask("ann", "CORRECT amen A\nla\nE\u{ad}ND") == "ERR usage CORRECT TEXT|TUNE id title"
     music = "A\n./\nE\u{ad}ND\nEND"
     expect ask("ann", "CORRECT TUNE two {music}") == ask("ann", "TUNE new {music}")
   })
