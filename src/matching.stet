@@ -21,7 +21,7 @@ pub spec fn fits(hymn: Hymn, tune: Tune) -> Bool {
 // The fields are in the order that they rank.
 pub data Score { splits: Int, awkward: Int, dropped: Int }
 
-type Measure = splits | awkward | dropped
+spec type Measure = splits | awkward | dropped
 
 // `underlay.spare_syllables_go_unsung` shows that the dropped syllables are those that get no beat.
 spec fn count_in_line(measure: Measure, line: [Syllable], phrase: Phrase) -> Int {
